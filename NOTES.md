@@ -1,0 +1,13 @@
+# Notes
+## Open questions
+- **What does the memory budget cover?** SPEC.md doesn't say. Here it's all that the finished tree holds on the heap, its record lists included, so the caller can drop the records afterward. It doesn't cover the builder's working memory, or a cross-tabulation's.
+- **Which size is "the size needed"?** Here it's the least budget that the same call accepts. The builder tries list sizes by doubling and halving, so a size between two of those might give a smaller tree.
+
+## Rules that must always hold
+1. Every count equals a direct count of the records, whatever the budget and the list size.
+2. A cross-tabulation's cells add up to its total, and each cell is a direct count too.
+3. A missing value is its own category. It's never dropped, and never counted as a value.
+4. A tree never takes more memory than its budget.
+5. A budget that's too small is refused with the size needed: that size is accepted, and a byte less isn't.
+6. The tree stores no count and no subtree for a branch's commonest value.
+7. A record or a question with an unknown column or value is refused, and changes nothing.

@@ -80,6 +80,12 @@ pub inline fn RecordList.load(self, plane: Int, block: Int) -> Block {
   bits
 }
 
+// One lane of what `load` returns.
+pub inline fn RecordList.load_word(self, plane: Int, block: Int, lane: Int) -> u64 {
+  start = plane * @plane_bits
+  @words[(start >> 6) + block * lanes + lane] >> (start & 63)
+}
+
 // Those of `mask`'s records whose field holds `number`.
 pub inline fn RecordList.narrow(self, mask: Block, block: Int, field: Field, number: Int) -> Block {
   var kept = mask

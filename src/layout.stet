@@ -1,0 +1,68 @@
+// The order of the columns in a tree, and where each one lies inside a node.
+//
+// The root covers every column, and a node that's reached through the column at some position
+// covers those before it. So a column's slots and planes are at the same place in every node.
+// Columns with more categories come later, since fewer nodes then have to cover them.
+import ./categories { ValueCount }
+import ./record_list { Field, join_planes }
+import ./records { PackedColumn, Records, packed_columns }
+
+pub data Column {
+  value_count: ValueCount,
+  // This leaves out the missing category if no record has it, which halves a yes-or-no column.
+  category_count: Size,
+  first_slot: Size,
+  field: Field,
+}
+
+// `columns` is in the tree's order, and `positions` says where each of the caller's columns went.
+pub data Layout { columns: List<Column>, positions: List<Size> }
+
+// A Column is five words, and a position is one.
+pub const words_per_column = 6
+
+pub fn Layout.new(records: Records) -> Layout {
+  packed = packed_columns(records)
+  var columns = List<Column>(), positions = List.filled(packed.size, Size(0))
+  columns.reserve_exact(packed.size)
+  for number in packed.sorted_indexes((a, b) => stored_categories(a) < stored_categories(b)) {
+    category_count = stored_categories(packed[number])
+    width = u64(category_count - 1).bit_width()
+    positions[number] = columns.size
+    columns.push(Column {
+      value_count: packed[number].value_count,
+      category_count,
+      first_slot: slot_count(columns),
+      field: Field { first_plane: plane_count(columns), width },
+    })
+  }
+
+  Layout { columns, positions }
+}
+
+fn stored_categories(column: PackedColumn) -> Int {
+  column.value_count + Int(column.has_missing or column.value_count == 0)
+}
+
+// The slots of a branch that covers these columns.
+pub fn slot_count(columns: [Column]) -> Int {
+  last = columns.last() else return 0
+  last.first_slot + last.category_count
+}
+
+// The planes of a list that covers these columns.
+pub fn plane_count(columns: [Column]) -> Int {
+  last = columns.last() else return 0
+  last.field.end()
+}
+
+// The words of a list of all the records, with its padding.
+pub fn Layout.pack(self, records: Records) -> List<u64> {
+  var planes = List<[u64]>()
+  for number in @positions.sorted_indexes((a, b) => a < b) {
+    width = @columns[@positions[number]].field.width
+    for plane in packed_columns(records)[number].planes[..width] { planes.push(plane) }
+  }
+
+  join_planes(planes, records.size)
+}

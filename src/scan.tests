@@ -1,0 +1,35 @@
+import random
+import ./layout { Layout }
+import ./samples { Sample }
+
+fn value_of(category: Int, column: Column) -> Int? {
+  if category == column.value_count { none } else { category }
+}
+
+// The sizes lie on both sides of the choice between tallying by cell and by record.
+test "a list's counts and tallies are direct counts" {
+  var rng = random.new(each(0..4))
+  sample = Sample.random(edit rng, [each(5, 40), 2, 3], each(0, 1, 20, 64, 65, 700))
+  records = sample.records()
+  Layout { columns, positions } = Layout(records)
+  words = Layout(records).pack(records)
+  list = RecordList(words, records.size)
+
+  filters = [Filter { position: positions[1], category: 1 }]
+  expect count_matches(list, columns, []) == records.size
+  expect count_matches(list, columns, filters) == sample.count([(1, 1)])
+
+  (down, across) = (columns[positions[0]], columns[positions[2]])
+  width = across.category_count
+  axes = [
+    Axis { position: positions[0], stride: width },
+    Axis { position: positions[2], stride: 1 },
+  ]
+  var cells = List.filled(down.category_count * width, 1000)
+  tally(list, columns, filters, axes, -1, edit cells)
+  for at, cell in cells {
+    wanted =
+      sample.count([(0, value_of(at / width, down)), (2, value_of(at % width, across)), (1, 1)])
+    expect cell == 1000 - wanted
+  }
+}

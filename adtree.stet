@@ -1,8 +1,16 @@
 // An all-dimensions tree, which answers counting questions about categorical records.
+//
+// It stores counts for combinations of values in one packed array. Each branch leaves out a
+// column's commonest value, whose count is worked out by subtraction, and a combination that few
+// records have keeps a list of them instead of more branches.
 
 pub module
 
+import ./src/budget { choose, tree_bytes }
+import ./src/builder
 import ./src/categories
+import ./src/layout { Layout }
+import ./src/record_list { RecordList, padding }
 import ./src/records
 
 pub type Records = records.Records
@@ -10,6 +18,35 @@ pub type RecordCount = records.RecordCount
 pub type ValueCount = categories.ValueCount
 
 // What the package's calls can fail with.
+pub type BudgetTooSmall = budget.BudgetTooSmall
 pub type TooManyRecords = records.TooManyRecords
 pub type UnknownValue = categories.UnknownValue
 pub type WrongLength = records.WrongLength
+
+pub const default_list_size = 512
+
+// A tree holds all that it needs, so its Records can be dropped, and it never changes.
+pub type Tree {
+  layout: Layout,
+  words: List<u64>,
+  pub readonly record_count: RecordCount,
+  // The most records that a list may hold, as the builder chose it.
+  pub readonly list_size: Size,
+}
+
+// Builds a tree of at most `budget_bytes`. If it wouldn't fit with lists of `list_size` records,
+// the builder tries longer lists and then shorter ones, and takes the first size that fits.
+pub fn Tree.new(source: Records, budget_bytes: Int, list_size: Size = default_list_size) -> Tree
+    fails BudgetTooSmall {
+  claim if succeeds { result.bytes() <= budget_bytes }
+
+  layout = Layout(source)
+  packed = layout.pack(source)
+  all = RecordList(packed, source.size)
+  choice = choose(all, layout.columns, list_size, budget_bytes)
+  words = builder.write(all, layout.columns, choice.list_size, choice.word_count)
+  Tree { layout, words, record_count: source.size, list_size: choice.list_size }
+}
+
+// The memory that the tree holds: its array, and its description of the columns.
+pub fn Tree.bytes(self) -> Int { tree_bytes(@words.size - padding, @layout.columns.size) }

@@ -1,0 +1,65 @@
+// Chooses the list size that lets a tree meet its memory budget.
+//
+// Longer lists don't always make a smaller tree. A million records of three columns need a few
+// dozen counts, and far more room as one list. So the sizes can't be searched by halving a range,
+// and each is measured in turn.
+import ./builder { measure }
+import ./layout { Column, plane_count, words_per_column }
+import ./record_list { RecordList, list_words, padding }
+import ./records { RecordCount }
+
+// Both numbers are bytes. The same call would succeed with a budget of `needed`, and with no less.
+pub data BudgetTooSmall { budget: Int, needed: Int }
+
+pub BudgetTooSmall is Shown {
+  fn text(self) -> Text {
+    "the tree needs {@needed} bytes, but its budget is {@budget}"
+  }
+}
+
+pub data Choice { list_size: Size, word_count: Size }
+
+// The bytes of a tree whose nodes take `word_count` words.
+pub fn tree_bytes(word_count: Int, column_count: Int) -> Int {
+  8 * (word_count + padding + words_per_column * column_count)
+}
+
+// Returns the first of `list_sizes` whose tree fits in `budget` bytes.
+pub fn choose(all: RecordList, columns: [Column], preferred: Size, budget: Int) -> Choice {
+  claim if succeeds { tree_bytes(result.word_count, columns.size) <= budget }
+
+  budget_words = max(budget, 0) / 8
+
+  // One list of all the records is always possible, and is among the sizes that are tried.
+  var fewest_words = list_words(all.size, plane_count(columns))
+  for list_size in list_sizes(preferred, all.size) {
+    // A tree is of no interest once it's over the budget and larger than another.
+    word_count = measure(all, columns, list_size, max(budget_words, fewest_words)) else continue
+    if tree_bytes(word_count, columns.size) <= budget { return Choice { list_size, word_count } }
+    fewest_words = min(fewest_words, word_count)
+  }
+
+  fail BudgetTooSmall { budget, needed: tree_bytes(fewest_words, columns.size) }
+}
+
+// The preferred size, then its doubles until one list holds every record, and then its halves.
+fn list_sizes(preferred: Size, record_count: RecordCount) -> List<Size> {
+  first = min(preferred, record_count)
+  var sizes: List<Size> = [first], longer = first, shorter = first
+  while longer < record_count {
+    longer = min(max(2 * longer, 1), record_count)
+    sizes.push(longer)
+  }
+
+  while shorter > 0 {
+    shorter /= 2
+    sizes.push(shorter)
+  }
+
+  sizes
+}
+
+expect list_sizes(4, 20) == [4, 8, 16, 20, 2, 1, 0]
+expect list_sizes(0, 3) == [0, 1, 2, 3]
+expect list_sizes(512, 5) == [5, 2, 1, 0]
+expect list_sizes(512, 0) == [0]

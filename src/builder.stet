@@ -1,0 +1,144 @@
+// Measures and writes the nodes of a tree, for a given list size.
+import ./layout { Column, plane_count, slot_count }
+import ./record_list { Field, RecordList, blank_list, list_words, padding }
+import ./records { RecordCount }
+import ./scan { Axis, tally }
+import ./slot
+
+// Records are split by this many of a column's bits at a time. Otherwise a column with thousands of
+// categories would take thousands of passes.
+const digit_width = 3
+
+// Returns the words that the nodes would take, or none as soon as that's known to be over
+// `max_words` or more than slots can address.
+pub fn measure(all: RecordList, columns: [Column], list_size: Size, max_words: Int) -> Size? {
+  require max_words >= 0
+
+  if all.size <= list_size {
+    words = list_words(all.size, plane_count(columns))
+    return if words <= max_words { words } else { none }
+  }
+
+  var builder = Builder {
+    columns,
+    list_size,
+    max_words: min(max_words, slot.max_start),
+    words: none,
+  }
+
+  builder.add_branch(all, columns.size) catch OutOfRoom(_) { return none }
+  builder.used
+}
+
+// Returns the nodes and their padding. `word_count` is what `measure` returned.
+pub fn write(all: RecordList, columns: [Column], list_size: Size, word_count: Size) -> List<u64> {
+  if all.size <= list_size { return copy all.words[..word_count + padding] }
+
+  words = List.filled(word_count + padding, u64(0))
+  var builder = Builder { columns, list_size, max_words: word_count, words }
+  builder.add_branch(all, columns.size) catch OutOfRoom(_) { panic("a tree outgrew its measure") }
+  builder.words.take() else panic("a builder keeps its words")
+}
+
+// One walk does both jobs, so that they can't disagree. It has no words while it measures.
+type Builder {
+  columns: [Column],
+  list_size: Size,
+  max_words: slot.Start,
+  used: slot.Start = 0,
+  words: List<u64>?,
+}
+
+type OutOfRoom {}
+
+// Sets aside the next `count` words, and returns where they start.
+fn Builder.allot(edit self, count: Size) -> slot.Start {
+  if count > @max_words - @used { fail OutOfRoom {} }
+  @used += count
+  @used - count
+}
+
+fn Builder.set_slot(edit self, at: Int, word: u64) {
+  if edit @words is some(words) { words[at] = word }
+}
+
+// Adds a branch for the list's records that covers the first `column_count` columns, and then
+// everything under it.
+fn Builder.add_branch(edit self, list: RecordList, column_count: Size) fails OutOfRoom {
+  start = @allot(slot_count(@columns[..column_count]))
+  for position in 0..column_count {
+    column = @columns[position]
+    var counts = List.filled(column.category_count, 0)
+    tally(list, @columns, [], [Axis { position, stride: 1 }], 1, edit counts)
+
+    commonest = counts.find_max_by(count => count) else panic("a column has a category")
+    first_slot = start + column.first_slot
+    @set_slot(first_slot + commonest, slot.omitted)
+    @add_children(Split { position, first_slot, counts, commonest }, list, column.field, 0)
+  }
+}
+
+// How one column divides a branch's records.
+type Split { position: Size, first_slot: Int, counts: [Int], commonest: Int }
+
+fn Split.child_size(self, category: Int) -> RecordCount {
+  if category == @commonest { 0 } else { @counts[category] }
+}
+
+// Adds the children for a run of categories that begins at `first`. The list has all of their
+// records, and `field` is the low bits of the column, which tell them apart.
+fn Builder.add_children(edit self, split: Split, list: RecordList, field: Field, first: Int)
+    fails OutOfRoom {
+  rest = Field { ..field, width: max(field.width - digit_width, 0) }
+  digit = Field { first_plane: rest.end(), width: field.width - rest.width }
+  end = min(first + (1 << field.width), split.counts.size)
+  for from in first..end by 1 << rest.width {
+    to = min(from + (1 << rest.width), end)
+    var largest = 0
+    for category in from..to { largest = max(largest, split.child_size(category)) }
+    if largest == 0 { continue }
+
+    part = Part {
+      list,
+      digit,
+      number: (from - first) >> rest.width,
+      size: split.counts[from..to].sum(),
+    }
+
+    if rest.width == 0 {
+      @set_slot(split.first_slot + from, slot.pack(part.size, @used))
+      @add_child(part, split.position)
+    } else if @words is none and largest <= @list_size {
+      // The size of a list follows from its count, so there's no need to find its records.
+      for category in from..to {
+        _ = @allot(list_words(split.child_size(category), field.first_plane))
+      }
+    } else {
+      words = part.copy_out()
+      @add_children(split, RecordList(words, part.size), rest, from)
+    }
+  }
+}
+
+fn Builder.add_child(edit self, part: Part, column_count: Size) fails OutOfRoom {
+  if column_count == 0 { return }  // Its slot's count is all there is to know.
+
+  if part.size > @list_size {
+    words = part.copy_out()
+    return @add_branch(RecordList(words, part.size), column_count)
+  }
+
+  start = @allot(list_words(part.size, part.digit.first_plane))
+  if edit @words is some(words) { part.copy_to(edit words[start..]) }
+}
+
+// The `size` records of a list whose digit holds `number`.
+type Part { list: RecordList, digit: Field, number: Int, size: RecordCount }
+
+fn Part.copy_to(self, edit out: [u64]) { @list.select(@digit, @number, @size, edit out) }
+
+fn Part.copy_out(self) -> List<u64> {
+  var words = blank_list(@size, @digit.first_plane)
+  @copy_to(edit words)
+  words
+}

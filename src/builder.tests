@@ -1,0 +1,71 @@
+import random
+import ./layout { Layout }
+import ./records { Records }
+import ./samples { Sample }
+
+type Built { columns: List<Column>, list_size: Size, words: List<u64> }
+
+// Checks the node for these rows, whose categories are in the tree's order, and everything under
+// it. Returns the words that they should take.
+fn Built.check(self, start: Int, rows: [List<Int>], column_count: Int) -> Int {
+  covered = @columns[..column_count]
+  if rows.size <= @list_size { return list_words(rows.size, plane_count(covered)) }
+
+  var word_count = slot_count(covered)
+  for position, column in covered {
+    slots = @words[start + column.first_slot..][..column.category_count]
+    expect slots.count(word => word == slot.omitted) == 1
+    commonest_count = rows.count(row => slots[row[position]] == slot.omitted)
+    for category, word in slots {
+      if word == slot.omitted { continue }
+      child_rows = rows.filter(row => row[position] == category)
+      expect slot.count_of(word) == child_rows.size and child_rows.size <= commonest_count
+      word_count += @check(slot.start_of(word), child_rows, position)
+    }
+  }
+
+  word_count
+}
+
+test "every branch omits its commonest categories, and the tree holds nothing else" (seed: u32) {
+  var rng = random.new(seed)
+  sample = Sample.of_any_shape(edit rng)
+  list_size = [0, 3, 40, 600][rng.below(4)]
+  records = sample.records()
+  layout = Layout(records)
+  packed = layout.pack(records)
+  all = RecordList(packed, records.size)
+
+  word_count = try measure(all, layout.columns, list_size, 1 << 40)
+  expect measure(all, layout.columns, list_size, word_count) == word_count
+  if word_count > 0 {
+    expect measure(all, layout.columns, list_size, word_count - 1) is none
+  }
+
+  order = layout.positions.sorted_indexes((a, b) => a < b)
+  rows = sample.rows.map(row => order.map(column => row[column] else sample.value_counts[column]))
+  words = write(all, layout.columns, list_size, word_count)
+  expect words.size == word_count + padding
+  expect Built { columns: layout.columns, list_size, words }.check(0, rows, order.size)
+    == word_count
+}
+
+test "a branch is written before its children" {
+  records = Sample { value_counts: [2, 3], rows: [[0, 2], [0, 2], [1, 0]] }.records()
+  layout = Layout(records)
+  packed = layout.pack(records)
+  words = write(RecordList(packed, 3), layout.columns, 1, 6)
+  expect words[..2] == [slot.omitted, slot.pack(1, 5)]
+  expect words[2..5] == [slot.pack(1, 5), 0, slot.omitted]
+  expect words[5] == 1  // The last record's first column, as a list.
+}
+
+test "a rare category can share its high bits with the commonest" {
+  var records = Records.new([2, 16])
+  for _ in 0..100 { records.add([0, 9]) }
+  records.add([1, 10])
+  layout = Layout(records)
+  packed = layout.pack(records)
+  words = write(RecordList(packed, records.size), layout.columns, 1, 19)
+  expect words[2 + 9] == slot.omitted and words[2 + 10] == slot.pack(1, 18) and words[18] == 1
+}

@@ -9,10 +9,14 @@ pub module
 import ./src/budget { choose, tree_bytes }
 import ./src/builder
 import ./src/categories
-import ./src/layout { Layout }
+import ./src/conditions as questions { to_filters }
+import ./src/layout as layouts { Layout }
+import ./src/nodes { Node, Nodes }
 import ./src/record_list { RecordList, padding }
 import ./src/records
+import ./src/scan { Filter }
 
+pub type Condition = questions.Condition
 pub type Records = records.Records
 pub type RecordCount = records.RecordCount
 pub type ValueCount = categories.ValueCount
@@ -20,10 +24,14 @@ pub type ValueCount = categories.ValueCount
 // What the package's calls can fail with.
 pub type BudgetTooSmall = budget.BudgetTooSmall
 pub type TooManyRecords = records.TooManyRecords
+pub type UnknownColumn = layouts.UnknownColumn
 pub type UnknownValue = categories.UnknownValue
 pub type WrongLength = records.WrongLength
 
 pub const default_list_size = 512
+
+// A count with up to this many conditions doesn't use the heap.
+const few_conditions = 8
 
 // A tree holds all that it needs, so its Records can be dropped, and it never changes.
 pub type Tree {
@@ -50,3 +58,28 @@ pub fn Tree.new(source: Records, budget_bytes: Int, list_size: Size = default_li
 
 // The memory that the tree holds: its array, and its description of the columns.
 pub fn Tree.bytes(self) -> Int { tree_bytes(@words.size - padding, @layout.columns.size) }
+
+// The number of records that meet every condition.
+pub fn Tree.count(self, conditions: [Condition]) -> Int fails UnknownColumn | UnknownValue {
+  blank = Filter { position: 0, category: 0 }
+  if conditions.size <= few_conditions {
+    var on_stack = [blank; few_conditions]
+    return @count_using(conditions, edit on_stack)
+  }
+
+  var on_heap = List.filled(conditions.size, blank)
+  @count_using(conditions, edit on_heap)
+}
+
+inline fn Tree.count_using(self, conditions: [Condition], edit filters: [Filter]) -> Int {
+  claim never allocates
+
+  size = to_filters(conditions, @layout, edit filters) else return 0
+  @nodes().count(@root(), filters[..size])
+}
+
+fn Tree.nodes(self) -> Nodes {
+  Nodes { words: @words, columns: @layout.columns, list_size: @list_size }
+}
+
+fn Tree.root(self) -> Node { Node { start: 0, size: @record_count } }

@@ -54,3 +54,64 @@ test "a negative budget is refused like any other" {
 
   panic("the budget was accepted")
 }
+
+test "every count equals a direct count, whatever the budget" (seed: u32) {
+  var rng = random.new(seed)
+  sample = Sample.of_any_shape(edit rng)
+  source = sample.records()
+  list_size = any_list_size(edit rng)
+  budget_bytes = needed_bytes(source, 0, list_size) * [1, 2, 4, 1000][rng.below(4)]
+  tree = Tree(source, budget_bytes, list_size)
+  for round in 0..20 {
+    conditions = sample.any_conditions(edit rng, if round == 0 { 20 } else { 5 })
+    expect tree.count(conditions) == sample.count(conditions)
+  }
+}
+
+test "every question about a small table has the direct answer" {
+  var rng = random.new(each(0..3))
+  sample = Sample.random(edit rng, [2, 3, 1, 2], 90)
+  tree = Tree(sample.records(), no_limit, each(0, 1, 7, 89, 90))
+
+  var all_questions: List<List<Condition>> = [[]]
+  for column in 0..4 {
+    all_questions += all_questions.flat_map(
+      start => sample.values(column).map(value => start + [(column, value)])
+    )
+  }
+
+  expect all_questions.size == 4 * 5 * 3 * 4
+  for conditions in all_questions { expect tree.count(conditions) == sample.count(conditions) }
+}
+
+test "counts are right for many columns, and for columns with many values" {
+  var rng = random.new(each(0..2))
+  value_counts: List<ValueCount> = if each(true, false) {
+    [700, 2, 65, 9]
+  } else {
+    List.filled(70, 2)
+  }
+
+  sample = Sample.random(edit rng, value_counts, 1500)
+  tree = Tree(sample.records(), no_limit, if value_counts.size == 4 { 4 } else { 600 })
+  for _ in 0..60 {
+    conditions = sample.any_conditions(edit rng, 12)
+    expect tree.count(conditions) == sample.count(conditions)
+  }
+}
+
+test "a missing value is its own category, even when it's the commonest" {
+  rows: List<List<Int?>> = [[none, 0], [none, 1], [none, 1], [0, 1], [1, 0]]
+  tree = Tree(Sample { value_counts: [2, 2], rows }.records(), no_limit, each(0, 512))
+  expect tree.count([]) == 5 and tree.count([(0, none)]) == 3
+  expect tree.count([(0, 0)]) == 1 and tree.count([(0, 1)]) == 1
+  expect tree.count([(0, none), (1, 1)]) == 2 and tree.count([(1, none)]) == 0
+}
+
+test "a question about an unknown column or value is refused" {
+  tree = Tree(Sample { value_counts: [2], rows: [[none], [1]] }.records(), no_limit)
+  expect tree.count([(1, 0)]) fails UnknownColumn { column: 1 }
+  expect tree.count([(-1, none)]) fails UnknownColumn { column: -1 }
+  expect tree.count([(0, 2)]) fails UnknownValue { column: 0, value: 2 }
+  expect tree.count([(0, 0), (0, 1), (0, -1)]) fails UnknownValue { column: 0, value: -1 }
+}

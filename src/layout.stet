@@ -21,6 +21,12 @@ pub data Layout { columns: List<Column>, positions: List<Size> }
 // A Column is five words, and a position is one.
 pub const words_per_column = 6
 
+pub data UnknownColumn { column: Int }
+
+pub UnknownColumn is Shown {
+  fn text(self) -> Text { "there's no column {@column}" }
+}
+
 pub fn Layout.new(records: Records) -> Layout {
   packed = packed_columns(records)
   var columns = List<Column>(), positions = List.filled(packed.size, Size(0))
@@ -42,6 +48,10 @@ pub fn Layout.new(records: Records) -> Layout {
 
 fn stored_categories(column: PackedColumn) -> Int {
   column.value_count + Int(column.has_missing or column.value_count == 0)
+}
+
+pub fn Layout.position(self, column: Int) -> Size {
+  @positions.get(column) else fail UnknownColumn { column }
 }
 
 // The slots of a branch that covers these columns.

@@ -43,3 +43,21 @@ pub fn Sample.records(self) -> Records {
 pub fn Sample.count(self, wanted: [(Int, Int?)]) -> Int {
   @rows.count(row => wanted.all(((column, value)) => row[column] == value))
 }
+
+// Most of the values come from one row, so that the count is seldom 0. A column may be repeated.
+pub fn Sample.any_conditions(self, edit rng: random.Rng, max_count: Int) -> List<(Int, Int?)> {
+  if @value_counts.is_empty() { return [] }
+
+  row = rng.choice(@rows)
+  count = rng.below(max_count + 1)
+  List.filled_by(count, _ => {
+    column = rng.below(@value_counts.size)
+    if row is some(values) and rng.chance(0.8) { return (column, values[column]) }
+    (column, @values(column)[rng.below(@value_counts[column] + 1)])
+  })
+}
+
+// All that a record can have in a column.
+pub fn Sample.values(self, column: Int) -> List<Int?> {
+  List.filled_by(@value_counts[column], value => some(value)) + [none]
+}

@@ -10,25 +10,32 @@ import ./src/budget { choose, tree_bytes }
 import ./src/builder
 import ./src/categories
 import ./src/conditions as questions { to_filters }
+import ./src/cross_tab { tabulate }
 import ./src/layout as layouts { Layout }
 import ./src/nodes { Node, Nodes }
 import ./src/record_list { RecordList, padding }
 import ./src/records
 import ./src/scan { Filter }
 
+pub type CellLimit = cross_tab.CellLimit
 pub type Condition = questions.Condition
+pub type CrossTab = cross_tab.CrossTab
 pub type Records = records.Records
 pub type RecordCount = records.RecordCount
 pub type ValueCount = categories.ValueCount
 
 // What the package's calls can fail with.
 pub type BudgetTooSmall = budget.BudgetTooSmall
+pub type TooManyCells = cross_tab.TooManyCells
 pub type TooManyRecords = records.TooManyRecords
 pub type UnknownColumn = layouts.UnknownColumn
 pub type UnknownValue = categories.UnknownValue
 pub type WrongLength = records.WrongLength
 
 pub const default_list_size = 512
+
+// This is 1 GiB of cells. A few columns too many would otherwise take all of a machine's memory.
+pub const default_max_cells = 1 << 27
 
 // A count with up to this many conditions doesn't use the heap.
 const few_conditions = 8
@@ -76,6 +83,16 @@ inline fn Tree.count_using(self, conditions: [Condition], edit filters: [Filter]
 
   size = to_filters(conditions, @layout, edit filters) else return 0
   @nodes().count(@root(), filters[..size])
+}
+
+// Counts the records that meet the `given` conditions, by their values in `columns`.
+pub fn Tree.cross_tab(
+  self,
+  columns: [Int],
+  given: [Condition] = [],
+  max_cells: CellLimit = default_max_cells,
+) -> CrossTab fails UnknownColumn | UnknownValue | TooManyCells {
+  tabulate(@nodes(), @root(), @layout, columns, given, max_cells)
 }
 
 fn Tree.nodes(self) -> Nodes {

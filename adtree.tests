@@ -115,3 +115,74 @@ test "a question about an unknown column or value is refused" {
   expect tree.count([(0, 2)]) fails UnknownValue { column: 0, value: 2 }
   expect tree.count([(0, 0), (0, 1), (0, -1)]) fails UnknownValue { column: 0, value: -1 }
 }
+
+fn expect_direct_table(tree: Tree, sample: Sample, columns: [Int], given: [Condition]) {
+  var direct = Map<List<Int?>, Int>()
+  for row in sample.rows {
+    if given.all(((column, value)) => row[column] == value) {
+      direct.increment(columns.map(column => row[column]))
+    }
+  }
+
+  var combinations: List<List<Int?>> = [[]]
+  for column in columns {
+    combinations =
+      combinations.flat_map(start => sample.values(column).map(value => start + [value]))
+  }
+
+  found = tree.cross_tab(columns, given)
+  expect found.cells == combinations.map(values => direct.get(values) else 0)
+  expect found.cells == combinations.map(values => found.count(values))
+  expect found.total == sample.count(given) and found.total == found.cells.sum()
+}
+
+test "every cell is a direct count, and they add up to the total" (seed: u32) {
+  var rng = random.new(seed)
+  sample = Sample.of_any_shape(edit rng)
+  tree = Tree(sample.records(), no_limit, any_list_size(edit rng))
+  for _ in 0..6 {
+    columns = sample.any_conditions(edit rng, 3).map(condition => condition.0)
+    expect_direct_table(tree, sample, columns, sample.any_conditions(edit rng, 3))
+  }
+}
+
+// Each column is an axis, is given, or is left out.
+test "axes and conditions can alternate in every way" {
+  var rng = random.new(each(0..2))
+  sample = Sample.random(edit rng, [3, 2, 4, 2, 3], 600)
+  tree = Tree(sample.records(), no_limit, each(0, 30, 200, 600))
+  for roles in 0..3.pow(5) {
+    row = sample.rows[roles]
+    var columns = List<Int>(), given = List<Condition>()
+    for column in 0..5 {
+      role = roles / 3.pow(column) % 3
+      if role == 0 { columns.push(column) }
+      if role == 1 { given.push((column, row[column])) }
+    }
+
+    expect_direct_table(tree, sample, columns, given)
+  }
+}
+
+test "a table has its columns in the order asked, with missing values last" {
+  rows: List<List<Int?>> = [[0, 0], [1, 0], [1, 0], [none, 0], [1, none]]
+  tree = Tree(Sample { value_counts: [2, 1], rows }.records(), no_limit, each(0, 512))
+  expect tree.cross_tab([0, 1]).cells == [1, 0, 2, 1, 1, 0]
+  expect tree.cross_tab([1, 0]).cells == [1, 2, 1, 0, 1, 0]
+  expect tree.cross_tab([1, 1]).cells == [4, 0, 0, 1]
+  expect tree.cross_tab([0], given: [(0, 1)]).cells == [0, 3, 0]
+  expect tree.cross_tab([0], given: [(1, 0), (1, none)]).cells == [0, 0, 0]
+  expect tree.cross_tab([]).cells == [5]
+}
+
+test "a table that's too large, or has an unknown column or value, is refused" {
+  tree = Tree(Records.new([2, 3, 0xffff_ffff]), no_limit)
+  expect tree.cross_tab([3]) fails UnknownColumn { column: 3 }
+  expect tree.cross_tab([0], given: [(1, 3)]) fails UnknownValue { column: 1, value: 3 }
+  expect tree.cross_tab([0, 1], max_cells: 11) fails TooManyCells { max_cells: 11 }
+  expect tree.cross_tab([2, 2, 2], max_cells: 1 << 32) fails TooManyCells { .. }
+
+  found = tree.cross_tab([1, 0], max_cells: 12)
+  expect found.count([0]) fails WrongLength { expected: 2, found: 1 }
+  expect found.count([0, 2]) fails UnknownValue { column: 0, value: 2 }
+}

@@ -4,7 +4,7 @@
 import ./layout { Column }
 import ./record_list { RecordList }
 import ./records { RecordCount }
-import ./scan { Filter, count_matches }
+import ./scan { Axis, Filter, count_matches }
 import ./slot
 
 pub data Nodes { words: [u64], columns: [Column], list_size: Size }
@@ -23,6 +23,19 @@ inline fn Nodes.slots(self, branch: Node, position: Size) -> [u64] {
 
 inline fn Nodes.list(self, node: Node) -> RecordList { RecordList(@words[node.start..], node.size) }
 
+// Returns the child that has the branch's records that pass the filter. If that child was omitted,
+// it returns the branch itself, and passes `subtract` each child whose records don't belong.
+inline fn Nodes.follow(self, branch: Node, filter: Filter, subtract: fn(Node)) -> Node {
+  slots = @slots(branch, filter.position)
+  if slots[filter.category] != slot.omitted { return child(slots[filter.category]) }
+
+  for word in slots {
+    if slot.count_of(word) > 0 { subtract(child(word)) }
+  }
+
+  branch
+}
+
 // Counts the records under `top` that pass the filters, whose positions rise.
 pub fn Nodes.count(self, top: Node, filters: [Filter]) -> Int {
   var node = top, excluded = 0
@@ -31,18 +44,68 @@ pub fn Nodes.count(self, top: Node, filters: [Filter]) -> Int {
       return count_matches(@list(node), @columns, filters[..at + 1]) - excluded
     }
 
-    slots = @slots(node, filter.position)
-    if slots[filter.category] != slot.omitted {
-      node = child(slots[filter.category])
-      continue
-    }
-
-    // For the commonest category, go on without this filter, and subtract the other categories.
-    for word in slots {
-      other = child(word)
-      excluded += if at == 0 or other.size == 0 { other.size } else { @count(other, filters[..at]) }
-    }
+    node = @follow(node, filter, other => {
+      excluded += if at == 0 { other.size } else { @count(other, filters[..at]) }
+    })
   }
 
   node.size - excluded
+}
+
+// Adds `weight` to the cell of each record under `top` that passes the filters. The axes' positions
+// and strides rise, and no filter is on an axis's column.
+pub fn Nodes.tally(
+  self,
+  top: Node,
+  filters: [Filter],
+  axes: [Axis],
+  weight: Int,
+  edit cells: [Int],
+) {
+  axis = axes.last() else {
+    cells[0] += weight * @count(top, filters)
+    return
+  }
+
+  var node = top, left = filters.size
+  while node.size > @list_size and left > 0 and filters[left - 1].position > axis.position {
+    left -= 1
+    node = @follow(
+      node,
+      filters[left],
+      other => @tally(other, filters[..left], axes, -weight, edit cells),
+    )
+  }
+
+  if node.size <= @list_size {
+    scan.tally(@list(node), @columns, filters[..left], axes, weight, edit cells)
+  } else {
+    @tally_rows(node, filters[..left], axes, weight, edit cells)
+  }
+}
+
+// Tallies a branch by the last axis, each of whose categories has a row of cells.
+fn Nodes.tally_rows(
+  self,
+  branch: Node,
+  filters: [Filter],
+  axes: [Axis],
+  weight: Int,
+  edit cells: [Int],
+) {
+  Axis { position, stride } = axes[axes.size - 1]
+  inner = axes[..axes.size - 1]
+  slots = @slots(branch, position)
+  commonest = stride * (slots.find(slot.omitted) else panic("a branch omits one category"))
+
+  // The commonest row gets all of the branch's records, and then loses what each other row gains.
+  @tally(branch, filters, inner, weight, edit cells[commonest..commonest + stride])
+  for category, word in slots {
+    if slot.count_of(word) == 0 { continue }
+
+    row = stride * category
+    for at in 0..stride { cells[commonest + at] += cells[row + at] }
+    @tally(child(word), filters, inner, weight, edit cells[row..row + stride])
+    for at in 0..stride { cells[commonest + at] -= cells[row + at] }
+  }
 }

@@ -15,9 +15,7 @@ pub data WrongLength { expected: Int, found: Int }
 pub data TooManyRecords {}
 
 pub WrongLength is Shown {
-  fn text(self) -> Text {
-    "a record has {@found} values, but there are {@expected} columns"
-  }
+  fn text(self) -> Text { "got {@found} values for {@expected} columns" }
 }
 
 pub TooManyRecords is Shown {

@@ -54,6 +54,7 @@ pub type Tree {
 pub fn Tree.new(source: Records, budget_bytes: Int, list_size: Size = default_list_size) -> Tree
     fails BudgetTooSmall {
   claim if succeeds { result.bytes() <= budget_bytes }
+  claim if fails BudgetTooSmall(refusal) { refusal.needed > budget_bytes }
 
   layout = Layout(source)
   packed = layout.pack(source)

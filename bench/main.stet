@@ -64,8 +64,7 @@ simd fn Plain.count(self, conditions: [Condition]) -> Int {
 // Takes its values from a random record, so common values are asked about most, and cost the most.
 fn Plain.question(self, edit rng: random.Rng, size: Int) -> List<Condition> {
   row = rng.below(@size())
-  var columns = List<Int>()
-  while columns.size < size { columns.push_unique(rng.below(@columns.size)) }
+  columns = rng.sample(List.filled_by(@columns.size, column => column), size)
   columns.map(column => (column, @value(row, column)))
 }
 

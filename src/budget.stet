@@ -27,12 +27,19 @@ pub fn tree_bytes(word_count: Int, column_count: Int) -> Int {
 // Returns the first of `list_sizes` whose tree fits in `budget` bytes.
 pub fn choose(all: RecordList, columns: [Column], preferred: Size, budget: Int) -> Choice {
   claim if succeeds { tree_bytes(result.word_count, columns.size) <= budget }
+  claim if fails BudgetTooSmall(refusal) { refusal.needed > budget }
 
   budget_words = max(budget, 0) / 8
 
   // One list of all the records is always possible, and is among the sizes that are tried.
-  var fewest_words = list_words(all.size, plane_count(columns))
-  for list_size in list_sizes(preferred, all.size) {
+  one_list = list_words(all.size, plane_count(columns))
+  var fewest_words = one_list
+  sizes = list_sizes(preferred, all.size)
+  for at, list_size in sizes {
+    invariant fewest_words >= 0
+    invariant tree_bytes(fewest_words, columns.size) > budget
+      or (fewest_words == one_list and not sizes[..at].has(all.size))
+
     // A tree is of no interest once it's over the budget and larger than another.
     word_count = measure(all, columns, list_size, max(budget_words, fewest_words)) else continue
     if tree_bytes(word_count, columns.size) <= budget { return Choice { list_size, word_count } }
@@ -44,6 +51,8 @@ pub fn choose(all: RecordList, columns: [Column], preferred: Size, budget: Int) 
 
 // The preferred size, then its doubles until one list holds every record, and then its halves.
 fn list_sizes(preferred: Size, record_count: RecordCount) -> List<Size> {
+  claim result.has(record_count)
+
   first = min(preferred, record_count)
   var sizes: List<Size> = [first], longer = first, shorter = first
   while longer < record_count {

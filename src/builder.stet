@@ -32,6 +32,8 @@ pub fn measure(all: RecordList, columns: [Column], list_size: Size, max_words: I
 
 // Returns the nodes and their padding. `word_count` is what `measure` returned.
 pub fn write(all: RecordList, columns: [Column], list_size: Size, word_count: Size) -> List<u64> {
+  claim result.size == word_count + padding
+
   if all.size <= list_size { return copy all.words[..word_count + padding] }
 
   words = List.filled(word_count + padding, u64(0))
@@ -65,6 +67,10 @@ fn Builder.set_slot(edit self, at: Int, word: u64) {
 // Adds a branch for the list's records that covers the first `column_count` columns, and then
 // everything under it.
 fn Builder.add_branch(edit self, list: RecordList, column_count: Size) fails OutOfRoom {
+  claim @words?.size == old @words?.size
+  claim terminates
+  decreases (column_count, 0)
+
   start = @allot(slot_count(@columns[..column_count]))
   for position in 0..column_count {
     column = @columns[position]
@@ -74,6 +80,8 @@ fn Builder.add_branch(edit self, list: RecordList, column_count: Size) fails Out
     commonest = counts.find_max_by(count => count) else panic("a column has a category")
     first_slot = start + column.first_slot
     @set_slot(first_slot + commonest, slot.omitted)
+
+    // allow(deep-input): a child has at most half of its parent's records.
     @add_children(Split { position, first_slot, counts, commonest }, list, column.field, 0)
   }
 }
@@ -89,6 +97,9 @@ fn Split.child_size(self, category: Int) -> RecordCount {
 // records, and `field` is the low bits of the column, which tell them apart.
 fn Builder.add_children(edit self, split: Split, list: RecordList, field: Field, first: Int)
     fails OutOfRoom {
+  claim @words?.size == old @words?.size
+  decreases (split.position, field.width + 2)
+
   rest = Field { ..field, width: max(field.width - digit_width, 0) }
   digit = Field { first_plane: rest.end(), width: field.width - rest.width }
   end = min(first + (1 << field.width), split.counts.size)
@@ -121,6 +132,9 @@ fn Builder.add_children(edit self, split: Split, list: RecordList, field: Field,
 }
 
 fn Builder.add_child(edit self, part: Part, column_count: Size) fails OutOfRoom {
+  claim @words?.size == old @words?.size
+  decreases (column_count, 1)
+
   if column_count == 0 { return }  // Its slot's count is all there is to know.
 
   if part.size > @list_size {

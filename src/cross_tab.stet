@@ -92,6 +92,8 @@ fn fill(nodes: Nodes, root: Node, filters: [Filter], take wanted: List<Axis>, ed
 }
 
 fn spread(counts: [Int], axes: [Axis], strides: [Int], edit cells: [Int]) {
+  claim terminates
+
   if axes.is_empty() {
     cells[0] = counts[0]
     return
@@ -100,6 +102,7 @@ fn spread(counts: [Int], axes: [Axis], strides: [Int], edit cells: [Int]) {
   outer = axes.size - 1
   var at = 0
   for part in counts.chunks(axes[outer].stride) {
+    // allow(deep-input): each axis at least doubles the cells, so there are at most 32.
     spread(part, axes[..outer], strides, edit cells[at..])
     at += strides[outer]
   }

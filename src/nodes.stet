@@ -1,6 +1,4 @@
 // Answers questions by walking the packed nodes, which slot.stet describes.
-//
-// A stored child never has more than half of its parent's records, so a walk is at most 32 deep.
 import ./layout { Column }
 import ./record_list { RecordList }
 import ./records { RecordCount }
@@ -38,6 +36,8 @@ inline fn Nodes.follow(self, branch: Node, filter: Filter, subtract: fn(Node)) -
 
 // Counts the records under `top` that pass the filters, whose positions rise.
 pub fn Nodes.count(self, top: Node, filters: [Filter]) -> Int {
+  claim terminates
+
   var node = top, excluded = 0
   for at, filter in reverse filters {
     if node.size <= @list_size {
@@ -45,6 +45,7 @@ pub fn Nodes.count(self, top: Node, filters: [Filter]) -> Int {
     }
 
     node = @follow(node, filter, other => {
+      // allow(deep-input): a child has at most half of its parent's records.
       excluded += if at == 0 { other.size } else { @count(other, filters[..at]) }
     })
   }
@@ -62,6 +63,9 @@ pub fn Nodes.tally(
   weight: Int,
   edit cells: [Int],
 ) {
+  claim terminates
+  decreases (axes.size, filters.size + 1)
+
   axis = axes.last() else {
     cells[0] += weight * @count(top, filters)
     return
@@ -73,6 +77,7 @@ pub fn Nodes.tally(
     node = @follow(
       node,
       filters[left],
+      // allow(deep-input): each call halves the records, or uses up one of at most 32 axes.
       other => @tally(other, filters[..left], axes, -weight, edit cells),
     )
   }
@@ -93,6 +98,8 @@ fn Nodes.tally_rows(
   weight: Int,
   edit cells: [Int],
 ) {
+  decreases (axes.size, 0)
+
   Axis { position, stride } = axes[axes.size - 1]
   inner = axes[..axes.size - 1]
   slots = @slots(branch, position)

@@ -52,6 +52,8 @@ type BlockTally { list: RecordList, block: Int, columns: [Column], weight: Int }
 
 // Splits the mask by each axis in turn, and counts the bits that are left for each cell.
 simd fn BlockTally.by_cell(self, mask: Block, axes: [Axis], edit cells: [Int]) {
+  claim terminates
+
   column = @columns[axes[0].position]
   for category in 0..column.category_count {
     part = @list.narrow(mask, @block, column.field, category)
@@ -59,6 +61,7 @@ simd fn BlockTally.by_cell(self, mask: Block, axes: [Axis], edit cells: [Int]) {
     if axes.size == 1 {
       cells[at] += @weight * count_ones(part)
     } else {
+      // allow(deep-input): each axis at least doubles the cells, and there are few of those.
       @by_cell(part, axes[1..], edit cells[at..])
     }
   }

@@ -11,3 +11,11 @@
 5. A budget that's too small is refused with the size needed: that size is accepted, and a byte less isn't.
 6. The tree stores no count and no subtree for a branch's commonest value.
 7. A record or a question with an unknown column or value is refused, and changes nothing.
+
+## Other rules
+- Repeating a condition changes nothing. Two values for one column match no record, so they count 0.
+- A column that's named twice in a cross-tabulation fills its diagonal. One that's also in `given` keeps all its cells, with 0 for the other values.
+- A count with no conditions is the number of records. A cross-tabulation of no columns has one cell.
+- There may be no records or no columns. A column may have no values, and is then always missing.
+- A budget of 0 or less is refused like any other that's too small.
+- A `value_counts` entry, `list_size` or `max_cells` outside its type's range is the caller's bug, and panics. Test a number from outside first, as with `ValueCount.of`.

@@ -1,6 +1,6 @@
 # Notes
 ## Open questions
-- **What does the memory budget cover?** SPEC.md doesn't say. Here it's all that the finished tree holds on the heap, its record lists included, so the caller can drop the records afterward. It doesn't cover the builder's working memory, or a cross-tabulation's.
+- **What does the memory budget cover?** SPEC.md doesn't say. Here it's all that the finished tree holds on the heap, its record lists included, so the caller can drop the records afterward. It doesn't cover the allocator's rounding, the builder's working memory, or a cross-tabulation's.
 - **Which size is "the size needed"?** Here it's the least budget that the same call accepts. The builder tries list sizes by doubling and halving, so a size between two of those might give a smaller tree.
 
 ## Rules that must always hold

@@ -43,7 +43,7 @@ demo/main.stet goes on to test which traits go together. Run it with `stet build
 Bad input fails with `UnknownColumn`, `UnknownValue`, `WrongLength`, `TooManyCells` or `TooManyRecords`. The format allows 2^32 - 1 records, as many values in a column, and 32 GiB for a tree that has branches.
 
 ## The budget
-The budget covers the finished tree, with its lists. If the tree wouldn't fit, the builder doubles `list_size` until one list holds every record, then tries halving it, and takes the first size that fits. If none does, `needed` is the least budget that the same call accepts. That tree is often just one list, which every question has to scan, so give it more if you can.
+The budget covers the finished tree, with its lists, but not the allocator's rounding of its three allocations. If the tree wouldn't fit, the builder doubles `list_size` until one list holds every record, then tries halving it, and takes the first size that fits. If none does, `needed` is the least budget that the same call accepts. That tree is often just one list, which every question has to scan, so give it more if you can.
 
 While it works, the builder also holds a few bit-packed copies of the records. Trying sizes can take most of its time, so pass an earlier tree's `list_size` when you rebuild from similar records.
 
@@ -61,7 +61,7 @@ To repeat a row, run `stet build bench/main.stet -o tmp/bench && tmp/bench coins
 
 ## What's proved
 These hold for calls that return or fail. The package isn't proved free of panics, and most indexes and sums are checked as it runs.
-- A tree's `bytes()` is never over its budget, and a refusal always asks for more than it was given. `bytes()` is worked out from the array's length and the number of columns, and leaves out the allocator's own overhead.
+- A tree's `bytes()` is never over its budget, and a refusal always asks for more than it was given. `bytes()` is worked out from the array's length and the number of columns.
 - A cross-tabulation's total is the sum of its cells. That the cells are right is only tested.
 - A missing value is given a category that no value shares. Keeping it apart from there on is only tested.
 - A record is accepted exactly when there's room, and it has a known or missing value for each column. A refusal changes nothing.
@@ -72,4 +72,5 @@ These hold for calls that return or fail. The package isn't proved free of panic
 - Every count, cell and total equals a direct count. That's tried on random records, list sizes and budgets, on every question about small tables, and on an optimized build with 200,000 records.
 - Each branch omits one commonest value for each column, and stores nothing under it.
 - The size that a refusal names is accepted, and a byte less isn't.
+- `bytes()` agrees with the runtime's own estimate of a tree's memory.
 - A question about an unknown column or value is refused.

@@ -1,3 +1,4 @@
+import bytes
 import random
 import ./src/samples { Sample }
 
@@ -185,4 +186,17 @@ test "a table that's too large, or has an unknown column or value, is refused" {
   found = tree.cross_tab([1, 0], max_cells: 12)
   expect found.count([0]) fails WrongLength { expected: 2, found: 1 }
   expect found.count([0, 2]) fails UnknownValue { column: 0, value: 2 }
+}
+
+fn zeros(count: Int) -> List<u8> { List.filled(count, u8(0)) }
+
+// This would catch a field that's added to the tree or its columns, and left out of `bytes`. The
+// runtime rounds each allocation up, so the tree is compared with three plain lists of its bytes.
+test "a tree's bytes are the memory that it holds" {
+  var rng = random.new(5)
+  source = Sample.random(edit rng, List.filled(100, ValueCount(2)), 200).records()
+  tree = Tree(source, no_limit, each(100, 200))
+  (columns, positions) = (100 * 40, 100 * 8)
+  stand_in = (zeros(columns), zeros(positions), zeros(tree.bytes() - columns - positions), 0, 0)
+  expect (try bytes.memory_size(tree)) == (try bytes.memory_size(stand_in))
 }

@@ -3,9 +3,10 @@
 // The root covers every column, and a node that's reached through the column at some position
 // covers those before it. So a column's slots and planes are at the same place in every node.
 // Columns with more categories come later, since fewer nodes then have to cover them.
+import ./band { PackedColumn, Plane }
 import ./categories { ValueCount }
 import ./record_list { Field, join_planes }
-import ./records { PackedColumn, Records, packed_columns }
+import ./records { Records, packed_columns }
 
 pub data Column {
   value_count: ValueCount,
@@ -68,10 +69,11 @@ pub fn plane_count(columns: [Column]) -> Int {
 
 // The words of a list of all the records, with its padding.
 pub fn Layout.pack(self, records: Records) -> List<u64> {
-  var planes = List<[u64]>()
+  packed = packed_columns(records)
+  var planes = List<Plane>()
   for number in @positions.sorted_indexes((a, b) => a < b) {
     width = @columns[@positions[number]].field.width
-    for plane in packed_columns(records)[number].planes[..width] { planes.push(plane) }
+    for plane in packed[number].planes[..width] { planes.push(plane) }
   }
 
   join_planes(planes, records.size)

@@ -3,17 +3,13 @@
 // A record is a row of bits, and plane p has bit p of every record. The planes lie one after
 // another. In a list of over 64 records each takes whole words. In a shorter one, each takes a
 // power of two of bits, so that several share a word and none crosses into the next.
+import ./band { Plane }
 import ./records { RecordCount }
-
-pub const lanes = 8
-const block_size = 64 * lanes
+import ./tile { Block, block_size, lanes }
 
 // Planes are read a block at a time, so this many words have to follow a list. What they hold
 // doesn't matter.
 pub const padding = lanes - 1
-
-// One bit for each of 512 consecutive records.
-pub type Block = [u64; lanes]
 
 // Neighboring planes that hold one number for each record, lowest bit first.
 pub data Field { first_plane: Size, width: Size }
@@ -43,11 +39,13 @@ pub fn blank_list(size: RecordCount, plane_count: Int) -> List<u64> {
 }
 
 // Joins separate planes, whose bits past `size` are zero, into a list.
-pub fn join_planes(planes: [[u64]], size: RecordCount) -> List<u64> {
+pub fn join_planes(planes: [Plane], size: RecordCount) -> List<u64> {
   var words = blank_list(size, planes.size)
   for number, plane in planes {
     start = number * plane_bits(size)
-    for at, word in plane { put_bits(edit words, start + 64 * at, word) }
+    for at in 0..size.ceil_div(64) {
+      put_bits(edit words, start + 64 * at, plane.load(at / lanes)[at % lanes])
+    }
   }
 
   words

@@ -1,15 +1,14 @@
 import random
+import ./records { Records, packed_columns }
 
 // Each record is a byte, so it has eight planes.
 fn packed(records: [u8]) -> List<u64> {
-  var planes = List.filled(8, List.filled(records.size.ceil_div(64), u64(0)))
-  for row, record in records {
-    for bit in 0..8 {
-      planes[bit][row / 64] |= u64((record >> bit) & 1) << (row % 64)
-    }
+  var source = Records.new([255])
+  for record in records {
+    source.add([if record == 255 { none } else { Int(record) }])
   }
 
-  var words = join_planes(planes.map(plane => plane[..]), records.size)
+  var words = join_planes(packed_columns(source)[0].planes, records.size)
   words.last_items(padding).fill(u64.max_value())  // In a tree, the next node lies here.
   words
 }

@@ -1,7 +1,8 @@
 // Counts and tallies the records of one list.
 import ./categories { Category }
 import ./layout { Column }
-import ./record_list { Block, RecordList, count_ones, lanes }
+import ./record_list { RecordList, count_ones }
+import ./tile { Block, lanes }
 
 // Asks that the column at `position` has this category, which is one that the tree stores.
 pub data Filter { position: Size, category: Category }

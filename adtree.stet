@@ -11,9 +11,10 @@ import ./src/builder
 import ./src/categories
 import ./src/conditions as questions { to_filters }
 import ./src/cross_tab { tabulate }
+import ./src/group { Selection }
 import ./src/layout as layouts { Layout }
 import ./src/nodes { Node, Nodes }
-import ./src/record_list { RecordList, padding }
+import ./src/record_list { padding }
 import ./src/records
 import ./src/scan { Filter }
 
@@ -57,8 +58,8 @@ pub fn Tree.new(source: Records, budget_bytes: Int, list_size: Size = default_li
   claim if fails BudgetTooSmall(refusal) { refusal.needed > budget_bytes }
 
   layout = Layout(source)
-  packed = layout.pack(source)
-  all = RecordList(packed, source.size)
+  selection = Selection.of_planes(layout.planes(source), source.size)
+  all = selection.group()
   choice = choose(all, layout.columns, list_size, budget_bytes)
   words = builder.write(all, layout.columns, choice.list_size, choice.word_count)
   Tree { layout, words, record_count: source.size, list_size: choice.list_size }

@@ -4,7 +4,7 @@
 // Every 512 of those words are then turned into bit planes together.
 import hint
 import ./categories { ValueCount }
-import ./tile { Block, Tile, blank_block, blank_tile, block_size, lanes, transpose }
+import ./tile { Block, Tile, blank_block, blank_tile, block_size, is_blank, lanes, transpose }
 
 type Width = Int where 1 <= it <= 32
 
@@ -108,12 +108,6 @@ inline fn Band.pending_planes(self) -> Tile {
 
   transpose(edit tile, @planes.size)
   tile
-}
-
-inline fn is_blank(block: Block) -> Bool {
-  var ones: u64 = 0
-  for k in 0..lanes { ones |= block[k] }
-  ones == 0
 }
 
 // The band's columns, given how many records have been added.

@@ -4,8 +4,9 @@
 // dozen counts, and far more room as one list. So the sizes can't be searched by halving a range,
 // and each is measured in turn.
 import ./builder { measure }
+import ./group { Group }
 import ./layout { Column, plane_count, words_per_column }
-import ./record_list { RecordList, list_words, padding }
+import ./record_list { list_words, padding }
 import ./records { RecordCount }
 
 // Both numbers are bytes. The same call would succeed with a budget of `needed`, and with no less.
@@ -25,20 +26,20 @@ pub fn tree_bytes(word_count: Int, column_count: Int) -> Int {
 }
 
 // Returns the first of `list_sizes` whose tree fits in `budget` bytes.
-pub fn choose(all: RecordList, columns: [Column], preferred: Size, budget: Int) -> Choice {
+pub fn choose(all: Group, columns: [Column], preferred: Size, budget: Int) -> Choice {
   claim if succeeds { tree_bytes(result.word_count, columns.size) <= budget }
   claim if fails BudgetTooSmall(refusal) { refusal.needed > budget }
 
   budget_words = max(budget, 0) / 8
 
   // One list of all the records is always possible, and is among the sizes that are tried.
-  one_list = list_words(all.size, plane_count(columns))
+  one_list = list_words(all.list.size, plane_count(columns))
   var fewest_words = one_list
-  sizes = list_sizes(preferred, all.size)
+  sizes = list_sizes(preferred, all.list.size)
   for at, list_size in sizes {
     invariant fewest_words >= 0
     invariant tree_bytes(fewest_words, columns.size) > budget
-      or (fewest_words == one_list and not sizes[..at].has(all.size))
+      or (fewest_words == one_list and not sizes[..at].has(all.list.size))
 
     // A tree is of no interest once it's over the budget and larger than another.
     word_count = measure(all, columns, list_size, max(budget_words, fewest_words)) else continue

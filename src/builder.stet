@@ -1,6 +1,7 @@
 // Measures and writes the nodes of a tree, for a given list size.
+import ./group { Group, Part }
 import ./layout { Column, plane_count, slot_count }
-import ./record_list { Field, RecordList, blank_list, list_words, padding }
+import ./record_list { Field, list_words, padding }
 import ./records { RecordCount }
 import ./scan { Axis, tally }
 import ./slot
@@ -11,11 +12,11 @@ const digit_width = 3
 
 // Returns the words that the nodes would take, or none as soon as that's known to be over
 // `max_words` or more than slots can address.
-pub fn measure(all: RecordList, columns: [Column], list_size: Size, max_words: Int) -> Size? {
+pub fn measure(all: Group, columns: [Column], list_size: Size, max_words: Int) -> Size? {
   require max_words >= 0
 
-  if all.size <= list_size {
-    words = list_words(all.size, plane_count(columns))
+  if all.list.size <= list_size {
+    words = list_words(all.list.size, plane_count(columns))
     return if words <= max_words { words } else { none }
   }
 
@@ -31,10 +32,10 @@ pub fn measure(all: RecordList, columns: [Column], list_size: Size, max_words: I
 }
 
 // Returns the nodes and their padding. `word_count` is what `measure` returned.
-pub fn write(all: RecordList, columns: [Column], list_size: Size, word_count: Size) -> List<u64> {
+pub fn write(all: Group, columns: [Column], list_size: Size, word_count: Size) -> List<u64> {
   claim result.size == word_count + padding
 
-  if all.size <= list_size { return copy all.words[..word_count + padding] }
+  if all.list.size <= list_size { return copy all.list.words[..word_count + padding] }
 
   words = List.filled(word_count + padding, u64(0))
   var builder = Builder { columns, list_size, max_words: word_count, words }
@@ -64,9 +65,9 @@ fn Builder.set_slot(edit self, at: Int, word: u64) {
   if edit @words is some(words) { words[at] = word }
 }
 
-// Adds a branch for the list's records that covers the first `column_count` columns, and then
+// Adds a branch for the group's records that covers the first `column_count` columns, and then
 // everything under it.
-fn Builder.add_branch(edit self, list: RecordList, column_count: Size) fails OutOfRoom {
+fn Builder.add_branch(edit self, group: Group, column_count: Size) fails OutOfRoom {
   claim @words?.size == old @words?.size
   claim terminates
   decreases (column_count, 0)
@@ -75,14 +76,14 @@ fn Builder.add_branch(edit self, list: RecordList, column_count: Size) fails Out
   for position in 0..column_count {
     column = @columns[position]
     var counts = List.filled(column.category_count, 0)
-    tally(list, @columns, [], [Axis { position, stride: 1 }], 1, edit counts)
+    tally(group.list, @columns, [], [Axis { position, stride: 1 }], 1, edit counts)
 
     commonest = counts.find_max_by(count => count) else panic("a column has a category")
     first_slot = start + column.first_slot
     @set_slot(first_slot + commonest, slot.omitted)
 
     // allow(deep-input): a child has at most half of its parent's records.
-    @add_children(Split { position, first_slot, counts, commonest }, list, column.field, 0)
+    @add_children(Split { position, first_slot, counts, commonest }, group, column.field, 0)
   }
 }
 
@@ -93,9 +94,9 @@ fn Split.child_size(self, category: Int) -> RecordCount {
   if category == @commonest { 0 } else { @counts[category] }
 }
 
-// Adds the children for a run of categories that begins at `first`. The list has all of their
+// Adds the children for a run of categories that begins at `first`. The group has all of their
 // records, and `field` is the low bits of the column, which tell them apart.
-fn Builder.add_children(edit self, split: Split, list: RecordList, field: Field, first: Int)
+fn Builder.add_children(edit self, split: Split, group: Group, field: Field, first: Int)
     fails OutOfRoom {
   claim @words?.size == old @words?.size
   decreases (split.position, field.width + 2)
@@ -110,8 +111,8 @@ fn Builder.add_children(edit self, split: Split, list: RecordList, field: Field,
     if largest == 0 { continue }
 
     part = Part {
-      list,
-      digit,
+      group,
+      field: digit,
       number: (from - first) >> rest.width,
       size: split.counts[from..to].sum(),
     }
@@ -125,8 +126,8 @@ fn Builder.add_children(edit self, split: Split, list: RecordList, field: Field,
         _ = @allot(list_words(split.child_size(category), field.first_plane))
       }
     } else {
-      words = part.copy_out()
-      @add_children(split, RecordList(words, part.size), rest, from)
+      selection = part.select()
+      @add_children(split, selection.group(), rest, from)
     }
   }
 }
@@ -138,21 +139,10 @@ fn Builder.add_child(edit self, part: Part, column_count: Size) fails OutOfRoom 
   if column_count == 0 { return }  // Its slot's count is all there is to know.
 
   if part.size > @list_size {
-    words = part.copy_out()
-    return @add_branch(RecordList(words, part.size), column_count)
+    selection = part.select()
+    return @add_branch(selection.group(), column_count)
   }
 
-  start = @allot(list_words(part.size, part.digit.first_plane))
+  start = @allot(list_words(part.size, part.field.first_plane))
   if edit @words is some(words) { part.copy_to(edit words[start..]) }
-}
-
-// The `size` records of a list whose digit holds `number`.
-type Part { list: RecordList, digit: Field, number: Int, size: RecordCount }
-
-fn Part.copy_to(self, edit out: [u64]) { @list.select(@digit, @number, @size, edit out) }
-
-fn Part.copy_out(self) -> List<u64> {
-  var words = blank_list(@size, @digit.first_plane)
-  @copy_to(edit words)
-  words
 }

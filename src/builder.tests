@@ -1,4 +1,5 @@
 import random
+import ./group { Selection }
 import ./layout { Layout }
 import ./records { Records }
 import ./samples { Sample }
@@ -33,8 +34,8 @@ test "every branch omits its commonest categories, and the tree holds nothing el
   list_size = [0, 3, 40, 600][rng.below(4)]
   records = sample.records()
   layout = Layout(records)
-  packed = layout.pack(records)
-  all = RecordList(packed, records.size)
+  selection = Selection.of_planes(layout.planes(records), records.size)
+  all = selection.group()
 
   word_count = try measure(all, layout.columns, list_size, 1 << 40)
   expect measure(all, layout.columns, list_size, word_count) == word_count
@@ -53,8 +54,8 @@ test "every branch omits its commonest categories, and the tree holds nothing el
 test "a branch is written before its children" {
   records = Sample { value_counts: [2, 3], rows: [[0, 2], [0, 2], [1, 0]] }.records()
   layout = Layout(records)
-  packed = layout.pack(records)
-  words = write(RecordList(packed, 3), layout.columns, 1, 6)
+  selection = Selection.of_planes(layout.planes(records), records.size)
+  words = write(selection.group(), layout.columns, 1, 6)
   expect words[..2] == [slot.omitted, slot.pack(1, 5)]
   expect words[2..5] == [slot.pack(1, 5), 0, slot.omitted]
   expect words[5] == 1  // The last record's first column, as a list.
@@ -65,7 +66,7 @@ test "a rare category can share its high bits with the commonest" {
   for _ in 0..100 { records.add([0, 9]) }
   records.add([1, 10])
   layout = Layout(records)
-  packed = layout.pack(records)
-  words = write(RecordList(packed, records.size), layout.columns, 1, 19)
+  selection = Selection.of_planes(layout.planes(records), records.size)
+  words = write(selection.group(), layout.columns, 1, 19)
   expect words[2 + 9] == slot.omitted and words[2 + 10] == slot.pack(1, 18) and words[18] == 1
 }

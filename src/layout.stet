@@ -5,7 +5,7 @@
 // Columns with more categories come later, since fewer nodes then have to cover them.
 import ./band { PackedColumn, Plane }
 import ./categories { ValueCount }
-import ./record_list { Field, join_planes }
+import ./record_list { Field }
 import ./records { Records, packed_columns }
 
 pub data Column {
@@ -67,14 +67,13 @@ pub fn plane_count(columns: [Column]) -> Int {
   last.field.end()
 }
 
-// The words of a list of all the records, with its padding.
-pub fn Layout.pack(self, records: Records) -> List<u64> {
+// The planes of all the records, in the tree's order.
+pub fn Layout.planes(self, records: Records) -> List<Plane> {
   packed = packed_columns(records)
   var planes = List<Plane>()
   for number in @positions.sorted_indexes((a, b) => a < b) {
-    width = @columns[@positions[number]].field.width
-    for plane in packed[number].planes[..width] { planes.push(plane) }
+    planes.extend(packed[number].planes[..@columns[@positions[number]].field.width])
   }
 
-  join_planes(planes, records.size)
+  planes
 }

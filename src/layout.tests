@@ -1,3 +1,5 @@
+import ./record_list { join_planes }
+
 test "columns are ordered by their categories, and only pay for missing values that occur" {
   var records = Records.new([4, 2, 2, 0])
   records.add([3, none, 1, none])
@@ -6,5 +8,5 @@ test "columns are ordered by their categories, and only pay for missing values t
   expect layout.columns.map(column => column.category_count) == [1, 2, 3, 4]
   expect layout.columns.map(column => column.field.width) == [0, 1, 2, 2]
   expect slot_count(layout.columns) == 10 and plane_count(layout.columns) == 5
-  expect layout.pack(records)[0] == 0b11_10_1
+  expect join_planes(layout.planes(records), 1)[0] == 0b11_10_1
 }

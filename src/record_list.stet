@@ -38,13 +38,12 @@ pub fn blank_list(size: RecordCount, plane_count: Int) -> List<u64> {
   List.filled(list_words(size, plane_count) + padding, u64(0))
 }
 
-// Joins separate planes, whose bits past `size` are zero, into a list.
-pub fn join_planes(planes: [Plane], size: RecordCount) -> List<u64> {
+// Joins separate planes into a list.
+pub simd fn join_planes(planes: [Plane], size: RecordCount) -> List<u64> {
   var words = blank_list(size, planes.size)
   for number, plane in planes {
-    start = number * plane_bits(size)
-    for at in 0..size.ceil_div(64) {
-      put_bits(edit words, start + 64 * at, plane.load(at / lanes)[at % lanes])
+    for block in 0..size.ceil_div(block_size) {
+      put_block(edit words, size, number, block, [plane.load(block)])
     }
   }
 
@@ -102,76 +101,35 @@ pub inline fn count_ones(mask: Block) -> Int {
   total
 }
 
-// Copies the `size` records whose field holds `number` into `out`, as a list of just the planes
-// below the field. `out` has to be zeroed, and have room for the padding.
-pub simd fn RecordList.select(self, field: Field, number: Int, size: RecordCount, edit out: [u64]) {
-  out_plane_bits = plane_bits(size)
-  var copied = 0, starts = [0; lanes]
-  for block in 0..@block_count() {
-    mask = @narrow(@everyone(block), block, field, number)
-    for k in 0..lanes {
-      starts[k] = copied
-      copied += mask[k].count_ones()
+// Writes one block of each of some neighboring planes, in a list of `size` records. The blocks'
+// bits past the list's end have to be zero.
+pub inline fn put_block(
+  edit words: [u64],
+  size: RecordCount,
+  first_plane: Int,
+  block: Int,
+  planes: [Block],
+) {
+  stride = plane_bits(size)
+  if size <= 64 {
+    for at, bits in planes {
+      start = (first_plane + at) * stride
+      words[start >> 6] |= bits[0] <<% (start & 63)
     }
 
-    if copied == starts[0] { continue }
-    moves = plan_moves(mask)
-    for plane in 0..field.first_plane {
-      bits = compress(@load(plane, block), mask, moves)
-      for k in 0..lanes {
-        put_bits(edit out, plane * out_plane_bits + starts[k], bits[k])
-      }
-    }
+    return
   }
 
-  if copied != size { panic("a selection's size differs from its tally") }
-}
-
-inline fn put_bits(edit words: [u64], start: Int, bits: u64) {
-  shift = start & 63
-  words[start >> 6] |= bits <<% shift
-  words[(start >> 6) + 1] |= (bits >> 1) >> (63 - shift)
-}
-
-// These two functions pack the bits under a mask into the low end of each word, by the method of
-// Hacker's Delight, section 7-4. A bit has to move down by the number of gaps below it, and does so
-// in six rounds, one for each binary digit of that number. The plan says which bits move in each
-// round, and serves for every plane.
-inline fn plan_moves(mask: Block) -> [Block; 6] {
-  var moves = [[u64(0); lanes]; 6], kept = mask, gaps = mask
-  for k in 0..lanes { gaps[k] = ~mask[k] <<% 1 }
-  for round in 0..6 {
-    for k in 0..lanes {
-      odd = running_parity(gaps[k])
-      moves[round][k] = odd & kept[k]
-      kept[k] = (kept[k] ^ moves[round][k]) | (moves[round][k] >> (1 << round))
-      gaps[k] &= ~odd
+  word_count = min((stride >> 6) - block * lanes, lanes)
+  var at = first_plane * (stride >> 6) + block * lanes
+  for bits in planes {
+    if word_count == lanes {
+      edit out = words[at..at + lanes]
+      for k in 0..lanes { out[k] = bits[k] }
+    } else {
+      for k in 0..word_count { words[at + k] = bits[k] }
     }
+
+    at += stride >> 6
   }
-
-  moves
-}
-
-inline fn compress(bits: Block, mask: Block, moves: [Block; 6]) -> Block {
-  var kept = bits
-  for k in 0..lanes { kept[k] &= mask[k] }
-  for round in 0..6 {
-    for k in 0..lanes {
-      moving = kept[k] & moves[round][k]
-      kept[k] = (kept[k] ^ moving) | (moving >> (1 << round))
-    }
-  }
-
-  kept
-}
-
-// Each bit of the result says whether an odd number of `word`'s bits are set, up to that one.
-inline fn running_parity(word: u64) -> u64 {
-  var parity = word
-  parity ^= parity <<% 1
-  parity ^= parity <<% 2
-  parity ^= parity <<% 4
-  parity ^= parity <<% 8
-  parity ^= parity <<% 16
-  parity ^ (parity <<% 32)
 }

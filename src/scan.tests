@@ -1,5 +1,6 @@
 import random
 import ./layout { Layout }
+import ./record_list { join_planes }
 import ./samples { Sample }
 
 fn value_of(category: Int, column: Column) -> Int? {
@@ -12,7 +13,7 @@ test "a list's counts and tallies are direct counts" {
   sample = Sample.random(edit rng, [each(5, 40), 2, 3], each(0, 1, 20, 64, 65, 700))
   records = sample.records()
   Layout { columns, positions } = Layout(records)
-  words = Layout(records).pack(records)
+  words = join_planes(Layout(records).planes(records), records.size)
   list = RecordList(words, records.size)
 
   filters = [Filter { position: positions[1], category: 1 }]

@@ -13,6 +13,12 @@ pub type Tile = [Block; 64]
 pub const blank_block: Block = [0; lanes]
 pub const blank_tile: Tile = [blank_block; 64]
 
+pub inline fn is_blank(block: Block) -> Bool {
+  var ones: u64 = 0
+  for k in 0..lanes { ones |= block[k] }
+  ones == 0
+}
+
 // Turns rows into planes, or planes into rows. Only the first `count` blocks are finished.
 pub simd fn transpose(edit tile: Tile, count: Int) {
   require count <= 64

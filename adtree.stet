@@ -11,11 +11,11 @@ import ./src/builder
 import ./src/categories
 import ./src/conditions as questions { to_filters }
 import ./src/cross_tab { tabulate }
-import ./src/group { Selection }
 import ./src/layout as layouts { Layout }
 import ./src/nodes { Node, Nodes }
 import ./src/record_list { padding }
 import ./src/records
+import ./src/root { Root }
 import ./src/scan { Filter }
 
 pub type CellLimit = cross_tab.CellLimit
@@ -58,11 +58,11 @@ pub fn Tree.new(source: Records, budget_bytes: Int, list_size: Size = default_li
   claim if fails BudgetTooSmall(refusal) { refusal.needed > budget_bytes }
 
   layout = Layout(source)
-  selection = Selection.of_planes(layout.planes(source), source.size)
-  all = selection.group()
-  choice = choose(all, layout.columns, list_size, budget_bytes)
-  words = builder.write(all, layout.columns, choice.list_size, choice.word_count)
-  Tree { layout, words, record_count: source.size, list_size: choice.list_size }
+  root = Root(layout, source)
+  plan = choose(root, list_size, budget_bytes)
+  var words = List.filled(plan.word_count + padding, u64(0))
+  builder.write(root, plan, edit words[..plan.word_count])
+  Tree { layout, words, record_count: source.size, list_size: plan.list_size }
 }
 
 // The memory that the tree holds: its array, and its description of the columns.

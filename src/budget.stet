@@ -3,11 +3,11 @@
 // Longer lists don't always make a smaller tree. A million records of three columns need a few
 // dozen counts, and far more room as one list. So the sizes can't be searched by halving a range,
 // and each is measured in turn.
-import ./builder { measure }
-import ./group { Group }
-import ./layout { Column, plane_count, words_per_column }
+import ./builder { Plan, measure }
+import ./layout { plane_count, words_per_column }
 import ./record_list { list_words, padding }
 import ./records { RecordCount }
+import ./root { Root }
 
 // Both numbers are bytes. The same call would succeed with a budget of `needed`, and with no less.
 pub data BudgetTooSmall { budget: Int, needed: Int }
@@ -18,36 +18,34 @@ pub BudgetTooSmall is Shown {
   }
 }
 
-pub data Choice { list_size: Size, word_count: Size }
-
 // The bytes of a tree whose nodes take `word_count` words.
 pub fn tree_bytes(word_count: Int, column_count: Int) -> Int {
   8 * (word_count + padding + words_per_column * column_count)
 }
 
-// Returns the first of `list_sizes` whose tree fits in `budget` bytes.
-pub fn choose(all: Group, columns: [Column], preferred: Size, budget: Int) -> Choice {
-  claim if succeeds { tree_bytes(result.word_count, columns.size) <= budget }
+// Plans the first of `list_sizes` whose tree fits in `budget` bytes.
+pub fn choose(root: Root, preferred: Size, budget: Int) -> Plan {
+  claim if succeeds { tree_bytes(result.word_count, root.columns.size) <= budget }
   claim if fails BudgetTooSmall(refusal) { refusal.needed > budget }
 
   budget_words = max(budget, 0) / 8
 
   // One list of all the records is always possible, and is among the sizes that are tried.
-  one_list = list_words(all.list.size, plane_count(columns))
+  one_list = list_words(root.size, plane_count(root.columns))
   var fewest_words = one_list
-  sizes = list_sizes(preferred, all.list.size)
+  sizes = list_sizes(preferred, root.size)
   for at, list_size in sizes {
     invariant fewest_words >= 0
-    invariant tree_bytes(fewest_words, columns.size) > budget
-      or (fewest_words == one_list and not sizes[..at].has(all.list.size))
+    invariant tree_bytes(fewest_words, root.columns.size) > budget
+      or (fewest_words == one_list and not sizes[..at].has(root.size))
 
     // A tree is of no interest once it's over the budget and larger than another.
-    word_count = measure(all, columns, list_size, max(budget_words, fewest_words)) else continue
-    if tree_bytes(word_count, columns.size) <= budget { return Choice { list_size, word_count } }
-    fewest_words = min(fewest_words, word_count)
+    plan = measure(root, list_size, max(budget_words, fewest_words)) else continue
+    if tree_bytes(plan.word_count, root.columns.size) <= budget { return plan }
+    fewest_words = min(fewest_words, plan.word_count)
   }
 
-  fail BudgetTooSmall { budget, needed: tree_bytes(fewest_words, columns.size) }
+  fail BudgetTooSmall { budget, needed: tree_bytes(fewest_words, root.columns.size) }
 }
 
 // The preferred size, then its doubles until one list holds every record, and then its halves.

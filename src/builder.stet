@@ -1,55 +1,150 @@
 // Measures and writes the nodes of a tree, for a given list size.
+//
+// The root's children are independent, so they're divided into jobs that run on all cores.
+import parallel
 import ./group { Group, Part }
 import ./layout { Column, plane_count, slot_count }
-import ./record_list { Field, list_words, padding }
-import ./records { RecordCount }
-import ./scan { Axis, tally }
+import ./record_list { Field, list_words }
+import ./root { Root }
 import ./slot
 
 // Records are split by this many of a column's bits at a time. Otherwise a column with thousands of
 // categories would take thousands of passes.
 const digit_width = 3
 
-// Returns the words that the nodes would take, or none as soon as that's known to be over
-// `max_words` or more than slots can address.
-pub fn measure(all: Group, columns: [Column], list_size: Size, max_words: Int) -> Size? {
+// What `measure` found. A tree that's one list has no slots and no jobs.
+pub type Plan {
+  pub readonly list_size: Size,
+  pub readonly word_count: Size,
+  root_slots: List<u64>,
+  jobs: List<Job>,
+}
+
+// The root's children for a run of one column's categories, and everything under them. Its weight
+// is a rough guess at its size.
+type Job { position: Size, first: Size, end: Size, weight: Int, word_count: Size = 0 }
+
+// Returns none as soon as the nodes are known to take over `max_words`, or more than slots can
+// address.
+pub fn measure(root: Root, list_size: Size, max_words: Int) -> Plan? {
   require max_words >= 0
 
-  if all.list.size <= list_size {
-    words = list_words(all.list.size, plane_count(columns))
-    return if words <= max_words { words } else { none }
+  if root.size <= list_size {
+    word_count = list_words(root.size, plane_count(root.columns))
+    if word_count > max_words { return none }
+    return Plan { list_size, word_count, root_slots: [], jobs: [] }
   }
 
-  var builder = Builder {
-    columns,
-    list_size,
-    max_words: min(max_words, slot.max_start),
-    words: none,
+  limit = min(max_words, slot.max_start)
+  var used = slot_count(root.columns)
+  if used > limit { return none }
+
+  root_slots = root.slots()
+  var waiting = jobs_for(root.columns, root_slots), jobs = List<Job>()
+  while not waiting.is_empty() {
+    decreases waiting.size
+
+    // A job can't see what the others have used, so it's stopped at twice its share of the room.
+    // If the jobs that were stopped could still fit, they're tried again with what's left.
+    (room, total_weight) = (limit - used, waiting.sum(job => job.weight))
+    shares = waiting.map(job => min(share(2 * room, job.weight, total_weight), room))
+    sizes = parallel.filled_by(
+      waiting.size,
+      at => measure_job(root, root_slots, waiting[at], list_size, shares[at]),
+    )
+
+    var stopped = List<Job>(), stopped_words = 0
+    for at, job in waiting {
+      if sizes[at] is some(word_count) {
+        jobs.push(Job { ..job, word_count })
+        used += word_count
+      } else {
+        stopped.push(job)
+        stopped_words += shares[at] + 1
+      }
+    }
+
+    if used + stopped_words > limit { return none }
+    if stopped.size == waiting.size { panic("the shares add up to less than the room") }
+    waiting = stopped
   }
 
-  builder.add_branch(all, columns.size) catch OutOfRoom(_) { return none }
+  // The largest jobs go first, so that no core is left with one at the end.
+  jobs.sort_by(job => (-job.word_count, job.position, job.first))
+  Plan { list_size, word_count: used, root_slots, jobs }
+}
+
+fn share(amount: Int, weight: Int, total_weight: Int) -> Int {
+  Int(i128(amount) * weight / total_weight)
+}
+
+// Each value of a column's first digit is a job. The heaviest come first.
+fn jobs_for(columns: [Column], slots: [u64]) -> List<Job> {
+  var jobs = List<Job>()
+  for position, column in columns {
+    step = 1 << max(column.field.width - digit_width, 0)
+    for first in 0..column.category_count by step {
+      end = min(first + step, column.category_count)
+      record_count = slots[column.first_slot..][first..end].sum(word => slot.count_of(word))
+      weight = record_count * (column.field.first_plane + 1)
+      if record_count > 0 { jobs.push(Job { position, first, end, weight }) }
+    }
+  }
+
+  jobs.sort_by(job => -job.weight)
+  jobs
+}
+
+fn measure_job(
+  root: Root,
+  root_slots: [u64],
+  job: Job,
+  list_size: Size,
+  max_words: slot.Start,
+) -> Size? {
+  var builder = Builder { columns: root.columns, list_size, max_words, start: none }
+  var no_words = List<u64>()
+  _ = builder.add_job(root, root_slots, job, edit no_words) catch OutOfRoom(_) { return none }
   builder.used
 }
 
-// Returns the nodes and their padding. `word_count` is what `measure` returned.
-pub fn write(all: Group, columns: [Column], list_size: Size, word_count: Size) -> List<u64> {
-  claim result.size == word_count + padding
+// Writes the nodes that were measured. `words` has to be zeroed.
+pub fn write(root: Root, plan: Plan, edit words: [u64]) {
+  require words.size == plan.word_count
 
-  if all.list.size <= list_size { return copy all.list.words[..word_count + padding] }
+  if root.size <= plan.list_size { return root.copy_to(edit words) }
 
-  words = List.filled(word_count + padding, u64(0))
-  var builder = Builder { columns, list_size, max_words: word_count, words }
-  builder.add_branch(all, columns.size) catch OutOfRoom(_) { panic("a tree outgrew its measure") }
-  builder.words.take() else panic("a builder keeps its words")
+  jobs = plan.jobs
+  var bounds: List<Int> = [plan.root_slots.size]
+  for job in jobs { bounds.push(bounds[bounds.size - 1] + job.word_count) }
+
+  job_slots = parallel.map_parts(edit words, bounds, (at, edit part) => {
+    var builder = Builder {
+      columns: root.columns,
+      list_size: plan.list_size,
+      max_words: part.size,
+      start: bounds[at],
+    }
+
+    builder.add_job(root, plan.root_slots, jobs[at], edit part) catch OutOfRoom(_) {
+      panic("a tree outgrew its measure")
+    }
+  })
+
+  words[..plan.root_slots.size].copy_from(plan.root_slots)
+  for at, job in jobs {
+    words[root.columns[job.position].first_slot..][job.first..job.end].copy_from(job_slots[at])
+  }
 }
 
-// One walk does both jobs, so that they can't disagree. It has no words while it measures.
+// One walk both measures and writes, so that they can't disagree. `start` is where its words lie in
+// the tree, and is none while it measures.
 type Builder {
   columns: [Column],
   list_size: Size,
   max_words: slot.Start,
   used: slot.Start = 0,
-  words: List<u64>?,
+  start: slot.Start?,
 }
 
 type OutOfRoom {}
@@ -61,88 +156,114 @@ fn Builder.allot(edit self, count: Size) -> slot.Start {
   @used - count
 }
 
-fn Builder.set_slot(edit self, at: Int, word: u64) {
-  if edit @words is some(words) { words[at] = word }
+// Returns the slots of the job's children.
+fn Builder.add_job(
+  edit self,
+  root: Root,
+  root_slots: [u64],
+  job: Job,
+  edit words: [u64],
+) -> List<u64> fails OutOfRoom {
+  column = @columns[job.position]
+  var slots = copy root_slots[column.first_slot..][job.first..job.end]
+  planes = root.column_planes(job.position)
+  split = Split {
+    group: root.group(job.position, planes),
+    position: job.position,
+    field: column.field,
+    commonest_count: root.size
+      - root_slots[column.first_slot..][..column.category_count].sum(word => slot.count_of(word)),
+  }
+
+  @add_digit(split, job.first, edit slots, edit words)
+  slots
 }
 
 // Adds a branch for the group's records that covers the first `column_count` columns, and then
 // everything under it.
-fn Builder.add_branch(edit self, group: Group, column_count: Size) fails OutOfRoom {
-  claim @words?.size == old @words?.size
+fn Builder.add_branch(edit self, group: Group, column_count: Size, edit words: [u64])
+    fails OutOfRoom {
   claim terminates
   decreases (column_count, 0)
 
-  start = @allot(slot_count(@columns[..column_count]))
-  for position in 0..column_count {
-    column = @columns[position]
-    var counts = List.filled(column.category_count, 0)
-    tally(group.list, @columns, [], [Axis { position, stride: 1 }], 1, edit counts)
-
-    commonest = counts.find_max_by(count => count) else panic("a column has a category")
-    first_slot = start + column.first_slot
-    @set_slot(first_slot + commonest, slot.omitted)
+  covered = @columns[..column_count]
+  start = @allot(slot_count(covered))
+  var slots = List.filled(slot_count(covered), u64(0))
+  for position, column in covered {
+    edit own = slots[column.first_slot..][..column.category_count]
+    commonest_count = group.count_slots(column, edit own)
 
     // allow(deep-input): a child has at most half of its parent's records.
-    @add_children(Split { position, first_slot, counts, commonest }, group, column.field, 0)
+    @add_children(
+      Split { group, position, field: column.field, commonest_count },
+      edit own,
+      edit words,
+    )
   }
+
+  if @start is not none { words[start..][..slots.size].copy_from(slots) }
 }
 
-// How one column divides a branch's records.
-type Split { position: Size, first_slot: Int, counts: [Int], commonest: Int }
+// How the column at `position` divides a group. `field` is those of its low bits that still tell
+// the group's records apart.
+type Split { group: Group, position: Size, field: Field, commonest_count: Int }
 
-fn Split.child_size(self, category: Int) -> RecordCount {
-  if category == @commonest { 0 } else { @counts[category] }
+// The bits below the highest digit.
+fn Split.rest(self) -> Field {
+  Field { ..@field, width: max(@field.width - digit_width, 0) }
 }
 
-// Adds the children for a run of categories that begins at `first`. The group has all of their
-// records, and `field` is the low bits of the column, which tell them apart.
-fn Builder.add_children(edit self, split: Split, group: Group, field: Field, first: Int)
+// Adds a child for each slot that has a count, and notes there where the child starts.
+fn Builder.add_children(edit self, split: Split, edit slots: [u64], edit words: [u64])
     fails OutOfRoom {
-  claim @words?.size == old @words?.size
-  decreases (split.position, field.width + 2)
+  decreases (split.position, 2 * split.field.width + 3)
 
-  rest = Field { ..field, width: max(field.width - digit_width, 0) }
-  digit = Field { first_plane: rest.end(), width: field.width - rest.width }
-  end = min(first + (1 << field.width), split.counts.size)
-  for from in first..end by 1 << rest.width {
-    to = min(from + (1 << rest.width), end)
-    var largest = 0
-    for category in from..to { largest = max(largest, split.child_size(category)) }
-    if largest == 0 { continue }
-
-    part = Part {
-      group,
-      field: digit,
-      number: (from - first) >> rest.width,
-      size: split.counts[from..to].sum(),
-    }
-
-    if rest.width == 0 {
-      @set_slot(split.first_slot + from, slot.pack(part.size, @used))
-      @add_child(part, split.position)
-    } else if @words is none and largest <= @list_size {
-      // The size of a list follows from its count, so there's no need to find its records.
-      for category in from..to {
-        _ = @allot(list_words(split.child_size(category), field.first_plane))
-      }
-    } else {
-      selection = part.select()
-      @add_children(split, selection.group(), rest, from)
-    }
+  step = 1 << split.rest().width
+  for first in 0..slots.size by step {
+    @add_digit(split, first, edit slots[first..min(first + step, slots.size)], edit words)
   }
 }
 
-fn Builder.add_child(edit self, part: Part, column_count: Size) fails OutOfRoom {
-  claim @words?.size == old @words?.size
+// The same, for the categories from `first` on that share their highest digit.
+fn Builder.add_digit(edit self, split: Split, first: Int, edit slots: [u64], edit words: [u64])
+    fails OutOfRoom {
+  decreases (split.position, 2 * split.field.width + 2)
+
+  var size = 0, largest = 0
+  for word in slots {
+    size += if word == slot.omitted { split.commonest_count } else { slot.count_of(word) }
+    largest = max(largest, slot.count_of(word))
+  }
+
+  if largest == 0 { return }
+
+  rest = split.rest()
+  digit = Field { first_plane: rest.end(), width: split.field.width - rest.width }
+  part = Part { group: split.group, field: digit, number: first >> rest.width, size }
+  if rest.width == 0 {
+    if @start is some(start) { slots[0] = slot.pack(size, start + @used) }
+    @add_child(part, split.position, edit words)
+  } else if @start is none and largest <= @list_size {
+    // The size of a list follows from its count, so there's no need to find its records.
+    for word in slots {
+      _ = @allot(list_words(slot.count_of(word), rest.first_plane))
+    }
+  } else {
+    selection = part.select()
+    @add_children(Split { ..split, group: selection.group(), field: rest }, edit slots, edit words)
+  }
+}
+
+fn Builder.add_child(edit self, part: Part, column_count: Size, edit words: [u64]) fails OutOfRoom {
   decreases (column_count, 1)
 
   if column_count == 0 { return }  // Its slot's count is all there is to know.
 
   if part.size > @list_size {
     selection = part.select()
-    return @add_branch(selection.group(), column_count)
+    return @add_branch(selection.group(), column_count, edit words)
   }
 
   start = @allot(list_words(part.size, part.field.first_plane))
-  if edit @words is some(words) { part.copy_to(edit words[start..]) }
+  if @start is not none { part.copy_to(edit words[start..]) }
 }

@@ -1,10 +1,21 @@
 import random
-import ./group { Selection }
 import ./layout { Layout }
 import ./records { Records }
 import ./samples { Sample }
 
 type Built { columns: List<Column>, list_size: Size, words: List<u64> }
+
+fn written(root: Root, plan: Plan) -> List<u64> {
+  var words = List.filled(plan.word_count, u64(0))
+  write(root, plan, edit words)
+  words
+}
+
+fn nodes_of(records: Records, list_size: Size) -> List<u64> {
+  layout = Layout(records)
+  root = Root(layout, records)
+  written(root, measure(root, list_size, 1 << 40) else panic("there's room"))
+}
 
 // Checks the node for these rows, whose categories are in the tree's order, and everything under
 // it. Returns the words that they should take.
@@ -34,29 +45,25 @@ test "every branch omits its commonest categories, and the tree holds nothing el
   list_size = [0, 3, 40, 600][rng.below(4)]
   records = sample.records()
   layout = Layout(records)
-  selection = Selection.of_planes(layout.planes(records), records.size)
-  all = selection.group()
+  root = Root(layout, records)
 
-  word_count = try measure(all, layout.columns, list_size, 1 << 40)
-  expect measure(all, layout.columns, list_size, word_count) == word_count
-  if word_count > 0 {
-    expect measure(all, layout.columns, list_size, word_count - 1) is none
-  }
+  plan = try measure(root, list_size, 1 << 40)
+  word_count = plan.word_count
+  expect measure(root, list_size, word_count) == plan
+  if word_count > 0 { expect measure(root, list_size, word_count - 1) is none }
 
   order = layout.positions.sorted_indexes((a, b) => a < b)
   rows = sample.rows.map(row => order.map(column => row[column] else sample.value_counts[column]))
-  words = write(all, layout.columns, list_size, word_count)
-  expect words.size == word_count + padding
+  words = written(root, plan)
   expect Built { columns: layout.columns, list_size, words }.check(0, rows, order.size)
     == word_count
 }
 
 test "a branch is written before its children" {
   records = Sample { value_counts: [2, 3], rows: [[0, 2], [0, 2], [1, 0]] }.records()
-  layout = Layout(records)
-  selection = Selection.of_planes(layout.planes(records), records.size)
-  words = write(selection.group(), layout.columns, 1, 6)
-  expect words[..2] == [slot.omitted, slot.pack(1, 5)]
+  words = nodes_of(records, 1)
+  expect words.size == 6
+  expect words[..2] == [slot.omitted, slot.pack(1, 6)]
   expect words[2..5] == [slot.pack(1, 5), 0, slot.omitted]
   expect words[5] == 1  // The last record's first column, as a list.
 }
@@ -65,8 +72,7 @@ test "a rare category can share its high bits with the commonest" {
   var records = Records.new([2, 16])
   for _ in 0..100 { records.add([0, 9]) }
   records.add([1, 10])
-  layout = Layout(records)
-  selection = Selection.of_planes(layout.planes(records), records.size)
-  words = write(selection.group(), layout.columns, 1, 19)
+  words = nodes_of(records, 1)
+  expect words.size == 19
   expect words[2 + 9] == slot.omitted and words[2 + 10] == slot.pack(1, 18) and words[18] == 1
 }

@@ -4,8 +4,11 @@
 // So a group has its records as rows too. The planes say which rows to take, and those are then
 // turned into the child's planes.
 import ./band { Plane }
-import ./record_list { Field, RecordList, blank_list, join_planes, put_block }
+import ./layout { Column }
+import ./record_list { Field, RecordList, blank_list, put_block }
 import ./records { RecordCount }
+import ./scan { Axis, tally }
+import ./slot
 import ./tile { Tile, blank_tile, block_size, is_blank, lanes, transpose }
 
 // Each record's bits, in whole bytes. They're read a word at a time, so a word of padding follows.
@@ -69,12 +72,25 @@ inline fn put_strip(tile: Tile, strip: Int, row_size: Size, edit out: [u8]) {
 // `list` only has the planes from `first_plane` on, and `rows` has at least those below.
 pub data Group { list: RecordList, first_plane: Size, rows: read Rows }
 
+// Where a field's planes are in `list`.
+fn Group.locate(self, field: Field) -> Field {
+  Field { ..field, first_plane: field.first_plane - @first_plane }
+}
+
+// Puts each category's count in its slot, but omits the commonest, and returns that one's count.
+pub fn Group.count_slots(self, column: Column, edit slots: [u64]) -> Int {
+  var counts = List.filled(column.category_count, 0)
+  located = Column { ..column, field: @locate(column.field) }
+  tally(@list, [located], [], [Axis { position: 0, stride: 1 }], 1, edit counts)
+  for category, count in counts { slots[category] = slot.pack(count, 0) }
+
+  commonest = counts.find_max_by(count => count) else panic("a column has a category")
+  slots[commonest] = slot.omitted
+  counts[commonest]
+}
+
 // What a group borrows.
 pub type Selection { size: RecordCount, words: List<u64>, rows: Rows }
-
-pub fn Selection.of_planes(planes: [Plane], size: RecordCount) -> Selection {
-  Selection { size, words: join_planes(planes, size), rows: Rows.of_planes(planes, size) }
-}
 
 pub fn Selection.group(self) -> Group {
   Group { list: RecordList(@words, @size), first_plane: 0, rows: @rows }
@@ -97,8 +113,8 @@ pub fn Part.copy_to(self, edit out: [u64]) {
 }
 
 simd fn Part.copy_out(self, edit words: [u64], edit rows: [u8]) {
-  Group { list, first_plane, rows: source } = @group
-  field = Field { ..@field, first_plane: @field.first_plane - first_plane }
+  Group { list, rows: source, .. } = @group
+  field = @group.locate(@field)
   var tile = blank_tile, found = [u32(0); 2 * block_size + 8], waiting = 0, block_number = 0
   for block in 0..list.block_count() {
     mask = list.narrow(list.everyone(block), block, field, @number)

@@ -1,6 +1,6 @@
 import random
 import ./layout { Layout }
-import ./record_list { padding }
+import ./record_list { join_planes, padding }
 import ./records { Records }
 
 // Each record is some bytes, and each byte is a column of eight planes.
@@ -8,7 +8,14 @@ fn selection_of(records: [List<u8>], column_count: Size) -> Selection {
   var source = Records.new(List.filled(column_count, 256))
   for record in records { source.add(record.map(byte => some(Int(byte)))) }
 
-  var selection = Selection.of_planes(Layout(source).planes(source), records.size)
+  planes = Layout(source).planes(source)
+  size = records.size
+  var selection = Selection {
+    size,
+    words: join_planes(planes, size),
+    rows: Rows.of_planes(planes, size),
+  }
+
   selection.words.last_items(padding).fill(u64.max_value())  // In a tree, the next node lies here.
   selection
 }

@@ -39,15 +39,19 @@ pub fn blank_list(size: RecordCount, plane_count: Int) -> List<u64> {
 }
 
 // Joins separate planes into a list.
-pub simd fn join_planes(planes: [Plane], size: RecordCount) -> List<u64> {
+pub fn join_planes(planes: [Plane], size: RecordCount) -> List<u64> {
   var words = blank_list(size, planes.size)
+  put_planes(planes, size, edit words)
+  words
+}
+
+// The same, into zeroed words.
+pub simd fn put_planes(planes: [Plane], size: RecordCount, edit words: [u64]) {
   for number, plane in planes {
     for block in 0..size.ceil_div(block_size) {
       put_block(edit words, size, number, block, [plane.load(block)])
     }
   }
-
-  words
 }
 
 pub inline fn RecordList.block_count(self) -> Int { @size.ceil_div(block_size) }

@@ -101,6 +101,16 @@ test "counts are right for many columns, and for columns with many values" {
   }
 }
 
+test "counts are right for many columns that are seldom 1" {
+  var rng = random.new(1)
+  sample = Sample.of_baskets(edit rng, 70, 0.04, 1500)
+  tree = Tree(sample.records(), no_limit, each(4, 512))
+  for _ in 0..200 {
+    conditions = sample.any_conditions(edit rng, 6)
+    expect tree.count(conditions) == sample.count(conditions)
+  }
+}
+
 test "a missing value is its own category, even when it's the commonest" {
   rows: List<List<Int?>> = [[none, 0], [none, 1], [none, 1], [0, 1], [1, 0]]
   tree = Tree(Sample { value_counts: [2, 2], rows }.records(), no_limit, each(0, 512))

@@ -165,17 +165,14 @@ fn Builder.add_job(
   edit words: [u64],
 ) -> List<u64> fails OutOfRoom {
   column = @columns[job.position]
-  var slots = copy root_slots[column.first_slot..][job.first..job.end]
-  planes = root.column_planes(job.position)
-  split = Split {
-    group: root.group(job.position, planes),
-    position: job.position,
-    field: column.field,
-    commonest_count: root.size
-      - root_slots[column.first_slot..][..column.category_count].sum(word => slot.count_of(word)),
-  }
+  column_slots = root_slots[column.first_slot..][..column.category_count]
+  commonest_count = root.size - column_slots.sum(word => slot.count_of(word))
+  var slots = copy column_slots[job.first..job.end]
+  root.with_group(job.position, group => {
+    split = Split { group, position: job.position, field: column.field, commonest_count }
+    @add_digit(split, job.first, edit slots, edit words)
+  })
 
-  @add_digit(split, job.first, edit slots, edit words)
   slots
 }
 

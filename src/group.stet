@@ -1,76 +1,14 @@
 // The builder's copy of some records, from which it selects those of each child.
-//
-// Planes are quick to search, but taking a few records out of them means reading all of each one.
-// So a group has its records as rows too. The planes say which rows to take, and those are then
-// turned into the child's planes.
-import ./band { Plane }
 import ./layout { Column }
-import ./record_list { Field, RecordList, blank_list, put_block }
+import ./record_list { Field, RecordList, blank_list }
 import ./records { RecordCount }
+import ./rows { Rows, Wanted }
 import ./scan { Axis, tally }
 import ./slot
-import ./tile { Tile, blank_tile, block_size, is_blank, lanes, transpose }
+import ./squeeze { squeeze }
 
-// Each record's bits, in whole bytes. They're read a word at a time, so a word of padding follows.
-pub type Rows { bytes: List<u8>, row_size: Size }
-
-// The rows of this many blocks are made by one core.
-const blocks_per_job = 64
-
-fn Rows.blank(size: RecordCount, plane_count: Int) -> Rows {
-  row_size = plane_count.ceil_div(8)
-  Rows { bytes: List.filled(size * row_size + 8, u8(0)), row_size }
-}
-
-pub fn Rows.of_planes(planes: [Plane], size: RecordCount) -> Rows {
-  Rows { bytes, row_size } = take Rows.blank(size, planes.size)
-  var rows = bytes
-  if row_size > 0 {
-    block_bytes = block_size * row_size
-    rows[..size * row_size].parallel_chunks(blocks_per_job * block_bytes, (start, edit chunk) => {
-      for at in 0..chunk.size.ceil_div(block_bytes) {
-        write_rows(
-          planes,
-          start / block_bytes + at,
-          row_size,
-          edit chunk.chunk_up_to(at, block_bytes),
-        )
-      }
-    })
-  }
-
-  Rows { bytes: rows, row_size }
-}
-
-simd fn write_rows(planes: [Plane], block: Int, row_size: Size, edit out: [u8]) {
-  var tile = blank_tile
-  for strip in reverse 0..row_size.ceil_div(8) {
-    for at, plane in planes[64 * strip..].first_items(64) { tile[at] = plane.load(block) }
-    transpose(edit tile, 64)
-    put_strip(tile, strip, row_size, edit out)
-  }
-}
-
-// Writes one word of each of a block's rows. A row's last word may run on into the next row, so
-// the strips have to be written from last to first.
-inline fn put_strip(tile: Tile, strip: Int, row_size: Size, edit out: [u8]) {
-  var at = 8 * strip
-  for lane in 0..lanes {
-    for bit in 0..64 {
-      if at > out.size - 8 {
-        if at >= out.size { return }
-        out[at..].copy_from(tile[bit][lane].le_bytes()[..out.size - at])
-      } else {
-        out.store_le64(at, tile[bit][lane])
-      }
-
-      at += row_size
-    }
-  }
-}
-
-// `list` only has the planes from `first_plane` on, and `rows` has at least those below.
-pub data Group { list: RecordList, first_plane: Size, rows: read Rows }
+// If there are rows, `list` may leave out the planes before `first_plane`.
+pub data Group { list: RecordList, first_plane: Size, rows: read Rows? }
 
 // Where a field's planes are in `list`.
 fn Group.locate(self, field: Field) -> Field {
@@ -90,7 +28,7 @@ pub fn Group.count_slots(self, column: Column, edit slots: [u64]) -> Int {
 }
 
 // What a group borrows.
-pub type Selection { size: RecordCount, words: List<u64>, rows: Rows }
+pub type Selection { size: RecordCount, words: List<u64>, rows: Rows? }
 
 pub fn Selection.group(self) -> Group {
   Group { list: RecordList(@words, @size), first_plane: 0, rows: @rows }
@@ -101,93 +39,30 @@ pub fn Selection.group(self) -> Group {
 pub data Part { group: Group, field: Field, number: Int, size: RecordCount }
 
 pub fn Part.select(self) -> Selection {
-  var words = blank_list(@size, @field.first_plane), rows = Rows.blank(@size, @field.first_plane)
-  @copy_out(edit words, edit rows.bytes[..@size * rows.row_size])
-  Selection { size: @size, words, rows }
+  var words = blank_list(@size, @field.first_plane)
+  if @group.rows is some(source) {
+    rows = source.select(@wanted(), edit words)
+    return Selection { size: @size, words, rows }
+  }
+
+  @copy_to(edit words)
+  Selection { size: @size, words, rows: none }
 }
 
 // Writes the records as a list. `out` has to be zeroed.
 pub fn Part.copy_to(self, edit out: [u64]) {
-  var no_rows = List<u8>()
-  @copy_out(edit out, edit no_rows)
-}
-
-simd fn Part.copy_out(self, edit words: [u64], edit rows: [u8]) {
-  Group { list, rows: source, .. } = @group
-  field = @group.locate(@field)
-  var tile = blank_tile, found = [u32(0); 2 * block_size + 8], waiting = 0, block_number = 0
-  for block in 0..list.block_count() {
-    mask = list.narrow(list.everyone(block), block, field, @number)
-    if is_blank(mask) { continue }
-
-    for lane in 0..lanes {
-      waiting += note_ones(
-        mask[lane],
-        u32(block * block_size + 64 * lane),
-        edit found[waiting..][..68],
-      )
-    }
-
-    if waiting >= block_size {
-      @copy_block(source, found[..block_size], block_number, edit tile, edit words, edit rows)
-      waiting -= block_size
-      found.copy_items(block_size, 0, waiting)
-      block_number += 1
-    }
-  }
-
-  if block_number * block_size + waiting != @size {
-    panic("a selection's size differs from its tally")
-  }
-
-  if waiting > 0 {
-    @copy_block(source, found[..waiting], block_number, edit tile, edit words, edit rows)
+  match @group.rows {
+    some(rows) => rows.copy_to(@wanted(), edit out)
+    none => squeeze(@group.list, @field, @number, @size, edit out)
   }
 }
 
-// Writes `first` plus the position of each 1, and returns how many there are. They're written four
-// at a time, which saves most of the wrongly guessed branches, so a few meaningless ones follow.
-inline fn note_ones(word: u64, first: u32, edit out: [u32]) -> Int {
-  var left = word
-  for at in 0..64 by 4 {
-    for k in 0..4 {
-      out[at + k] = first +% u32(left.trailing_zeros())
-      left &= left -% 1
-    }
-
-    if left == 0 { break }
-  }
-
-  word.count_ones()
-}
-
-// Copies the source's rows with these numbers, as one block of the part.
-simd fn Part.copy_block(
-  self,
-  source: Rows,
-  numbers: [u32],
-  block: Int,
-  edit tile: Tile,
-  edit words: [u64],
-  edit rows: [u8],
-) {
-  plane_count = @field.first_plane
-  row_size = plane_count.ceil_div(8)
-  for strip in reverse 0..plane_count.ceil_div(64) {
-    if numbers.size < block_size { tile = blank_tile }
-    bytes = source.bytes[8 * strip..]
-    for lane, chunk in numbers.chunks(64) {
-      for bit, number in chunk {
-        tile[bit][lane] = bytes.load_le64(Int(number) * source.row_size)
-      }
-    }
-
-    if not rows.is_empty() {
-      put_strip(tile, strip, row_size, edit rows.chunk_up_to(block, block_size * row_size))
-    }
-
-    count = min(plane_count - 64 * strip, 64)
-    transpose(edit tile, count)
-    put_block(edit words, @size, 64 * strip, block, tile[..count])
+fn Part.wanted(self) -> Wanted {
+  Wanted {
+    list: @group.list,
+    field: @group.locate(@field),
+    number: @number,
+    size: @size,
+    plane_count: @field.first_plane,
   }
 }

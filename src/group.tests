@@ -2,45 +2,37 @@ import random
 import ./layout { Layout }
 import ./record_list { join_planes, padding }
 import ./records { Records }
+import ./tile { block_size }
 
 // Each record is some bytes, and each byte is a column of eight planes.
-fn selection_of(records: [List<u8>], column_count: Size) -> Selection {
+fn selection_of(records: [List<u8>], column_count: Size, has_rows: Bool) -> Selection {
   var source = Records.new(List.filled(column_count, 256))
   for record in records { source.add(record.map(byte => some(Int(byte)))) }
 
   planes = Layout(source).planes(source)
-  size = records.size
-  var selection = Selection {
-    size,
-    words: join_planes(planes, size),
-    rows: Rows.of_planes(planes, size),
-  }
-
-  selection.words.last_items(padding).fill(u64.max_value())  // In a tree, the next node lies here.
-  selection
+  var words = join_planes(planes, records.size)
+  words.last_items(padding).fill(u64.max_value())  // In a tree, the next node lies here.
+  rows: Rows? = if has_rows { Rows.of_planes(planes, records.size) } else { none }
+  Selection { size: records.size, words, rows }
 }
 
-fn bits_in_bytes(bytes: [u8], plane_count: Int) -> List<Bool> {
-  List.filled_by(plane_count, plane => ((bytes[plane / 8] >> (plane % 8)) & 1) == 1)
+fn first_bits(bytes: [u8], count: Int) -> List<Bool> {
+  List.filled_by(count, at => ((bytes[at / 8] >> (at % 8)) & 1) == 1)
 }
 
+// A selection may have its records in any order.
 fn expect_records(selection: Selection, expected: [List<u8>], plane_count: Int) {
-  Group { list, rows, .. } = selection.group()
-  expect list.size == expected.size
-  for row, record in expected {
-    wanted = bits_in_bytes(record, plane_count)
-    expect bits_in_bytes(rows.bytes[row * rows.row_size..], plane_count) == wanted
-    expect wanted == List.filled_by(plane_count, plane => {
-      ((list.load_word(plane, row / block_size, row % block_size / 64) >> (row % 64)) & 1) == 1
-    })
-  }
+  list = selection.group().list
+  found = List.filled_by(list.size, row => List.filled_by(plane_count, plane => {
+    ((list.load_word(plane, row / block_size, row % block_size / 64) >> (row % 64)) & 1) == 1
+  }))
+
+  expect found.sorted() == expected.map(record => first_bits(record, plane_count)).sorted()
 }
 
 // The field is the highest `width` bits of the last column.
 fn expect_selection(records: [List<u8>], column_count: Size, width: Size, number: Int) {
-  all = selection_of(records, column_count)
-  expect_records(all, records, 8 * column_count)
-
+  all = selection_of(records, column_count, has_rows: each(false, true))
   expected = records.filter(record => (Int(record[column_count - 1]) >> (8 - width)) == number)
   field = Field { first_plane: 8 * column_count - width, width }
   part = Part { group: all.group(), field, number, size: expected.size }
@@ -51,6 +43,12 @@ fn expect_selection(records: [List<u8>], column_count: Size, width: Size, number
   var words = List.filled(selected.words.size - padding, u64(0))
   part.copy_to(edit words)
   expect words + List.filled(padding, u64(0)) == selected.words
+
+  // Selecting again shows that a selection's rows are in the same order as its planes.
+  last = Field { first_plane: field.first_plane - 1, width: 1 }
+  with_last = expected.filter(record => first_bits(record, field.first_plane)[last.first_plane])
+  again = Part { group: selected.group(), field: last, number: 1, size: with_last.size }.select()
+  expect_records(again, with_last, last.first_plane)
 }
 
 test "selecting agrees with filtering" (bytes: List<u8>, width: u8, number: u8) {
@@ -73,6 +71,15 @@ test "selecting works for rows on both sides of a word's end" {
 
 test "rows are right where one core's share ends and the next begins" {
   var rng = random.new(3)
-  records = List.filled_by(blocks_per_job * block_size + 3, _ => rng.bytes(1))
-  expect_records(selection_of(records, 1), records, 8)
+  records = List.filled_by(64 * block_size + 3, _ => rng.bytes(1))
+  expect_selection(records, 1, 3, Int(records[records.size - 1][0] >> 5))
+}
+
+test "selecting works if the chosen records come in long runs, or far apart" {
+  gap = each(1, 2, 700)
+  records = List.filled_by(
+    6000,
+    row => [u8(row % 128 + 128 * Int(row % gap == 0 and row % 900 < 600))].list(),
+  )
+  expect_selection(records, 1, 1, 1)
 }

@@ -23,7 +23,8 @@ pub inline fn RecordList.new(words: [u64], size: RecordCount) -> RecordList {
   RecordList { words, size, plane_bits: plane_bits(size) }
 }
 
-fn plane_bits(size: RecordCount) -> Size {
+// How far apart the planes start.
+pub fn plane_bits(size: RecordCount) -> Size {
   if size > 64 { return size.round_up(64) }
   if size == 0 { 0 } else { 1 << u64(size - 1).bit_width() }
 }
@@ -79,6 +80,11 @@ pub inline fn RecordList.load(self, plane: Int, block: Int) -> Block {
   var bits = [u64(0); lanes]
   for k in 0..lanes { bits[k] = source[k] >> (start & 63) }
   bits
+}
+
+// Starts to bring a block into the cache. It may be past the list's end.
+pub inline fn RecordList.prefetch(self, plane: Int, block: Int) {
+  @words.prefetch(((plane * @plane_bits) >> 6) + block * lanes)
 }
 
 // One lane of what `load` returns.

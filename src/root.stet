@@ -1,41 +1,62 @@
 // All of the records, as the builder sees them.
-//
-// Their planes are borrowed, and only one column's are joined into a list at a time. Joining them
-// all would take as much memory again as the records do.
 import parallel
 import ./band { Plane }
-import ./group { Group, Rows }
+import ./group { Group }
 import ./layout { Column, Layout }
-import ./record_list { RecordList, join_planes, put_planes }
+import ./record_list { RecordList, count_ones, join_planes, put_planes }
 import ./records { RecordCount, Records }
+import ./rows { Rows }
+import ./tile { block_size }
 
 pub type Root {
   pub readonly columns: [Column],
   pub readonly size: RecordCount,
   planes: List<Plane>,
-  rows: Rows,
+  copied: Copied,
 }
+
+// With rows, a column's planes are only joined into a list while it's being split. Joining them all
+// would take as much memory again.
+type Copied = list(List<u64>) | rows(Rows)
 
 pub fn Root.new(layout: Layout, records: Records) -> Root {
   planes = layout.planes(records)
-  rows = Rows.of_planes(planes, records.size)
-  Root { columns: layout.columns, size: records.size, planes, rows }
+  copied: Copied = if suits_rows(planes, records.size) {
+    :rows(Rows.of_planes(planes, records.size))
+  } else {
+    :list(join_planes(planes, records.size))
+  }
+
+  Root { columns: layout.columns, size: records.size, planes, copied }
+}
+
+// Rows are quicker than squeezing if there are many planes, and a child has few of the records.
+simd fn suits_rows(planes: [Plane], size: RecordCount) -> Bool {
+  if planes.size <= 64 { return false }
+
+  var uncommon_bits = 0
+  for plane in planes {
+    var ones = 0
+    for block in 0..size.ceil_div(block_size) { ones += count_ones(plane.load(block)) }
+    uncommon_bits += min(ones, size - ones)
+  }
+
+  uncommon_bits / planes.size < size / 16
 }
 
 // Writes the records as one list. `words` has to be zeroed.
 pub fn Root.copy_to(self, edit words: [u64]) { put_planes(@planes, @size, edit words) }
 
-pub fn Root.column_planes(self, position: Size) -> List<u64> {
-  field = @columns[position].field
-  join_planes(@planes[field.first_plane..field.end()], @size)
-}
-
-// A group that can only be split by the column at `position`, given its `column_planes`.
-pub fn Root.group(self, position: Size, planes: [u64]) -> Group {
-  Group {
-    list: RecordList(planes, @size),
-    first_plane: @columns[position].field.first_plane,
-    rows: @rows,
+// Passes `use` a group of all the records, which it may split by the column at `position`.
+pub inline fn Root.with_group<T: Owned, E>(self, position: Size, use: fn(Group) -> T fails E) -> T
+    fails E {
+  match @copied {
+    :list(words) => use(Group { list: RecordList(words, @size), first_plane: 0, rows: none })
+    :rows(rows) => {
+      field = @columns[position].field
+      words = join_planes(@planes[field.first_plane..field.end()], @size)
+      use(Group { list: RecordList(words, @size), first_plane: field.first_plane, rows })
+    }
   }
 }
 
@@ -44,8 +65,7 @@ pub fn Root.slots(self) -> List<u64> {
   parallel
     .filled_by(@columns.size, position => {
       var slots = List.filled(@columns[position].category_count, u64(0))
-      planes = @column_planes(position)
-      _ = @group(position, planes).count_slots(@columns[position], edit slots)
+      _ = @with_group(position, group => group.count_slots(@columns[position], edit slots))
       slots
     })
     .flatten()

@@ -33,6 +33,17 @@ pub fn Sample.of_any_shape(edit rng: random.Rng) -> Sample {
   Sample.random(edit rng, value_counts, size)
 }
 
+// Yes-or-no columns, each of which is 1 with this chance.
+pub fn Sample.of_baskets(
+  edit rng: random.Rng,
+  column_count: Size,
+  chance: F64,
+  size: Size,
+) -> Sample {
+  rows = List.filled_by(size, _ => List.filled_by(column_count, _ => some(Int(rng.chance(chance)))))
+  Sample { value_counts: List.filled(column_count, 2), rows }
+}
+
 pub fn Sample.records(self) -> Records {
   var records = Records.new(@value_counts)
   for row in @rows { records.add(row) }

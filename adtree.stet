@@ -6,11 +6,14 @@
 
 pub module
 
-import ./src/budget { choose, tree_bytes }
+import ./src/budget { choose, cube_allowance, tree_bytes }
 import ./src/builder
 import ./src/categories
 import ./src/conditions as questions { to_filters }
 import ./src/cross_tab { tabulate }
+import ./src/cube { Cube, bytes_per_column }
+import ./src/cube_builder { CountedCube }
+import ./src/cube_shape { Shape }
 import ./src/layout as layouts { Layout }
 import ./src/nodes { Node, Nodes }
 import ./src/record_list { padding }
@@ -44,6 +47,8 @@ const few_conditions = 8
 // A tree holds all that it needs, so its Records can be dropped, and it never changes.
 pub type Tree {
   layout: Layout,
+  cube: Cube,
+  // The cube's entries, and then the nodes.
   words: List<u64>,
   pub readonly record_count: RecordCount,
   // The most records that a list may hold, as the builder chose it.
@@ -54,19 +59,26 @@ pub type Tree {
 // the builder tries longer lists and then shorter ones, and takes the first size that fits.
 pub fn Tree.new(source: Records, budget_bytes: Int, list_size: Size = default_list_size) -> Tree
     fails BudgetTooSmall {
-  claim if succeeds { result.bytes() <= budget_bytes }
+  tested claim if succeeds { result.bytes() <= budget_bytes }
   claim if fails BudgetTooSmall(refusal) { refusal.needed > budget_bytes }
 
   layout = Layout(source)
   root = Root(layout, source)
-  plan = choose(root, list_size, budget_bytes)
-  var words = List.filled(plan.word_count + padding, u64(0))
-  builder.write(root, plan, edit words[..plan.word_count])
-  Tree { layout, words, record_count: source.size, list_size: plan.list_size }
+  counted =
+    CountedCube(root, Shape(layout.columns, source.size, cube_allowance(root, budget_bytes)))
+  plan = choose(root, list_size, budget_bytes, counted.cube.bytes())
+
+  nodes_start = counted.cube.word_count
+  var words = List.filled(nodes_start + plan.word_count + padding, u64(0))
+  cube = counted.write(edit words[..nodes_start])
+  builder.write(root, plan, edit words[nodes_start..][..plan.word_count])
+  Tree { layout, cube, words, record_count: source.size, list_size: plan.list_size }
 }
 
-// The memory that the tree holds: its array, and its description of the columns.
-pub fn Tree.bytes(self) -> Int { tree_bytes(@words.size - padding, @layout.columns.size) }
+// The memory that the tree holds: its array, and its descriptions of the columns.
+pub fn Tree.bytes(self) -> Int {
+  tree_bytes(@words.size - padding, @layout.columns.size) + bytes_per_column * @cube.columns.size
+}
 
 // The number of records that meet every condition.
 pub fn Tree.count(self, conditions: [Condition]) -> Int fails UnknownColumn | UnknownValue {
@@ -84,6 +96,10 @@ inline fn Tree.count_using(self, conditions: [Condition], edit filters: [Filter]
   claim never allocates
 
   size = to_filters(conditions, @layout, edit filters) else return 0
+  if size > 0 and @cube.has(size, filters[size - 1].position) {
+    return @cube.count(@words, filters[..size])
+  }
+
   @nodes().count(@root(), filters[..size])
 }
 
@@ -98,7 +114,7 @@ pub fn Tree.cross_tab(
 }
 
 fn Tree.nodes(self) -> Nodes {
-  Nodes { words: @words, columns: @layout.columns, list_size: @list_size }
+  Nodes { words: @words[@cube.word_count..], columns: @layout.columns, list_size: @list_size }
 }
 
 fn Tree.root(self) -> Node { Node { start: 0, size: @record_count } }

@@ -69,6 +69,31 @@ test "every count equals a direct count, whatever the budget" (seed: u32) {
   }
 }
 
+test "counts are right with a cube, whatever the budget" (seed: u32) {
+  var rng = random.new(seed)
+  sample = Sample.with_cube(edit rng)
+  source = sample.records()
+  list_size = [40, 512, 2000][rng.below(3)]
+  budget_bytes = needed_bytes(source, 0, list_size) * [1, 2, 3, 1000][rng.below(4)]
+  tree = Tree(source, budget_bytes, list_size)
+  expect tree.bytes() <= budget_bytes
+  for _ in 0..30 {
+    conditions = sample.any_conditions(edit rng, 8)
+    expect tree.count(conditions) == sample.count(conditions)
+  }
+}
+
+test "the cube gives way to the lists when the budget is tight" {
+  var rng = random.new(3)
+  source = Sample.random(edit rng, List.filled(12, ValueCount(3)), 2000).records()
+  needed = needed_bytes(source, 0)
+  expect Tree(source, needed).cube.bytes() == 0
+  expect Tree(source, no_limit).cube.has(4, 11)
+  for budget_bytes in needed..needed + 4000 by 97 {
+    expect Tree(source, budget_bytes).bytes() <= budget_bytes
+  }
+}
+
 test "every question about a small table has the direct answer" {
   var rng = random.new(each(0..3))
   sample = Sample.random(edit rng, [2, 3, 1, 2], 90)
@@ -201,12 +226,14 @@ test "a table that's too large, or has an unknown column or value, is refused" {
 fn zeros(count: Int) -> List<u8> { List.filled(count, u8(0)) }
 
 // This would catch a field that's added to the tree or its columns, and left out of `bytes`. The
-// runtime rounds each allocation up, so the tree is compared with three plain lists of its bytes.
+// runtime rounds each allocation up, so the tree is compared with four plain lists of its bytes.
 test "a tree's bytes are the memory that it holds" {
   var rng = random.new(5)
-  source = Sample.random(edit rng, List.filled(100, ValueCount(2)), 200).records()
-  tree = Tree(source, no_limit, each(100, 200))
-  (columns, positions) = (100 * 40, 100 * 8)
-  stand_in = (zeros(columns), zeros(positions), zeros(tree.bytes() - columns - positions), 0, 0)
+  source = Sample.random(edit rng, List.filled(100, ValueCount(2)), each(200, 1200)).records()
+  tree = Tree(source, no_limit, source.size / each(1, 2))
+  (columns, positions, ranks) = (100 * 40, 100 * 8, if source.size == 200 { 0 } else { 100 * 20 })
+  array = tree.bytes() - columns - positions - ranks
+  numbers = (tree.cube.levels, 0, 0, 0)
+  stand_in = (zeros(columns), zeros(positions), zeros(ranks), zeros(array), numbers)
   expect (try bytes.memory_size(tree)) == (try bytes.memory_size(stand_in))
 }

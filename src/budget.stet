@@ -23,12 +23,22 @@ pub fn tree_bytes(word_count: Int, column_count: Int) -> Int {
   8 * (word_count + padding + words_per_column * column_count)
 }
 
-// Plans the first of `list_sizes` whose tree fits in `budget` bytes.
-pub fn choose(root: Root, preferred: Size, budget: Int) -> Plan {
-  claim if succeeds { tree_bytes(result.word_count, root.columns.size) <= budget }
+// The cube may have half of what's left once one list has every record. So it never causes a
+// refusal.
+pub fn cube_allowance(root: Root, budget: Int) -> Int {
+  one_list = tree_bytes(list_words(root.size, plane_count(root.columns)), root.columns.size)
+  if budget > one_list { (budget - one_list) / 2 } else { 0 }
+}
+
+// Plans the first of `list_sizes` whose tree fits in `budget` bytes, along with a cube.
+pub fn choose(root: Root, preferred: Size, budget: Int, cube_bytes: Size) -> Plan {
+  claim if succeeds {
+    cube_bytes + tree_bytes(result.word_count, root.columns.size) <= budget
+  }
+
   claim if fails BudgetTooSmall(refusal) { refusal.needed > budget }
 
-  budget_words = max(budget, 0) / 8
+  budget_words = max(max(budget, 0) - cube_bytes, 0) / 8
 
   // One list of all the records is always possible, and is among the sizes that are tried.
   one_list = list_words(root.size, plane_count(root.columns))
@@ -36,16 +46,16 @@ pub fn choose(root: Root, preferred: Size, budget: Int) -> Plan {
   sizes = list_sizes(preferred, root.size)
   for at, list_size in sizes {
     invariant fewest_words >= 0
-    invariant tree_bytes(fewest_words, root.columns.size) > budget
+    invariant cube_bytes + tree_bytes(fewest_words, root.columns.size) > budget
       or (fewest_words == one_list and not sizes[..at].has(root.size))
 
     // A tree is of no interest once it's over the budget and larger than another.
     plan = measure(root, list_size, max(budget_words, fewest_words)) else continue
-    if tree_bytes(plan.word_count, root.columns.size) <= budget { return plan }
+    if cube_bytes + tree_bytes(plan.word_count, root.columns.size) <= budget { return plan }
     fewest_words = min(fewest_words, plan.word_count)
   }
 
-  fail BudgetTooSmall { budget, needed: tree_bytes(fewest_words, root.columns.size) }
+  fail BudgetTooSmall { budget, needed: cube_bytes + tree_bytes(fewest_words, root.columns.size) }
 }
 
 // The preferred size, then its doubles until one list holds every record, and then its halves.

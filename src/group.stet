@@ -15,16 +15,26 @@ fn Group.locate(self, field: Field) -> Field {
   Field { ..field, first_plane: field.first_plane - @first_plane }
 }
 
-// Puts each category's count in its slot, but omits the commonest, and returns that one's count.
-pub fn Group.count_slots(self, column: Column, edit slots: [u64]) -> Int {
+// How many of the records have each of a column's categories.
+pub fn Group.count(self, column: Column) -> List<Int> {
   var counts = List.filled(column.category_count, 0)
   located = Column { ..column, field: @locate(column.field) }
   tally(@list, [located], [], [Axis { position: 0, stride: 1 }], 1, edit counts)
+  counts
+}
+
+// Puts each category's count in its slot, but omits the commonest, and returns that one's count.
+pub fn Group.count_slots(self, column: Column, edit slots: [u64]) -> Int {
+  counts = @count(column)
   for category, count in counts { slots[category] = slot.pack(count, 0) }
 
-  commonest = counts.find_max_by(count => count) else panic("a column has a category")
-  slots[commonest] = slot.omitted
-  counts[commonest]
+  omitted = commonest(counts)
+  slots[omitted] = slot.omitted
+  counts[omitted]
+}
+
+pub fn commonest(counts: [Int]) -> Int {
+  counts.find_max_by(count => count) else panic("a column has a category")
 }
 
 // What a group borrows.

@@ -33,6 +33,14 @@ pub fn Sample.of_any_shape(edit rng: random.Rng) -> Sample {
   Sample.random(edit rng, value_counts, size)
 }
 
+// Up to eight columns, and enough records for a cube. That may leave out the widest columns.
+pub fn Sample.with_cube(edit rng: random.Rng) -> Sample {
+  choices: List<ValueCount> = [0, 1, 2, 2, 2, 3, 3, 4, 5, 8, 30]
+  value_counts = List.filled_by(1 + rng.below(8), _ => choices[rng.below(choices.size)])
+  size = 1025 + rng.below(200)
+  Sample.random(edit rng, value_counts, size)
+}
+
 // Yes-or-no columns, each of which is 1 with this chance.
 pub fn Sample.of_baskets(
   edit rng: random.Rng,

@@ -1,0 +1,104 @@
+// The counts for every combination of up to four columns, which most questions can be answered from
+// without a walk. They're the top of the tree, flattened so that a count's place can be computed.
+//
+// Each column's commonest category is left out here too. The others are ranked, and an entry counts
+// the records that have a rank or a lower one in each of its columns. So a category's count is the
+// difference of two entries. For the commonest, the larger of those is the entry without the
+// column.
+//
+// Level k has the entries for k columns, ordered by the last of those. A column's part of it has,
+// for each entry of level k - 1 that only has earlier columns, one entry for each of its ranks.
+import ./categories { Category }
+import ./scan { Filter }
+
+pub const max_depth = 4
+
+// A level with more would take longer to count than a few million questions take without it.
+pub const max_entries = 1 << 24
+
+// A column with more would mostly have empty entries.
+pub const max_categories = 512
+
+pub type Depth = Int where 0 <= it <= max_depth
+pub type EntryCount = u32 where it <= max_entries
+pub type Rank = u16 where it < max_categories
+
+// The commonest category's rank is `rank_count`. `firsts[k]` is where its part of level k + 1
+// starts.
+pub data CubeColumn { commonest: Rank, rank_count: Rank, firsts: [EntryCount; max_depth] }
+
+pub const bytes_per_column = 20
+
+// The ranks begin after the commonest category, and go round.
+pub inline fn CubeColumn.rank_of(self, category: Category) -> Int {
+  rank = category - Int(@commonest) - 1
+  rank + ((rank >> 63) & (Int(@rank_count) + 1))
+}
+
+pub inline fn CubeColumn.category_of(self, rank: Int) -> Int {
+  category = rank + Int(@commonest) + 1
+  if category > @rank_count { category - Int(@rank_count) - 1 } else { category }
+}
+
+// A level has the combinations of the first `column_count` columns. Its entries take `width` bits.
+pub data Level { column_count: Size, first_bit: Size, width: u8 where it <= 32 }
+
+// Its entries are the first `word_count` words of a tree's array, and at least two more follow.
+pub data Cube { columns: List<CubeColumn>, levels: [Level; max_depth + 1], word_count: Size }
+
+pub fn Cube.bytes(self) -> Int { 8 * @word_count + bytes_per_column * @columns.size }
+
+// Whether it has a combination of `depth` columns, given the position of the last.
+pub inline fn Cube.has(self, depth: Size, last_position: Size) -> Bool {
+  depth <= max_depth and last_position < @levels[depth].column_count
+}
+
+data Place { depth: Int, index: Int }
+
+const no_columns = Place { depth: 0, index: 0 }
+
+inline fn Cube.entry(self, words: [u64], place: Place) -> Int {
+  level = @levels[place.depth]
+  bit = level.first_bit + place.index * Int(level.width)
+  pair = words[bit >> 6..][..2]
+  bits = (pair[0] >> (bit & 63)) | ((pair[1] <<% 1) <<% (63 - (bit & 63)))
+  Int(bits & ((u64(1) << level.width) - 1))
+}
+
+// The index of the entry that adds this column, with its lowest rank, to another entry's.
+inline fn CubeColumn.first_after(self, place: Place) -> Int {
+  Int(@firsts[place.depth]) + place.index * Int(@rank_count)
+}
+
+// Counts the records that pass a filter, given how to finish a count from a place that includes it.
+// The kind of rank is hard for a processor to guess, so it's applied by masks instead of branches.
+inline fn Cube.difference(self, filter: Filter, place: Place, finish: fn(Place) -> Int) -> Int {
+  column = @columns[filter.position]
+  rank = column.rank_of(filter.category)
+  (is_stored, has_lower) = (-Int(rank < column.rank_count), -Int(rank > 0))
+  index = column.first_after(place) + rank
+  upper = Place {
+    depth: place.depth - is_stored,
+    index: place.index + ((index - place.index) & is_stored),
+  }
+
+  lower = Place { depth: (place.depth + 1) & has_lower, index: (index - 1) & has_lower }
+  finish(upper) - (finish(lower) & has_lower)
+}
+
+// Counts the records that pass the filters, whose positions rise. It has to have their combination.
+pub fn Cube.count(self, words: [u64], filters: [Filter]) -> Int {
+  match filters {
+    [a] => @difference(a, no_columns, place => @entry(words, place))
+    [a, b] => @count_pair(words, a, b, no_columns)
+    [a, b, c] => @difference(a, no_columns, place => @count_pair(words, b, c, place))
+    [a, b, c, d] => {
+      @difference(a, no_columns, one => @difference(b, one, two => @count_pair(words, c, d, two)))
+    }
+    else => panic("a cube is asked about one to four columns")
+  }
+}
+
+inline fn Cube.count_pair(self, words: [u64], a: Filter, b: Filter, place: Place) -> Int {
+  @difference(a, place, one => @difference(b, one, two => @entry(words, two)))
+}

@@ -1,0 +1,66 @@
+import random
+import ./layout { Layout }
+import ./samples { Sample }
+import ./scan { Filter }
+
+// Every way to choose a category from each of `depth` columns, among the first `column_count`.
+fn all_filters(columns: [Column], column_count: Int, depth: Int) -> List<List<Filter>> {
+  if depth == 0 { return [[]] }
+
+  var all = List<List<Filter>>()
+  for position in 0..column_count {
+    for earlier in all_filters(columns, position, depth - 1) {
+      for category in 0..columns[position].category_count {
+        all.push(earlier + [Filter { position, category }])
+      }
+    }
+  }
+
+  all
+}
+
+// Compares at most `max_count` of each level's combinations with direct counts.
+fn expect_direct_cube(edit rng: random.Rng, sample: Sample, max_count: Int) -> Cube {
+  records = sample.records()
+  layout = Layout(records)
+  counted = CountedCube(Root(layout, records), Shape(layout.columns, 1 << 20, 1 << 20))
+  var words = List.filled(counted.cube.word_count + 2, u64(0))
+  cube = counted.write(edit words[..words.size - 2])
+
+  order = layout.positions.sorted_indexes((a, b) => a < b)
+  rows = sample.rows.map(row => order.map(column => row[column] else sample.value_counts[column]))
+  for depth in 1..=max_depth {
+    questions = all_filters(layout.columns, cube.levels[depth].column_count, depth)
+    for filters in rng.sample(questions, min(questions.size, max_count)) {
+      direct = rows.count(row => filters.all(filter => row[filter.position] == filter.category))
+      expect cube.count(words, filters) == direct
+    }
+  }
+
+  cube
+}
+
+test "every combination has its direct count" (seed: u32) {
+  var rng = random.new(seed)
+  sample = Sample.of_any_shape(edit rng)
+  _ = expect_direct_cube(edit rng, sample, 20)
+}
+
+test "every combination of a few small columns has its direct count" {
+  var rng = random.new(each(0..4))
+  sample = Sample.random(edit rng, [2, 3, 0, 2, 4], 200)
+  expect expect_direct_cube(edit rng, sample, 1000).has(4, 4)
+}
+
+test "pairs are counted across several rounds of blocks" {
+  var rng = random.new(1)
+  sample = Sample.of_baskets(edit rng, 3, 0.5, 40_000)
+  expect expect_direct_cube(edit rng, sample, 8).has(3, 2)
+}
+
+test "a level is packed by several jobs, and may stop short of the last column" {
+  var rng = random.new(1)
+  sample = Sample.random(edit rng, [6, 6, 6, 7, 7, 7, 8, 9, 60, 600], 100)
+  cube = expect_direct_cube(edit rng, sample, 300)
+  expect cube.levels.map(level => level.column_count) == [0, 9, 9, 9, 7]
+}

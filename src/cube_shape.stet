@@ -1,0 +1,57 @@
+// Chooses which combinations of columns are worth a place in the cube.
+import ./cube { Depth, bytes_per_column, max_categories, max_depth, max_entries }
+import ./layout { Column }
+import ./records { RecordCount }
+
+// So few records are scanned about as quickly as a cube is read.
+const few_records = 1024
+
+// A level may have this many entries for each record. With more, nearly all would be 0.
+const entries_per_record = 16
+
+// `firsts[k - 1][c]` is how many entries of level k come before column c's. Each list ends with its
+// level's size, after the last column that the level has.
+pub data Shape { firsts: List<List<Int>> }
+
+pub fn Shape.column_count(self, depth: Depth) -> Size {
+  if depth == 0 or depth > @firsts.size { 0 } else { @firsts[depth - 1].size - 1 }
+}
+
+// The entries of a level that only have columns before `position`.
+pub fn Shape.entries_before(self, depth: Depth, position: Size) -> Size {
+  if depth == 0 { 1 } else { @firsts[depth - 1][position] }
+}
+
+// The most columns in a combination whose last column is at `position`.
+pub fn Shape.depth_at(self, position: Size) -> Depth {
+  @firsts.count(firsts => position < firsts.size - 1)
+}
+
+// A shape that takes at most `max_bytes`, however large its counts turn out to be.
+pub fn Shape.new(columns: [Column], record_count: RecordCount, max_bytes: Int) -> Shape {
+  var shape = Shape { firsts: [] }
+  column_count = columns.count(column => column.category_count <= max_categories)
+  if record_count <= few_records or column_count == 0 { return shape }
+
+  // An entry takes at most four bytes, and each level may leave part of a word unused.
+  var room = (max_bytes - bytes_per_column * column_count - 8 * (max_depth + 1)) / 4
+  for depth in 1..=max_depth {
+    limit = min(min(room, max_entries), entries_per_record * record_count)
+    var firsts: List<Int> = [0], kept = 0
+    for position in 0..(if depth == 1 { column_count } else { shape.column_count(depth - 1) }) {
+      added = (columns[position].category_count - 1) * shape.entries_before(depth - 1, position)
+      firsts.push(firsts[position] + added)
+
+      // A level that only has the first few columns answers fewer questions, so it gets less room.
+      answered = (F64(position + 1) / F64(column_count)).powi(depth)
+      if F64(firsts[position + 1]) <= F64(limit) * answered { kept = position + 1 }
+    }
+
+    if kept < depth { break }
+    firsts.truncate(kept + 1)
+    room -= firsts[kept]
+    shape.firsts.push(firsts)
+  }
+
+  shape
+}

@@ -96,10 +96,6 @@ inline fn Tree.count_using(self, conditions: [Condition], edit filters: [Filter]
   claim never allocates
 
   size = to_filters(conditions, @layout, edit filters) else return 0
-  if size > 0 and @cube.has(size, filters[size - 1].position) {
-    return @cube.count(@words, filters[..size])
-  }
-
   @nodes().count(@root(), filters[..size])
 }
 
@@ -114,7 +110,9 @@ pub fn Tree.cross_tab(
 }
 
 fn Tree.nodes(self) -> Nodes {
-  Nodes { words: @words[@cube.word_count..], columns: @layout.columns, list_size: @list_size }
+  Nodes { words: @words, cube: @cube, columns: @layout.columns, list_size: @list_size }
 }
 
-fn Tree.root(self) -> Node { Node { start: 0, size: @record_count } }
+fn Tree.root(self) -> Node {
+  Node { start: @cube.word_count, size: @record_count, depth: 0 }
+}

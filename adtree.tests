@@ -182,11 +182,21 @@ test "every cell is a direct count, and they add up to the total" (seed: u32) {
   }
 }
 
+test "cells are right with a cube, and where a question is too long for it" (seed: u32) {
+  var rng = random.new(seed)
+  sample = Sample.with_cube(edit rng)
+  tree = Tree(sample.records(), no_limit, [5, 100, 2000][rng.below(3)])
+  for _ in 0..6 {
+    columns = sample.any_conditions(edit rng, 3).map(condition => condition.0)
+    expect_direct_table(tree, sample, columns, sample.any_conditions(edit rng, 4))
+  }
+}
+
 // Each column is an axis, is given, or is left out.
 test "axes and conditions can alternate in every way" {
   var rng = random.new(each(0..2))
-  sample = Sample.random(edit rng, [3, 2, 4, 2, 3], 600)
-  tree = Tree(sample.records(), no_limit, each(0, 30, 200, 600))
+  sample = Sample.random(edit rng, [3, 2, 4, 2, 3], each(600, 1100))
+  tree = Tree(sample.records(), no_limit, each(0, 30, 200, sample.rows.size))
   for roles in 0..3.pow(5) {
     row = sample.rows[roles]
     var columns = List<Int>(), given = List<Condition>()

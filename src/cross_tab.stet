@@ -87,7 +87,7 @@ fn fill(nodes: Nodes, root: Node, filters: [Filter], take wanted: List<Axis>, ed
   }
 
   var counts = List.filled(tally_size, 0)
-  nodes.tally(root, filters, axes, 1, edit counts)
+  nodes.tally(root, filters, axes, edit counts)
   spread(counts, axes, strides, edit cells[first_cell..])
 }
 

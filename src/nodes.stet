@@ -1,17 +1,32 @@
 // Answers questions by walking the packed nodes, which slot.stet describes.
+//
+// A commonest category is worked out from the question without its column, and the cube can often
+// answer that. So a walk remembers the filters that led to each node.
+import ./cube { Cube, Term, max_depth }
 import ./layout { Column }
 import ./record_list { RecordList }
 import ./records { RecordCount }
 import ./scan { Axis, Filter, count_matches }
 import ./slot
 
-pub data Nodes { words: [u64], columns: [Column], list_size: Size }
+// `words` has the cube's entries, and then the nodes.
+pub data Nodes { words: [u64], cube: read Cube, columns: [Column], list_size: Size }
 
-// Where a node starts, and how many records it stands for.
-pub data Node { start: Size, size: RecordCount }
+// Where a node starts, how many records it stands for, and how many filters led to it.
+pub data Node { start: Size, size: RecordCount, depth: Size }
 
-fn child(word: u64) -> Node {
-  Node { start: slot.start_of(word), size: slot.count_of(word) }
+// The first few of those filters, whose positions fall.
+type Trail = [Filter; max_depth]
+
+const blank_trail: Trail = [Filter { position: 0, category: 0 }; max_depth]
+
+inline fn Nodes.child(self, branch: Node, filter: Filter, word: u64, edit trail: Trail) -> Node {
+  if branch.depth < max_depth { trail[branch.depth] = filter }
+  Node {
+    start: @cube.word_count + slot.start_of(word),
+    size: slot.count_of(word),
+    depth: branch.depth + 1,
+  }
 }
 
 inline fn Nodes.slots(self, branch: Node, position: Size) -> [u64] {
@@ -21,98 +36,163 @@ inline fn Nodes.slots(self, branch: Node, position: Size) -> [u64] {
 
 inline fn Nodes.list(self, node: Node) -> RecordList { RecordList(@words[node.start..], node.size) }
 
+// Whether the cube can answer a question that adds `count` columns to a node's own.
+inline fn Nodes.cube_has(self, node: Node, trail: Trail, count: Size, last_position: Size) -> Bool {
+  @cube.has(node.depth + count, if node.depth > 0 { trail[0].position } else { last_position })
+}
+
 // Returns the child that has the branch's records that pass the filter. If that child was omitted,
 // it returns the branch itself, and passes `subtract` each child whose records don't belong.
-inline fn Nodes.follow(self, branch: Node, filter: Filter, subtract: fn(Node)) -> Node {
+inline fn Nodes.follow(
+  self,
+  branch: Node,
+  filter: Filter,
+  edit trail: Trail,
+  subtract: fn(Node, edit Trail),
+) -> Node {
   slots = @slots(branch, filter.position)
-  if slots[filter.category] != slot.omitted { return child(slots[filter.category]) }
+  if slots[filter.category] != slot.omitted {
+    return @child(branch, filter, slots[filter.category], edit trail)
+  }
 
-  for word in slots {
-    if slot.count_of(word) > 0 { subtract(child(word)) }
+  for category, word in slots {
+    if slot.count_of(word) == 0 { continue }
+    other = @child(branch, Filter { ..filter, category }, word, edit trail)
+    subtract(other, edit trail)
   }
 
   branch
 }
 
-// Counts the records under `top` that pass the filters, whose positions rise.
-pub fn Nodes.count(self, top: Node, filters: [Filter]) -> Int {
+// Counts the records that pass the filters, whose positions rise.
+pub inline fn Nodes.count(self, root: Node, filters: [Filter]) -> Int {
+  if not filters.is_empty() and @cube.has(filters.size, filters[filters.size - 1].position) {
+    return @cube.count(@words, filters)
+  }
+
+  var trail = blank_trail
+  @count_under(root, filters, edit trail)
+}
+
+fn Nodes.count_under(self, top: Node, filters: [Filter], edit trail: Trail) -> Int {
   claim terminates
 
   var node = top, excluded = 0
   for at, filter in reverse filters {
+    if @cube_has(node, trail, at + 1, filter.position) {
+      var all = blank_trail
+      for k in 0..=at { all[k] = filters[k] }
+      for k in 0..node.depth { all[at + node.depth - k] = trail[k] }
+      return @cube.count(@words, all[..at + 1 + node.depth]) - excluded
+    }
+
     if node.size <= @list_size {
       return count_matches(@list(node), @columns, filters[..at + 1]) - excluded
     }
 
-    node = @follow(node, filter, other => {
+    node = @follow(node, filter, edit trail, (other, edit own) => {
       // allow(deep-input): a child has at most half of its parent's records.
-      excluded += if at == 0 { other.size } else { @count(other, filters[..at]) }
+      excluded += if at == 0 { other.size } else { @count_under(other, filters[..at], edit own) }
     })
   }
 
   node.size - excluded
 }
 
-// Adds `weight` to the cell of each record under `top` that passes the filters. The axes' positions
-// and strides rise, and no filter is on an axis's column.
-pub fn Nodes.tally(
-  self,
-  top: Node,
-  filters: [Filter],
-  axes: [Axis],
-  weight: Int,
-  edit cells: [Int],
-) {
-  claim terminates
-  decreases (axes.size, filters.size + 1)
+// Adds 1 to the cell of each record that passes the filters. The axes' positions and strides rise,
+// and no filter is on an axis's column.
+pub fn Nodes.tally(self, root: Node, filters: [Filter], axes: [Axis], edit cells: [Int]) {
+  var trail = blank_trail
+  @tally_under(root, Question { filters, axes, weight: 1 }, edit trail, edit cells)
+}
 
+type Question { filters: [Filter], axes: [Axis], weight: Int }
+
+fn Nodes.tally_under(self, top: Node, question: Question, edit trail: Trail, edit cells: [Int]) {
+  claim terminates
+  decreases (question.axes.size, question.filters.size + 1)
+
+  Question { filters, axes, weight } = question
   axis = axes.last() else {
-    cells[0] += weight * @count(top, filters)
+    cells[0] += weight * @count_under(top, filters, edit trail)
     return
   }
 
   var node = top, left = filters.size
-  while node.size > @list_size and left > 0 and filters[left - 1].position > axis.position {
+  loop {
+    decreases left
+
+    rest = Question { ..question, filters: filters[..left] }
+    filter_is_last = left > 0 and filters[left - 1].position > axis.position
+    if @cube_has(
+      node,
+      trail,
+      left + axes.size,
+      if filter_is_last { filters[left - 1].position } else { axis.position },
+    ) {
+      return @tally_from_cube(rest, trail[..node.depth], edit cells)
+    }
+
+    if node.size <= @list_size {
+      return scan.tally(@list(node), @columns, rest.filters, axes, weight, edit cells)
+    }
+
+    if not filter_is_last { return @tally_rows(node, rest, edit trail, edit cells) }
+
     left -= 1
+    opposite = Question { filters: filters[..left], axes, weight: -weight }
+
+    // allow(deep-input): each call halves the records, or uses up one of at most 32 axes.
     node = @follow(
       node,
       filters[left],
-      // allow(deep-input): each call halves the records, or uses up one of at most 32 axes.
-      other => @tally(other, filters[..left], axes, -weight, edit cells),
+      edit trail,
+      (other, edit own) => @tally_under(other, opposite, edit own, edit cells),
     )
-  }
-
-  if node.size <= @list_size {
-    scan.tally(@list(node), @columns, filters[..left], axes, weight, edit cells)
-  } else {
-    @tally_rows(node, filters[..left], axes, weight, edit cells)
   }
 }
 
-// Tallies a branch by the last axis, each of whose categories has a row of cells.
-fn Nodes.tally_rows(
-  self,
-  branch: Node,
-  filters: [Filter],
-  axes: [Axis],
-  weight: Int,
-  edit cells: [Int],
-) {
-  decreases (axes.size, 0)
+fn Nodes.tally_from_cube(self, question: Question, trail: [Filter], edit cells: [Int]) {
+  Question { filters, axes, weight } = question
+  var terms = [Term { position: 0, category: none }; max_depth], size = 0, used = 0
+  for axis in axes {
+    while used < filters.size and filters[used].position < axis.position {
+      terms[size] = term_of(filters[used])
+      (size, used) = (size + 1, used + 1)
+    }
 
-  Axis { position, stride } = axes[axes.size - 1]
-  inner = axes[..axes.size - 1]
+    terms[size] = Term { position: axis.position, category: none }
+    size += 1
+  }
+
+  for at, filter in filters[used..] { terms[size + at] = term_of(filter) }
+  size += filters.size - used + trail.size
+  for at, filter in trail { terms[size - 1 - at] = term_of(filter) }
+  @cube.tally(@words, terms[..size], weight, edit cells)
+}
+
+fn term_of(filter: Filter) -> Term {
+  Term { position: filter.position, category: filter.category }
+}
+
+// Tallies a branch by the last axis, each of whose categories has a row of cells.
+fn Nodes.tally_rows(self, branch: Node, question: Question, edit trail: Trail, edit cells: [Int]) {
+  decreases (question.axes.size, 0)
+
+  Axis { position, stride } = question.axes[question.axes.size - 1]
+  inner = Question { ..question, axes: question.axes[..question.axes.size - 1] }
   slots = @slots(branch, position)
   commonest = stride * (slots.find(slot.omitted) else panic("a branch omits one category"))
 
   // The commonest row gets all of the branch's records, and then loses what each other row gains.
-  @tally(branch, filters, inner, weight, edit cells[commonest..commonest + stride])
+  @tally_under(branch, inner, edit trail, edit cells[commonest..commonest + stride])
   for category, word in slots {
     if slot.count_of(word) == 0 { continue }
 
     row = stride * category
+    other = @child(branch, Filter { position, category }, word, edit trail)
     for at in 0..stride { cells[commonest + at] += cells[row + at] }
-    @tally(child(word), filters, inner, weight, edit cells[row..row + stride])
+    @tally_under(other, inner, edit trail, edit cells[row..row + stride])
     for at in 0..stride { cells[commonest + at] -= cells[row + at] }
   }
 }

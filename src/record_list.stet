@@ -55,6 +55,9 @@ pub simd fn put_planes(planes: [Plane], size: RecordCount, edit words: [u64]) {
   }
 }
 
+// The words that hold a plane's bits.
+pub inline fn RecordList.word_count(self) -> Size { (@size + 63) >> 6 }
+
 pub inline fn RecordList.block_count(self) -> Int { @size.ceil_div(block_size) }
 
 // The mask of a block's records, which is all ones except in the last block.

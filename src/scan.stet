@@ -1,8 +1,9 @@
 // Counts and tallies the records of one list.
 import ./categories { Category }
 import ./layout { Column }
-import ./record_list { RecordList, count_ones }
-import ./tile { Block, lanes }
+import ./record_list { RecordList }
+import ./stripe { Stripe, is_long, long, prefetch_start, short }
+import ./tile { Block, blank_block, lanes }
 
 // Asks that the column at `position` has this category, which is one that the tree stores.
 pub data Filter { position: Size, category: Category }
@@ -10,26 +11,62 @@ pub data Filter { position: Size, category: Category }
 // A column of a table, whose neighboring categories are `stride` cells apart.
 pub data Axis { position: Size, stride: Size }
 
-// Making one cell's mask takes about as long as decoding this many records.
-const records_per_mask = 6
+// Counting a cell's mask takes about as long as decoding this many records.
+const records_per_mask = 2
+
+// The running counts for more cells wouldn't stay in the cache.
+const max_masks = 512
 
 pub simd fn count_matches(list: RecordList, columns: [Column], filters: [Filter]) -> Int {
-  var total = 0
-  for block in 0..list.block_count() { total += count_ones(matches(list, block, columns, filters)) }
-  total
+  if is_long(list) {
+    count_stripes<long>(list, columns, filters)
+  } else {
+    count_stripes<short>(list, columns, filters)
+  }
 }
 
-inline fn matches(list: RecordList, block: Int, columns: [Column], filters: [Filter]) -> Block {
-  var mask = list.everyone(block)
+inline fn count_stripes<n>(list: RecordList, columns: [Column], filters: [Filter]) -> Int {
+  var sums = blank_block
+  for first in 0..list.word_count() by n {
+    add_ones(edit sums, matches(Stripe<n>.new(list, first), columns, filters))
+  }
+
+  total(sums)
+}
+
+inline fn matches<n>(stripe: Stripe<n>, columns: [Column], filters: [Filter]) -> [u64; n] {
+  var mask = stripe.records
   for filter in filters {
-    mask = list.narrow(mask, block, columns[filter.position].field, filter.category)
+    mask = stripe.narrow(mask, columns[filter.position].field, filter.category)
   }
 
   mask
 }
 
-// Adds `weight` to the cell of each record that passes the filters. There's at least one axis.
-pub simd fn tally(
+// A list has under 2^32 records, so these sums can't wrap.
+inline fn add_ones<n>(edit sums: Block, bits: [u64; n]) {
+  var ones = [u64(0); n]
+  for k in 0..n { ones[k] = u64(bits[k].count_ones()) }
+  for block in 0..n / lanes {
+    for k in 0..lanes { sums[k] +%= ones[block * lanes + k] }
+  }
+}
+
+inline fn total(sums: Block) -> Int {
+  var sum: u64 = 0
+  for k in 0..lanes { sum +%= sums[k] }
+  Int(sum)
+}
+
+inline fn both<n>(a: [u64; n], b: [u64; n]) -> [u64; n] {
+  var bits = a
+  for k in 0..n { bits[k] &= b[k] }
+  bits
+}
+
+// Adds `weight` to the cell of each record that passes the filters. There's at least one axis, and
+// the first changes fastest.
+pub fn tally(
   list: RecordList,
   columns: [Column],
   filters: [Filter],
@@ -37,36 +74,68 @@ pub simd fn tally(
   weight: Int,
   edit cells: [Int],
 ) {
-  has_few_cells = cells.size * records_per_mask <= min(list.size, 64 * lanes)
-  for block in 0..list.block_count() {
-    mask = matches(list, block, columns, filters)
-    tallying = BlockTally { list, block, columns, weight }
-    if has_few_cells {
-      tallying.by_cell(mask, axes, edit cells)
-    } else {
-      tallying.by_record(mask, axes, edit cells)
+  if cells.size > min(list.size / records_per_mask, max_masks) {
+    tally_by_record(list, columns, filters, axes, weight, edit cells)
+  } else if is_long(list) {
+    tally_by_cell<long>(list, columns, filters, axes, weight, edit cells)
+  } else {
+    tally_by_cell<short>(list, columns, filters, axes, weight, edit cells)
+  }
+}
+
+// Splits each stripe's mask by one axis after another, and counts the bits that are left for each
+// cell. The lanes' counts are only added together at the end.
+simd fn tally_by_cell<n>(
+  list: RecordList,
+  columns: [Column],
+  filters: [Filter],
+  axes: [Axis],
+  weight: Int,
+  edit cells: [Int],
+) {
+  for filter in filters { prefetch_start(list, columns[filter.position].field) }
+  for axis in axes { prefetch_start(list, columns[axis.position].field) }
+
+  last = axes[axes.size - 1]
+  var masks = List.filled(last.stride, [u64(0); n]), sums = List.filled(cells.size, blank_block)
+  for first in 0..list.word_count() by n {
+    stripe = Stripe<n>.new(list, first)
+    masks[0] = matches(stripe, columns, filters)
+    for axis in axes[..axes.size - 1] {
+      Column { field, category_count, .. } = columns[axis.position]
+      stripe.each_number(field, category_count, (category, bits) => {
+        for at in 0..axis.stride { masks[category * axis.stride + at] = both(masks[at], bits) }
+      })
     }
+
+    Column { field, category_count, .. } = columns[last.position]
+    stripe.each_number(field, category_count, (category, bits) => {
+      edit row = sums.chunk(category, masks.size)
+      for at in 0..masks.size { add_ones(edit row[at], both(masks[at], bits)) }
+    })
+  }
+
+  for at, sum in sums { cells[at] += weight * total(sum) }
+}
+
+simd fn tally_by_record(
+  list: RecordList,
+  columns: [Column],
+  filters: [Filter],
+  axes: [Axis],
+  weight: Int,
+  edit cells: [Int],
+) {
+  for block in 0..list.block_count() {
+    BlockTally { list, block, columns, weight }.by_record(
+      matches(Stripe<short>.new(list, block * lanes), columns, filters),
+      axes,
+      edit cells,
+    )
   }
 }
 
 type BlockTally { list: RecordList, block: Int, columns: [Column], weight: Int }
-
-// Splits the mask by each axis in turn, and counts the bits that are left for each cell.
-simd fn BlockTally.by_cell(self, mask: Block, axes: [Axis], edit cells: [Int]) {
-  claim terminates
-
-  column = @columns[axes[0].position]
-  for category in 0..column.category_count {
-    part = @list.narrow(mask, @block, column.field, category)
-    at = category * axes[0].stride
-    if axes.size == 1 {
-      cells[at] += @weight * count_ones(part)
-    } else {
-      // allow(deep-input): each axis at least doubles the cells, and there are few of those.
-      @by_cell(part, axes[1..], edit cells[at..])
-    }
-  }
-}
 
 inline fn BlockTally.by_record(self, mask: Block, axes: [Axis], edit cells: [Int]) {
   for lane in 0..lanes {

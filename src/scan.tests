@@ -7,10 +7,15 @@ fn value_of(category: Int, column: Column) -> Int? {
   if category == column.value_count { none } else { category }
 }
 
-// The sizes lie on both sides of the choice between tallying by cell and by record.
+// The sizes lie on both sides of the choices between tallying by cell and by record, and between
+// short and long stripes.
 test "a list's counts and tallies are direct counts" {
   var rng = random.new(each(0..4))
-  sample = Sample.random(edit rng, [each(5, 40), 2, 3], each(0, 1, 20, 64, 65, 700))
+  sample = Sample.random(
+    edit rng,
+    [each(5, 40), 2, 3],
+    each(0, 1, 20, 64, 65, 700, 1536, 1537, 2048, 2049, 4000),
+  )
   records = sample.records()
   Layout { columns, positions } = Layout(records)
   words = join_planes(Layout(records).planes(records), records.size)
@@ -23,8 +28,8 @@ test "a list's counts and tallies are direct counts" {
   (down, across) = (columns[positions[0]], columns[positions[2]])
   width = across.category_count
   axes = [
-    Axis { position: positions[0], stride: width },
     Axis { position: positions[2], stride: 1 },
+    Axis { position: positions[0], stride: width },
   ]
   var cells = List.filled(down.category_count * width, 1000)
   tally(list, columns, filters, axes, -1, edit cells)

@@ -1,0 +1,109 @@
+// Reads a list's planes several words at a time.
+//
+// Finding a plane takes more instructions than testing a block of it, so a long list is read four
+// blocks at a time. A short one is read by single blocks, which never go past its padding.
+import ./record_list { Field, RecordList, padding }
+import ./tile { lanes }
+
+pub const long = 4 * lanes
+pub const short = lanes
+
+// The planes are too short for a processor to notice that they're read in order, so it's told to
+// fetch this many words ahead.
+pub const words_ahead = 2 * long
+
+// `n` words of every plane, from word `at` on. `records` has a 1 for each record among them that no
+// earlier stripe had.
+pub data Stripe<n> { list: RecordList, at: Size, records: [u64; n] }
+
+pub inline fn is_long(list: RecordList) -> Bool { list.word_count() + padding >= long }
+
+// Starts to fetch the words of a field that no stripe fetches ahead.
+pub inline fn prefetch_start(list: RecordList, field: Field) {
+  for plane in field.first_plane..field.end() {
+    for block in 0..min(list.block_count(), words_ahead / lanes) { list.prefetch(plane, block) }
+  }
+}
+
+// The stripe for the words from `first` on. The last one may begin earlier, to stay in the list.
+pub inline fn Stripe.new(list: RecordList, first: Size) -> Stripe<n> {
+  var records = [u64.max_value(); n]
+  whole_words = list.size >> 6
+  if first + n <= whole_words { return Stripe { list, at: first, records } }
+
+  at = min(first, list.word_count() + padding - n)
+  partial = (u64(1) << (list.size & 63)) - 1
+  for k in 0..n {
+    own = if k < whole_words - at {
+      u64.max_value()
+    } else if k == whole_words - at {
+      partial
+    } else {
+      0
+    }
+
+    records[k] = if k < first - at { 0 } else { own }
+  }
+
+  Stripe { list, at, records }
+}
+
+pub inline fn Stripe.load(self, plane: Int) -> [u64; n] {
+  var bits = [u64(0); n]
+  if n == short {
+    block = @list.load(plane, @at / lanes)
+    for k in 0..n { bits[k] = block[k % lanes] }
+    return bits
+  }
+
+  start = plane * @list.word_count() + @at
+  if @at + words_ahead < @list.word_count() {
+    for k in 0..n / lanes { @list.words.prefetch(start + words_ahead + k * lanes) }
+  }
+
+  source = @list.words[start..start + n]
+  for k in 0..n { bits[k] = source[k] }
+  bits
+}
+
+// Those of `mask`'s records whose field holds `number`.
+pub inline fn Stripe.narrow(self, mask: [u64; n], field: Field, number: Int) -> [u64; n] {
+  var kept = mask
+  for bit in 0..field.width {
+    flip = u64((number >> bit) & 1) -% 1
+    bits = @load(field.first_plane + bit)
+    for k in 0..n { kept[k] &= bits[k] ^ flip }
+  }
+
+  kept
+}
+
+// Passes `use` each number below `count`, from last to first, with the bits of the records whose
+// field holds it. The three lowest planes are only loaded once.
+pub inline fn Stripe.each_number(self, field: Field, count: Int, use: fn(Int, [u64; n])) {
+  var ones = [u64(0); n], twos = [u64(0); n], fours = [u64(0); n]
+  if field.width > 0 { ones = @load(field.first_plane) }
+  if field.width > 1 { twos = @load(field.first_plane + 1) }
+  if field.width > 2 { fours = @load(field.first_plane + 2) }
+
+  upper = Field { first_plane: field.first_plane + 3, width: max(field.width - 3, 0) }
+  for eights in reverse 0..(count + 7) >> 3 {
+    mask = @narrow([u64.max_value(); n], upper, eights)
+    for low in reverse 0..8 {
+      if 8 * eights + low >= count { continue }
+
+      var bits = copy mask
+      for k in 0..n {
+        bits[k] &= matching(ones[k], low, 1)
+          & matching(twos[k], low, 2)
+          & matching(fours[k], low, 4)
+      }
+
+      use(8 * eights + low, bits)
+    }
+  }
+}
+
+inline fn matching(bits: u64, number: Int, place: Int) -> u64 {
+  if (number & place) != 0 { bits } else { ~bits }
+}

@@ -36,7 +36,7 @@ pub type UnknownColumn = layouts.UnknownColumn
 pub type UnknownValue = categories.UnknownValue
 pub type WrongLength = records.WrongLength
 
-pub const default_list_size = 512
+pub const default_list_size = budget.default_list_size
 
 // This is 1 GiB of cells. A few columns too many would otherwise take all of a machine's memory.
 pub const default_max_cells = 1 << 27
@@ -56,7 +56,8 @@ pub type Tree {
 }
 
 // Builds a tree of at most `budget_bytes`. If it wouldn't fit with lists of `list_size` records,
-// the builder tries longer lists and then shorter ones, and takes the first size that fits.
+// the builder tries longer lists and then shorter ones, and takes the first size that fits. With
+// the default size, it begins with longer lists if shorter ones look too large.
 pub fn Tree.new(source: Records, budget_bytes: Int, list_size: Size = default_list_size) -> Tree
     fails BudgetTooSmall {
   tested claim if succeeds { result.bytes() <= budget_bytes }

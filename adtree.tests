@@ -39,6 +39,19 @@ test "lists grow as the budget shrinks, until one holds every record" {
   expect needed_bytes(source, tree.bytes() - 1, 8) == tree.bytes()
 }
 
+test "the default size skips lists that look too large, and still finds the least budget" {
+  var rng = random.new(3)
+  rows = List.filled_by(20_000, _ => List<Int?>.filled(12, rng.below(2)))
+  source = Sample { value_counts: List.filled(12, 2), rows }.records()
+
+  // The columns are all the same, so this tree is far smaller than it looks.
+  needed = needed_bytes(source, 0)
+  expect needed < 2000 and needed_bytes(source, needed - 1) == needed
+  expect Tree(source, needed).list_size == 2048
+  expect Tree(source, needed, list_size: 500).list_size == 500
+  expect Tree(source, no_limit).list_size == default_list_size
+}
+
 test "lists shrink if counts take less room than records" {
   var source = Records.new([2])
   for row in 0..500 { source.add([row % 2]) }

@@ -4,10 +4,13 @@
 // dozen counts, and far more room as one list. So the sizes can't be searched by halving a range,
 // and each is measured in turn.
 import ./builder { Plan, measure }
+import ./forecast { first_list_size }
 import ./layout { plane_count, words_per_column }
 import ./record_list { list_words, padding }
 import ./records { RecordCount }
 import ./root { Root }
+
+pub const default_list_size = 512
 
 // Both numbers are bytes. The same call would succeed with a budget of `needed`, and with no less.
 pub data BudgetTooSmall { budget: Int, needed: Int }
@@ -43,7 +46,15 @@ pub fn choose(root: Root, preferred: Size, budget: Int, cube_bytes: Size) -> Pla
   // One list of all the records is always possible, and is among the sizes that are tried.
   one_list = list_words(root.size, plane_count(root.columns))
   var fewest_words = one_list
-  sizes = list_sizes(preferred, root.size)
+
+  // Starting from a double of the default changes the order of the sizes, but not which they are.
+  first = if preferred == default_list_size {
+    first_list_size(root, preferred, budget_words)
+  } else {
+    preferred
+  }
+
+  sizes = list_sizes(first, root.size)
   for at, list_size in sizes {
     invariant fewest_words >= 0
     invariant cube_bytes + tree_bytes(fewest_words, root.columns.size) > budget
@@ -77,6 +88,7 @@ fn list_sizes(preferred: Size, record_count: RecordCount) -> List<Size> {
   sizes
 }
 
+expect list_sizes(16, 300).sorted() == list_sizes(4, 300).sorted()
 expect list_sizes(4, 20) == [4, 8, 16, 20, 2, 1, 0]
 expect list_sizes(0, 3) == [0, 1, 2, 3]
 expect list_sizes(512, 5) == [5, 2, 1, 0]

@@ -9,9 +9,9 @@ const usage = "usage: search survey|basket [RECORDS [LIST_SIZE]]"
 const budget_bytes = 256_000_000
 
 // Questions are drawn a batch at a time, so that drawing them isn't timed and takes little memory.
-const batch_count = 200
-const counts_per_batch = 10_000
-const tables_per_batch = 1000
+const batch_size = 100_000
+const count_batches = 20
+const table_batches = 2
 
 const no_value: u8 = 0xff
 
@@ -144,13 +144,15 @@ fn search(source: Source, size: Size, list_size: Size) {
 
   var asker = Asker { source, size, column_count: source.value_counts().size, rng: random.new(2) }
   var digest: u64 = 0, counting = 0s, tabulating = 0s
-  for _ in 0..batch_count {
-    counts = List.filled_by(counts_per_batch, _ => asker.conditions(1 + asker.rng.below(4)))
+  for _ in 0..count_batches {
+    counts = List.filled_by(batch_size, _ => asker.conditions(1 + asker.rng.below(4)))
     timed(edit counting, () => {
       for conditions in counts { digest = mixed(digest, answer_count(tree, conditions)) }
     })
+  }
 
-    tables = List.filled_by(tables_per_batch, _ => asker.table_question())
+  for _ in 0..table_batches {
+    tables = List.filled_by(batch_size, _ => asker.table_question())
     timed(edit tabulating, () => {
       for question in tables { digest = mixed_table(digest, tree, question) }
     })

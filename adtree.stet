@@ -9,7 +9,7 @@ pub module
 import ./src/budget { choose, cube_allowance, tree_bytes }
 import ./src/builder
 import ./src/categories
-import ./src/conditions as questions { to_filters }
+import ./src/conditions as questions { to_distinct_filters, to_filters }
 import ./src/cross_tab { tabulate }
 import ./src/cube { Cube, bytes_per_column }
 import ./src/cube_builder { CountedCube }
@@ -82,7 +82,24 @@ pub fn Tree.bytes(self) -> Int {
 }
 
 // The number of records that meet every condition.
-pub fn Tree.count(self, conditions: [Condition]) -> Int fails UnknownColumn | UnknownValue {
+pub simd fn Tree.count(self, conditions: [Condition]) -> Int fails UnknownColumn | UnknownValue {
+  usual: Int? = match conditions.size {
+    1 => @count_usual<1>(conditions)
+    2 => @count_usual<2>(conditions)
+    3 => @count_usual<3>(conditions)
+    4 => @count_usual<4>(conditions)
+    else => none
+  }
+
+  usual else @count_any(conditions)
+}
+
+inline fn Tree.count_usual<n>(self, conditions: [Condition]) -> Int? {
+  filters = try to_distinct_filters<n>(conditions, @layout)
+  @nodes().count(@root(), filters)
+}
+
+fn Tree.count_any(self, conditions: [Condition]) -> Int {
   blank = Filter { position: 0, category: 0 }
   if conditions.size <= few_conditions {
     var on_stack = [blank; few_conditions]

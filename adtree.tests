@@ -147,6 +147,12 @@ test "counts are right for many columns that are seldom 1" {
     conditions = sample.any_conditions(edit rng, 6)
     expect tree.count(conditions) == sample.count(conditions)
   }
+
+  // Some of these are answered by a cube that has one level too few, and some can't be.
+  expect tree.cube.has(2, 69) and not tree.cube.has(3, 2)
+  for first in 0..60 {
+    expect_direct_table(tree, sample, [first, first + 3], [(first + 9, rng.below(2))])
+  }
 }
 
 test "a missing value is its own category, even when it's the commonest" {

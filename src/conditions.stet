@@ -34,3 +34,39 @@ pub inline fn to_filters(conditions: [Condition], layout: Layout, edit filters: 
 
   if is_possible { size } else { none }
 }
+
+// The usual question has a few different columns, and can be met. Its filters are sorted without a
+// branch, since a processor can't guess their order. Returns none for any other question.
+pub inline fn to_distinct_filters<n>(conditions: [Condition], layout: Layout) -> [Filter; n]? {
+  require conditions.size == n
+
+  if layout.columns.size > 1 << 32 { return none }
+
+  // A key is a position above a category.
+  var keys = [u64(0); n], is_usual = true
+  for at in 0..n {
+    (number, value) = conditions[at]
+    position = layout.position(number)
+    column = layout.columns[position]
+    category = category_of(number, value, column.value_count)
+    is_usual = is_usual & (category < column.category_count)
+    keys[at] = (u64(position) << 32) | u64(category)
+  }
+
+  for end in 1..n {
+    for at in reverse 0..end {
+      (keys[at], keys[at + 1]) = (min(keys[at], keys[at + 1]), max(keys[at], keys[at + 1]))
+    }
+  }
+
+  var filters = [Filter { position: 0, category: 0 }; n]
+  for at in 0..n {
+    filters[at] = Filter { position: Int(keys[at] >> 32), category: Int(keys[at] & 0xffff_ffff) }
+  }
+
+  for at in 1..n {
+    is_usual = is_usual & (filters[at - 1].position != filters[at].position)
+  }
+
+  if is_usual { filters } else { none }
+}

@@ -88,8 +88,8 @@ inline fn Cube.difference(self, filter: Filter, place: Place, finish: fn(Place) 
   finish(upper) - (finish(lower) & has_lower)
 }
 
-// Counts the records that pass the filters, whose positions rise. It has to have their combination.
-pub fn Cube.count(self, words: [u64], filters: [Filter]) -> Int {
+// Counts the records that pass the filters, whose positions rise. It has to be able to answer.
+pub inline fn Cube.count(self, words: [u64], filters: [Filter]) -> Int {
   match filters {
     [a] => @difference(a, no_columns, place => @entry(words, place))
     [a, b] => @count_pair(words, a, b, no_columns)
@@ -103,4 +103,39 @@ pub fn Cube.count(self, words: [u64], filters: [Filter]) -> Int {
 
 inline fn Cube.count_pair(self, words: [u64], a: Filter, b: Filter, place: Place) -> Int {
   @difference(a, place, one => @difference(b, one, two => @entry(words, two)))
+}
+
+// Whether it can answer a question about `count` columns, whose positions rise.
+//
+// It may have one level too few. The entries that it lacks read as 0, which is right if no record
+// is uncommon in all but one of the columns. That's usual when few values are uncommon.
+pub inline fn Cube.can_answer(
+  self,
+  words: [u64],
+  count: Size,
+  position_of: fn(Int) -> Size,
+) -> Bool {
+  if count == 0 or count > max_depth { return false }
+
+  last_position = position_of(count - 1)
+  if @has(count, last_position) { return true }
+  if @levels[count].width > 0 or not @has(count - 1, last_position) { return false }
+
+  var least = Int.max_value()
+  for left_out in 0..count {
+    var place = no_columns
+    for at in 0..count {
+      column = @columns[position_of(at)]
+      if column.rank_count == 0 { return false }
+      if at == left_out { continue }
+      place = Place {
+        depth: place.depth + 1,
+        index: column.first_after(place) + Int(column.rank_count) - 1,
+      }
+    }
+
+    least = min(least, @entry(words, place))
+  }
+
+  least == 0
 }

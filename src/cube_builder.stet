@@ -27,7 +27,8 @@ pub fn CountedCube.new(root: Root, shape: Shape) -> CountedCube {
   var parts = parallel.filled_by(column_count, at => counter.root_part(root, column_count - 1 - at))
   parts.reverse()
 
-  var levels = [Level { column_count: 0, first_bit: 0, width: 32 }; max_depth + 1]
+  var levels = [Level { column_count: 0, first_bit: 0, width: 0 }; max_depth + 1]
+  levels[0].width = 32
   var word_count = Int(column_count > 0)
   for depth in 1..=shape.firsts.size {
     own = parts[..shape.column_count(depth)]

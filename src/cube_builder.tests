@@ -52,6 +52,26 @@ test "every combination of a few small columns has its direct count" {
   expect expect_direct_cube(edit rng, sample, 1000).has(4, 4)
 }
 
+test "a cube with one level too few only answers where the entries that it lacks are 0" {
+  var rng = random.new(each(0..3))
+  sample = Sample.of_baskets(edit rng, 9, 0.1, 60)
+  records = sample.records()
+  layout = Layout(records)
+  depth = each(1, 2, 3)
+  shape = Shape { firsts: Shape(layout.columns, 1 << 20, 1 << 20).firsts[..depth] }
+  counted = CountedCube(Root(layout, records), shape)
+  var words = List.filled(counted.cube.word_count + 2, u64(0)), answered = 0
+  cube = counted.write(edit words[..words.size - 2])
+  for filters in all_filters(layout.columns, 9, depth + 1) {
+    if not cube.can_answer(words, filters.size, at => filters[at].position) { continue }
+    expect cube.count(words, filters)
+      == sample.count(filters.map(filter => (filter.position, some(filter.category))))
+    answered += 1
+  }
+
+  expect depth == 1 or answered > 0
+}
+
 test "pairs are counted across several rounds of blocks" {
   var rng = random.new(1)
   sample = Sample.of_baskets(edit rng, 3, 0.5, 40_000)

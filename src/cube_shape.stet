@@ -9,6 +9,10 @@ const few_records = 1024
 // A level may have this many entries for each record. With more, nearly all would be 0.
 const entries_per_record = 16
 
+// A level that answers a smaller share of the questions is left out. It would do less good than the
+// harm of keeping `Cube.can_answer` from making do with the level before.
+const min_answered = 0.01
+
 // `firsts[k - 1][c]` is how many entries of level k come before column c's. Each list ends with its
 // level's size, after the last column that the level has.
 pub data Shape { firsts: List<List<Int>> }
@@ -44,7 +48,9 @@ pub fn Shape.new(columns: [Column], record_count: RecordCount, max_bytes: Int) -
 
       // A level that only has the first few columns answers fewer questions, so it gets less room.
       answered = (F64(position + 1) / F64(column_count)).powi(depth)
-      if F64(firsts[position + 1]) <= F64(limit) * answered { kept = position + 1 }
+      if answered >= min_answered and F64(firsts[position + 1]) <= F64(limit) * answered {
+        kept = position + 1
+      }
     }
 
     if kept < depth { break }

@@ -18,7 +18,7 @@ const plenty = 1 << 30
 
 expect column_counts(List.filled(30, 5), 1_000_000, plenty) == [30, 30, 30, 30]
 expect column_counts(List.filled(30, 5), 1_000_000, 2_000_000) == [30, 30, 30, 0]
-expect column_counts(List.filled(30, 5), 10_000, plenty) == [30, 30, 6, 0]
+expect column_counts(List.filled(30, 5), 10_000, plenty) == [30, 30, 0, 0]
 expect column_counts(List.filled(30, 5), 1024, plenty) == [0, 0, 0, 0]
 expect column_counts(List.filled(30, 5), 1_000_000, 0) == [0, 0, 0, 0]
 expect column_counts(List.filled(300, 2), 1_000_000, plenty) == [300, 300, 300, 0]

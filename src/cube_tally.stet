@@ -21,7 +21,7 @@ inline fn Cube.span(self, term: Term) -> Span {
 }
 
 // Adds `weight` times its count to each cell. The terms' positions rise, and the first axis changes
-// fastest. The cube has to have their combination.
+// fastest. It has to be able to answer.
 pub fn Cube.tally(self, words: [u64], terms: [Term], weight: Int, edit cells: [Int]) {
   var entry_count = 1
   for term in terms { entry_count *= @span(term).size }

@@ -36,11 +36,6 @@ inline fn Nodes.slots(self, branch: Node, position: Size) -> [u64] {
 
 inline fn Nodes.list(self, node: Node) -> RecordList { RecordList(@words[node.start..], node.size) }
 
-// Whether the cube can answer a question that adds `count` columns to a node's own.
-inline fn Nodes.cube_has(self, node: Node, trail: Trail, count: Size, last_position: Size) -> Bool {
-  @cube.has(node.depth + count, if node.depth > 0 { trail[0].position } else { last_position })
-}
-
 // Returns the child that has the branch's records that pass the filter. If that child was omitted,
 // it returns the branch itself, and passes `subtract` each child whose records don't belong.
 inline fn Nodes.follow(
@@ -66,7 +61,7 @@ inline fn Nodes.follow(
 
 // Counts the records that pass the filters, whose positions rise.
 pub inline fn Nodes.count(self, root: Node, filters: [Filter]) -> Int {
-  if not filters.is_empty() and @cube.has(filters.size, filters[filters.size - 1].position) {
+  if @cube.can_answer(@words, filters.size, at => filters[at].position) {
     return @cube.count(@words, filters)
   }
 
@@ -79,11 +74,10 @@ fn Nodes.count_under(self, top: Node, filters: [Filter], edit trail: Trail) -> I
 
   var node = top, excluded = 0
   for at, filter in reverse filters {
-    if @cube_has(node, trail, at + 1, filter.position) {
-      var all = blank_trail
-      for k in 0..=at { all[k] = filters[k] }
-      for k in 0..node.depth { all[at + node.depth - k] = trail[k] }
-      return @cube.count(@words, all[..at + 1 + node.depth]) - excluded
+    if at + node.depth < max_depth and @cube.word_count > 0 {
+      if @count_from_cube(filters[..at + 1], trail[..node.depth]) is some(count) {
+        return count - excluded
+      }
     }
 
     if node.size <= @list_size {
@@ -97,6 +91,18 @@ fn Nodes.count_under(self, top: Node, filters: [Filter], edit trail: Trail) -> I
   }
 
   node.size - excluded
+}
+
+simd fn Nodes.count_from_cube(self, filters: [Filter], trail: [Filter]) -> Int? {
+  var all = blank_trail
+  size = filters.size + trail.size
+  for at, filter in filters { all[at] = filter }
+  for at, filter in trail { all[size - 1 - at] = filter }
+  if @cube.can_answer(@words, size, at => all[at].position) {
+    @cube.count(@words, all[..size])
+  } else {
+    none
+  }
 }
 
 // Adds 1 to the cell of each record that passes the filters. The axes' positions and strides rise,
@@ -123,21 +129,17 @@ fn Nodes.tally_under(self, top: Node, question: Question, edit trail: Trail, edi
     decreases left
 
     rest = Question { ..question, filters: filters[..left] }
-    filter_is_last = left > 0 and filters[left - 1].position > axis.position
-    if @cube_has(
-      node,
-      trail,
-      left + axes.size,
-      if filter_is_last { filters[left - 1].position } else { axis.position },
-    ) {
-      return @tally_from_cube(rest, trail[..node.depth], edit cells)
+    if left + axes.size + node.depth <= max_depth and @cube.word_count > 0 {
+      if @tally_from_cube(rest, trail[..node.depth], edit cells) { return }
     }
 
     if node.size <= @list_size {
       return scan.tally(@list(node), @columns, rest.filters, axes, weight, edit cells)
     }
 
-    if not filter_is_last { return @tally_rows(node, rest, edit trail, edit cells) }
+    if left == 0 or filters[left - 1].position < axis.position {
+      return @tally_rows(node, rest, edit trail, edit cells)
+    }
 
     left -= 1
     opposite = Question { filters: filters[..left], axes, weight: -weight }
@@ -152,7 +154,8 @@ fn Nodes.tally_under(self, top: Node, question: Question, edit trail: Trail, edi
   }
 }
 
-fn Nodes.tally_from_cube(self, question: Question, trail: [Filter], edit cells: [Int]) {
+// Returns false, and adds nothing, if the cube can't answer.
+fn Nodes.tally_from_cube(self, question: Question, trail: [Filter], edit cells: [Int]) -> Bool {
   Question { filters, axes, weight } = question
   var terms = [Term { position: 0, category: none }; max_depth], size = 0, used = 0
   for axis in axes {
@@ -168,7 +171,10 @@ fn Nodes.tally_from_cube(self, question: Question, trail: [Filter], edit cells: 
   for at, filter in filters[used..] { terms[size + at] = term_of(filter) }
   size += filters.size - used + trail.size
   for at, filter in trail { terms[size - 1 - at] = term_of(filter) }
+  if not @cube.can_answer(@words, size, at => terms[at].position) { return false }
+
   @cube.tally(@words, terms[..size], weight, edit cells)
+  true
 }
 
 fn term_of(filter: Filter) -> Term {

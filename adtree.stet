@@ -19,7 +19,7 @@ import ./src/nodes { Node, Nodes }
 import ./src/record_list { padding }
 import ./src/records
 import ./src/root { Root }
-import ./src/scan { Filter }
+import ./src/scan { Filter, blank_filter }
 
 pub type CellLimit = cross_tab.CellLimit
 pub type Condition = questions.Condition
@@ -100,13 +100,12 @@ inline fn Tree.count_usual<n>(self, conditions: [Condition]) -> Int? {
 }
 
 fn Tree.count_any(self, conditions: [Condition]) -> Int {
-  blank = Filter { position: 0, category: 0 }
   if conditions.size <= few_conditions {
-    var on_stack = [blank; few_conditions]
+    var on_stack = [blank_filter; few_conditions]
     return @count_using(conditions, edit on_stack)
   }
 
-  var on_heap = List.filled(conditions.size, blank)
+  var on_heap = List.filled(conditions.size, blank_filter)
   @count_using(conditions, edit on_heap)
 }
 

@@ -1,7 +1,7 @@
 // Checks a caller's conditions, and turns them into filters in the tree's order.
 import ./categories { category_of }
 import ./layout { Layout }
-import ./scan { Filter }
+import ./scan { Filter, blank_filter }
 
 // A column, and the value that a record must have there. With none, it must be missing.
 pub type Condition = (Int, Int?)
@@ -59,7 +59,7 @@ pub inline fn to_distinct_filters<n>(conditions: [Condition], layout: Layout) ->
     }
   }
 
-  var filters = [Filter { position: 0, category: 0 }; n]
+  var filters = [blank_filter; n]
   for at in 0..n {
     filters[at] = Filter { position: Int(keys[at] >> 32), category: Int(keys[at] & 0xffff_ffff) }
   }

@@ -7,10 +7,15 @@ import ./conditions { Condition, to_filters }
 import ./layout { Layout }
 import ./nodes { Node, Nodes }
 import ./records { WrongLength }
-import ./scan { Axis, Filter }
+import ./scan { Axis, Filter, blank_filter }
 
 // Cells are numbered in 32 bits while they're tallied.
 pub type CellLimit = Int where 1 <= it <= 1 << 32
+
+// A table with up to this many columns, and as many conditions, keeps them on the stack.
+const few_columns = 4
+
+const blank_axis = Axis { position: 0, stride: 0 }
 
 pub type CrossTab {
   pub readonly columns: List<Int>,
@@ -51,59 +56,101 @@ pub fn tabulate(
   given: [Condition],
   max_cells: CellLimit,
 ) -> CrossTab {
-  positions = columns.map(column => layout.position(column))
-  value_counts = positions.map(position => layout.columns[position].value_count)
-  var filters = List.filled(given.size, Filter { position: 0, category: 0 })
-  filter_count = to_filters(given, layout, edit filters)
+  asked = Asked { nodes, root, layout, columns, given, max_cells }
+  if columns.size <= few_columns and given.size <= few_columns {
+    var filters = [blank_filter; few_columns], axes = [blank_axis; 2 * few_columns]
+    return asked.tabulate(edit filters, edit axes)
+  }
 
-  var axes = List<Axis>(), cell_count = 1
-  for at, position in reverse positions {
-    axes.push(Axis { position, stride: cell_count })
-    if value_counts[at] + 1 > max_cells / cell_count { fail TooManyCells { max_cells } }
+  var filters = List.filled(given.size, blank_filter)
+  var axes = List.filled(2 * columns.size, blank_axis)
+  asked.tabulate(edit filters, edit axes)
+}
+
+type Asked {
+  nodes: Nodes,
+  root: Node,
+  layout: read Layout,
+  columns: [Int],
+  given: [Condition],
+  max_cells: CellLimit,
+}
+
+// `axes` has room for two for each column.
+fn Asked.tabulate(self, edit filters: [Filter], edit axes: [Axis]) -> CrossTab {
+  count = @columns.size
+  value_counts = List.filled_by(count, at => {
+    axes[at].position = @layout.position(@columns[at])
+    @layout.columns[axes[at].position].value_count
+  })
+
+  filter_count = to_filters(@given, @layout, edit filters)
+  var cell_count = 1
+  for at in reverse 0..count {
+    axes[at].stride = cell_count
+    if i128(cell_count) * (value_counts[at] + 1) > @max_cells {
+      fail TooManyCells { max_cells: @max_cells }
+    }
+
     cell_count *= value_counts[at] + 1
   }
 
   var cells = List.filled(cell_count, 0)
-  if filter_count is some(size) { fill(nodes, root, filters[..size], axes, edit cells) }
-  CrossTab { columns, value_counts, total: cells.sum(), cells }
+  if filter_count is some(size) {
+    @fill(filters[..size], edit axes[..count], edit axes[count..], edit cells)
+  }
+
+  CrossTab { columns: @columns, value_counts, total: cells.sum(), cells }
 }
 
-fn fill(nodes: Nodes, root: Node, filters: [Filter], take wanted: List<Axis>, edit cells: [Int]) {
-  wanted.sort_by(axis => axis.position)
+// `axes` come to describe the tree's own table, and `wanted` how each of those runs in the
+// caller's.
+fn Asked.fill(self, filters: [Filter], edit wanted: [Axis], edit axes: [Axis], edit cells: [Int]) {
+  wanted.sort_with((a, b) => a.position < b.position)
 
-  // `axes` describe the tree's own table, and `strides` say how each of them runs in the caller's.
-  var axes = List<Axis>(), strides = List<Int>(), tally_size = 1, first_cell = 0
-  for axis in wanted {
-    category_count = nodes.columns[axis.position].category_count
+  var size = 0, tally_size = 1, first_cell = 0
+  for at in 0..wanted.size {
+    axis = wanted[at]
+    category_count = @layout.columns[axis.position].category_count
     if filters.first_where(filter => filter.position == axis.position) is some(fixed) {
       first_cell += fixed.category * axis.stride
-    } else if axes.last()?.position == axis.position {
-      strides[strides.size - 1] += axis.stride  // A column against itself fills the diagonal.
+    } else if size > 0 and wanted[size - 1].position == axis.position {
+      wanted[size - 1].stride += axis.stride  // A column against itself fills the diagonal.
     } else if category_count > 1 {
-      axes.push(Axis { position: axis.position, stride: tally_size })
-      strides.push(axis.stride)
+      (wanted[size], axes[size]) = (axis, Axis { ..axis, stride: tally_size })
+      size += 1
       tally_size *= category_count
     }
   }
 
   var counts = List.filled(tally_size, 0)
-  nodes.tally(root, filters, axes, edit counts)
-  spread(counts, axes, strides, edit cells[first_cell..])
+  @nodes.tally(@root, filters, axes[..size], edit counts)
+  if size == 0 {
+    cells[first_cell] = counts[0]
+  } else {
+    spread(counts, axes[..size], wanted, edit cells[first_cell..])
+  }
 }
 
-fn spread(counts: [Int], axes: [Axis], strides: [Int], edit cells: [Int]) {
+fn spread(counts: [Int], axes: [Axis], wanted: [Axis], edit cells: [Int]) {
   claim terminates
 
-  if axes.is_empty() {
-    cells[0] = counts[0]
-    return
-  }
-
   outer = axes.size - 1
+  if outer == 0 { return spread_row(counts, wanted[0].stride, edit cells) }
+
   var at = 0
   for part in counts.chunks(axes[outer].stride) {
-    // allow(deep-input): each axis at least doubles the cells, so there are at most 32.
-    spread(part, axes[..outer], strides, edit cells[at..])
-    at += strides[outer]
+    if outer == 1 {
+      spread_row(part, wanted[0].stride, edit cells[at..])
+    } else {
+      // allow(deep-input): each axis at least doubles the cells, so there are at most 32.
+      spread(part, axes[..outer], wanted, edit cells[at..])
+    }
+
+    at += wanted[outer].stride
   }
+}
+
+inline fn spread_row(counts: [Int], stride: Size, edit cells: [Int]) {
+  for at, count in counts { cells[at * stride] = count }
 }

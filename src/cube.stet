@@ -23,6 +23,7 @@ pub const max_categories = 512
 
 pub type Depth = Int where 0 <= it <= max_depth
 pub type EntryCount = u32 where it <= max_entries
+pub type Width = u8 where it <= 32
 pub type Rank = u16 where it < max_categories
 
 // The commonest category's rank is `rank_count`. `firsts[k]` is where its part of level k + 1
@@ -43,7 +44,7 @@ pub inline fn CubeColumn.category_of(self, rank: Int) -> Int {
 }
 
 // A level has the combinations of the first `column_count` columns. Its entries take `width` bits.
-pub data Level { column_count: Size, first_bit: Size, width: u8 where it <= 32 }
+pub data Level { column_count: Size, first_bit: Size, width: Width }
 
 // Its entries are the first `word_count` words of a tree's array, and at least two more follow.
 pub data Cube { columns: List<CubeColumn>, levels: [Level; max_depth + 1], word_count: Size }
@@ -59,17 +60,27 @@ data Place { depth: Int, index: Int }
 
 const no_columns = Place { depth: 0, index: 0 }
 
-inline fn Cube.entry(self, words: [u64], place: Place) -> Int {
+inline fn Cube.bit_of(self, place: Place) -> Int {
   level = @levels[place.depth]
-  bit = level.first_bit + place.index * Int(level.width)
-  pair = words[bit >> 6..][..2]
-  bits = (pair[0] >> (bit & 63)) | ((pair[1] <<% 1) <<% (63 - (bit & 63)))
-  Int(bits & ((u64(1) << level.width) - 1))
+  level.first_bit + place.index * Int(level.width)
 }
 
-// The index of the entry that adds this column, with its lowest rank, to another entry's.
-inline fn CubeColumn.first_after(self, place: Place) -> Int {
-  Int(@firsts[place.depth]) + place.index * Int(@rank_count)
+inline fn bits_at(words: [u64], bit: Int, width: Width) -> Int {
+  pair = words[bit >> 6..][..2]
+  bits = (pair[0] >> (bit & 63)) | ((pair[1] <<% 1) <<% (63 - (bit & 63)))
+  Int(bits & ((u64(1) << width) - 1))
+}
+
+inline fn Cube.entry(self, words: [u64], place: Place) -> Int {
+  bits_at(words, @bit_of(place), @levels[place.depth].width)
+}
+
+// The entry that adds this column, with one of its stored ranks, to another entry's columns.
+inline fn CubeColumn.place_after(self, place: Place, rank: Int) -> Place {
+  Place {
+    depth: place.depth + 1,
+    index: Int(@firsts[place.depth]) + place.index * Int(@rank_count) + rank,
+  }
 }
 
 // Counts the records that pass a filter, given how to finish a count from a place that includes it.
@@ -78,7 +89,7 @@ inline fn Cube.difference(self, filter: Filter, place: Place, finish: fn(Place) 
   column = @columns[filter.position]
   rank = column.rank_of(filter.category)
   (is_stored, has_lower) = (-Int(rank < column.rank_count), -Int(rank > 0))
-  index = column.first_after(place) + rank
+  index = column.place_after(place, rank).index
   upper = Place {
     depth: place.depth - is_stored,
     index: place.index + ((index - place.index) & is_stored),
@@ -128,10 +139,7 @@ pub inline fn Cube.can_answer(
       column = @columns[position_of(at)]
       if column.rank_count == 0 { return false }
       if at == left_out { continue }
-      place = Place {
-        depth: place.depth + 1,
-        index: column.first_after(place) + Int(column.rank_count) - 1,
-      }
+      place = column.place_after(place, Int(column.rank_count) - 1)
     }
 
     least = min(least, @entry(words, place))

@@ -6,7 +6,7 @@ import ./cube { Cube, Term, max_depth }
 import ./layout { Column }
 import ./record_list { RecordList }
 import ./records { RecordCount }
-import ./scan { Axis, Filter, count_matches }
+import ./scan { Axis, Filter, blank_filter, count_matches }
 import ./slot
 
 // `words` has the cube's entries, and then the nodes.
@@ -18,7 +18,7 @@ pub data Node { start: Size, size: RecordCount, depth: Size }
 // The first few of those filters, whose positions fall.
 type Trail = [Filter; max_depth]
 
-const blank_trail: Trail = [Filter { position: 0, category: 0 }; max_depth]
+const blank_trail: Trail = [blank_filter; max_depth]
 
 inline fn Nodes.child(self, branch: Node, filter: Filter, word: u64, edit trail: Trail) -> Node {
   if branch.depth < max_depth { trail[branch.depth] = filter }

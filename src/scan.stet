@@ -8,6 +8,8 @@ import ./tile { Block, blank_block, lanes }
 // Asks that the column at `position` has this category, which is one that the tree stores.
 pub data Filter { position: Size, category: Category }
 
+pub const blank_filter = Filter { position: 0, category: 0 }
+
 // A column of a table, whose neighboring categories are `stride` cells apart.
 pub data Axis { position: Size, stride: Size }
 

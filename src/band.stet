@@ -12,6 +12,8 @@ pub type Band {
   pub readonly column_count: Size,
   // The bits that each column takes in a word, where the first column has the highest.
   width: Width,
+  // Whether every column has two values, which makes a record quicker to check.
+  is_yes_or_no: Bool,
   // The words since the last whole block.
   pending: List<u64>,
   // A plane stays empty until it has a 1, so missing values only take room if they occur.
@@ -41,7 +43,8 @@ pub fn bands_for(value_counts: [ValueCount]) -> List<Band> {
     }
 
     planes = List.filled(width * (end - first), List<Block>())
-    bands.push(Band { column_count: end - first, width, pending: [], planes })
+    is_yes_or_no = value_counts[first..end].all(value_count => value_count == 2)
+    bands.push(Band { column_count: end - first, width, is_yes_or_no, pending: [], planes })
     first = end
   }
 
@@ -50,12 +53,39 @@ pub fn bands_for(value_counts: [ValueCount]) -> List<Band> {
 
 // Adds the band's part of a record. Returns false, and adds nothing, if a value is unknown.
 pub inline fn Band.add(edit self, values: [Int?], value_counts: [ValueCount]) -> Bool {
-  word = pack(values, value_counts, @width) else return false
+  packed = if @is_yes_or_no { pack_yes_or_no(values) } else { pack(values, value_counts, @width) }
+  word = packed else return false
   @pending.push(word)
   true
 }
 
 pub fn Band.remove_last(edit self) { @pending.pop() }
+
+// The values are checked together at the end. An unknown one may have wrapped the word by then.
+inline fn pack_yes_or_no(values: [Int?]) -> u64? {
+  var word: u64 = 0, seen: u64 = 0, at: Size = 0
+  while at + 16 <= values.size {
+    sixteen = values[at..at + 16]
+    for k in 0..16 {
+      word = word *% 4 +% unchecked_category(sixteen[k], edit seen)
+    }
+
+    at += 16
+  }
+
+  for value in values[at..] { word = word *% 4 +% unchecked_category(value, edit seen) }
+  if seen <= 1 { word } else { none }
+}
+
+inline fn unchecked_category(value: Int?, edit seen: u64) -> u64 {
+  n = value else {
+    hint.cold_path()
+    return 2
+  }
+
+  seen |= u64.wrap(n)
+  u64.wrap(n)
+}
 
 inline fn pack(values: [Int?], value_counts: [ValueCount], width: Width) -> u64? {
   require values.size == value_counts.size

@@ -49,6 +49,18 @@ test "every value is kept, for columns of any width and on both sides of a block
   expect_stored(Sample.random(edit rng, value_counts, size))
 }
 
+test "yes-or-no columns keep their values, and refuse any other wherever it is" {
+  var rng = random.new(1)
+  sample = Sample.random(edit rng, List.filled(53, 2), 40)
+  expect_stored(sample)
+
+  var records = sample.records(), record = copy sample.rows[0]
+  (column, value) = (each(0, 15, 31, 32, 48, 52), each(2, 4, -1, 1 << 62))
+  record[column] = value
+  expect records.add(record) fails UnknownValue { .. }
+  expect records == sample.records()
+}
+
 test "a column's only missing value is kept, whichever block it's in" {
   var rows: List<List<Int?>> = List.filled(1600, [0, 2])
   rows[each(0, 600, 1535, 1599)] = [none, none]

@@ -60,7 +60,7 @@ pub type Tree {
 // the default size, it begins with longer lists if shorter ones look too large.
 pub fn Tree.new(source: Records, budget_bytes: Int, list_size: Size = default_list_size) -> Tree
     fails BudgetTooSmall {
-  tested claim if succeeds { result.bytes() <= budget_bytes }
+  claim if succeeds { result.bytes() <= budget_bytes }
   claim if fails BudgetTooSmall(refusal) { refusal.needed > budget_bytes }
 
   layout = Layout(source)

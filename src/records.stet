@@ -1,5 +1,7 @@
 // The records that a tree is built from, packed as they arrive.
-import ./band { Band, PackedColumn, bands_for }
+import ./band {
+  Band, BandPlanes, PackedColumn, Pending, add_block, bands_for, columns_before, divides, is_known,
+}
 import ./categories { UnknownValue, ValueCount, category_of }
 import ./tile { block_size }
 
@@ -11,9 +13,12 @@ pub type RecordCount = Int where 0 <= it <= max_records
 pub type Records {
   value_counts: List<ValueCount>,
   bands: List<Band>,
+  // For each record since the last whole block, a word for each band.
+  pending: List<u64>,
+  planes: List<BandPlanes>,
   pub readonly size: RecordCount,
 }
-  tested claim @bands.sum(band => band.column_count) == @value_counts.size
+  claim divides(@bands, @value_counts, @value_counts.size)
 
 pub data WrongLength { expected: Int, found: Int }
 pub data TooManyRecords {}
@@ -30,13 +35,20 @@ pub TooManyRecords is Shown {
 pub fn Records.new(value_counts: [ValueCount]) -> Records {
   claim result.size == 0
 
-  Records { value_counts, bands: bands_for(value_counts), size: 0 }
+  bands = bands_for(value_counts)
+  Records {
+    value_counts,
+    pending: [],
+    planes: bands.map(band => band.blank_planes()),
+    bands,
+    size: 0,
+  }
 }
 
 // Adds a record, which has a value for each column, or none where that's missing.
 pub fn Records.add(edit self, record: [Int?]) fails WrongLength | UnknownValue | TooManyRecords {
-  tested claim succeeds == (old @size < max_records and (old self).can_hold(record))
-  tested claim if succeeds { @size == old @size + 1 } else { identical(self, old self) }
+  claim succeeds == (old @size < max_records and (old self).can_hold(record))
+  claim if succeeds { @size == old @size + 1 } else { identical(self, old self) }
 
   if record.size != @value_counts.size {
     fail WrongLength { expected: @value_counts.size, found: record.size }
@@ -44,31 +56,47 @@ pub fn Records.add(edit self, record: [Int?]) fails WrongLength | UnknownValue |
 
   if @size == max_records { fail TooManyRecords {} }
 
-  var end: Size = 0
-  for at in 0..@bands.size {
-    first = end
-    end += @bands[at].column_count
-    if @bands[at].add(record[first..end], @value_counts[first..end]) { continue }
+  start = @pending.size
+  for at, band in @bands {
+    invariant @pending.size >= start and @pending[..start] == old @pending
+    invariant every column in 0..columns_before(@bands, at) {
+      is_known(record[column], @value_counts[column])
+    }
 
-    // A refusal changes nothing, and names the first value that's unknown.
-    for edit band in @bands[..at] { band.remove_last() }
-    for column, value in record { _ = category_of(column, value, @value_counts[column]) }
-    panic("a band refused a good record")
+    word = band.pack(record, @value_counts) else {
+      // A refusal changes nothing, and names the first value that's unknown.
+      @pending.truncate(start)
+      for column, value in record { _ = category_of(column, value, @value_counts[column]) }
+      panic("a band refused a good record")
+    }
+
+    @pending.push(word)
   }
 
   @size += 1
   if @size % block_size == 0 {
-    for edit band in @bands { band.finish_block(@size / block_size - 1) }
+    for at, edit planes in @planes {
+      add_block(
+        Pending { words: @pending[at..], step: @bands.size },
+        @size / block_size - 1,
+        edit planes,
+      )
+    }
+
+    @pending.clear()
   }
 }
 
 // This isn't a method, so that the package's callers can't reach it.
 pub fn packed_columns(records: Records) -> List<PackedColumn> {
   var columns = List<PackedColumn>()
-  for band in records.bands {
-    columns.append(
-      band.columns(records.value_counts[columns.size..][..band.column_count], records.size)
-    )
+  for at, band in records.bands {
+    pending = Pending {
+      words: records.pending[min(at, records.pending.size)..],
+      step: records.bands.size,
+    }
+
+    columns.append(band.columns(records.planes[at], pending, records.value_counts, records.size))
   }
 
   columns

@@ -51,7 +51,12 @@ test "every value is kept, for columns of any width and on both sides of a block
 
 test "yes-or-no columns keep their values, and refuse any other wherever it is" {
   var rng = random.new(1)
-  sample = Sample.random(edit rng, List.filled(53, 2), 40)
+  sample = if each(true, false) {
+    Sample.random(edit rng, List.filled(53, 2), 40)
+  } else {
+    Sample.of_baskets(edit rng, 53, 0.5, 40)
+  }
+
   expect_stored(sample)
 
   var records = sample.records(), record = copy sample.rows[0]
@@ -84,7 +89,14 @@ test "a bad record is refused, and none of it is kept" {
 }
 
 test "a record is refused if its count wouldn't fit in a tree" {
-  var records = Records { value_counts: [], bands: [], size: max_records - 1 }
+  var records = Records {
+    value_counts: [],
+    bands: [],
+    pending: [],
+    planes: [],
+    size: max_records - 1,
+  }
+
   records.add([])
   expect records.add([]) fails TooManyRecords {}
 }

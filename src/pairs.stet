@@ -76,7 +76,7 @@ inline fn mark_items(
         }
 
         quads[item / 4 * block_count + at][item & 3] = bits
-        for k in 0..lanes { ones[k] +%= bits[k].count_ones() }
+        for k in 0..lanes { ones[k] += bits[k].count_ones() }
       }
 
       counts[item] += u32(ones.sum())
@@ -89,28 +89,23 @@ inline fn mark_items(
 inline fn count_shared(later: [Quad], earlier: [Quad]) -> [u64; 4] {
   require later.size == earlier.size
 
-  var sums = [blank_block; 16]
+  var sums = [blank_block; 4]
   for at in 0..later.size {
     for j in 0..4 {
+      var counts = blank_block
       for i in 0..4 {
         for k in 0..lanes {
-          sums[4 * j + i][k] +%= u64((later[at][j][k] & earlier[at][i][k]).count_ones())
+          counts[k] |= u64((later[at][j][k] & earlier[at][i][k]).count_ones()) << (16 * i)
         }
       }
+
+      for k in 0..lanes { sums[j][k] += counts[k] }
     }
   }
 
   var shared = [u64(0); 4]
   for j in 0..4 {
-    var total: u64 = 0
-    for k in 0..lanes {
-      total +%= sums[4 * j][k]
-        | (sums[4 * j + 1][k] <<% 16)
-        | (sums[4 * j + 2][k] <<% 32)
-        | (sums[4 * j + 3][k] <<% 48)
-    }
-
-    shared[j] = total
+    for k in 0..lanes { shared[j] += sums[j][k] }
   }
 
   shared

@@ -127,7 +127,7 @@ inline fn note_ones(word: u64, first: u32, edit out: [u32]) -> Int {
   var left = word
   for at in 0..64 by 4 {
     for k in 0..4 {
-      out[at + k] = first +% u32(left.trailing_zeros())
+      out[at + k] = first + u32(left.trailing_zeros())
       left &= left -% 1
     }
 

@@ -45,18 +45,20 @@ inline fn matches<n>(stripe: Stripe<n>, columns: [Column], filters: [Filter]) ->
   mask
 }
 
-// A list has under 2^32 records, so these sums can't wrap.
+// A stripe's own counts are added first. They can't overflow, so only one sum needs a check.
 inline fn add_ones<n>(edit sums: Block, bits: [u64; n]) {
   var ones = [u64(0); n]
   for k in 0..n { ones[k] = u64(bits[k].count_ones()) }
-  for block in 0..n / lanes {
-    for k in 0..lanes { sums[k] +%= ones[block * lanes + k] }
+  for k in 0..lanes {
+    var lane_ones: u64 = 0
+    for block in 0..n / lanes { lane_ones += ones[block * lanes + k] }
+    sums[k] += lane_ones
   }
 }
 
 inline fn total(sums: Block) -> Int {
   var sum: u64 = 0
-  for k in 0..lanes { sum +%= sums[k] }
+  for k in 0..lanes { sum += sums[k] }
   Int(sum)
 }
 

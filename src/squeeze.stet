@@ -39,8 +39,8 @@ pub simd fn squeeze(
       mask = list.narrow(list.everyone(block), block, field, number)
       var totals = blank_block, excess = blank_block
       for k in 0..lanes {
-        totals[k] = counts[k] +% u64(mask[k].count_ones())
-        excess[k] = (totals[k] +% 63) >> 7
+        totals[k] = counts[k] + u64(mask[k].count_ones())
+        excess[k] = (totals[k] + 63) >> 7
       }
 
       if not is_blank(excess) { break }

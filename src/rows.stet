@@ -121,13 +121,14 @@ simd fn Rows.copy_out(self, wanted: Wanted, edit words: [u64], edit rows: [u8]) 
   }
 }
 
-// Writes `first` plus the position of each 1, and returns how many there are. They're written four
-// at a time, which saves most of the wrongly guessed branches, so a few meaningless ones follow.
+// Writes `first`, a multiple of 64, plus the position of each 1, and returns how many there are.
+// They're written four at a time, which saves most of the wrongly guessed branches, so a few
+// meaningless ones follow.
 inline fn note_ones(word: u64, first: u32, edit out: [u32]) -> Int {
   var left = word
   for at in 0..64 by 4 {
     for k in 0..4 {
-      out[at + k] = first + u32(left.trailing_zeros())
+      out[at + k] = first | u32(left.trailing_zeros())
       left &= left -% 1
     }
 
@@ -135,6 +136,12 @@ inline fn note_ones(word: u64, first: u32, edit out: [u32]) -> Int {
   }
 
   word.count_ones()
+}
+
+test "the last 64 records that a tree can count are numbered" {
+  var numbers = [u32(0); 68]
+  expect note_ones(0b101, 0xffff_ffc0, edit numbers) == 2
+  expect numbers[..2] == [0xffff_ffc0, 0xffff_ffc2]
 }
 
 // Copies the rows with these numbers, as one block of the wanted records.

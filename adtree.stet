@@ -2,7 +2,8 @@
 //
 // It stores counts for combinations of values in one packed array. Each branch leaves out a
 // column's commonest value, whose count is worked out by subtraction, and a combination that few
-// records have keeps a list of them instead of more branches.
+// records have keeps a list of them instead of more branches. The counts for up to four columns
+// are also laid out as a cube, which answers most questions without a walk.
 
 pub module
 

@@ -104,6 +104,7 @@ fn Counter.count_child(
   if depth <= 2 {
     count_pairs(child.group().list, @columns[..position], @ranks[..position], edit levels)
   } else {
+    // allow(deep-input): each call has one level fewer, and there are at most four.
     for earlier in 0..position { @add_part(child.group(), earlier, depth, edit levels) }
   }
 

@@ -138,13 +138,14 @@ fn Nodes.tally_under(self, top: Node, question: Question, edit trail: Trail, edi
     }
 
     if left == 0 or filters[left - 1].position < axis.position {
+      // allow(deep-input): this uses up one of at most 32 axes.
       return @tally_rows(node, rest, edit trail, edit cells)
     }
 
     left -= 1
     opposite = Question { filters: filters[..left], axes, weight: -weight }
 
-    // allow(deep-input): each call halves the records, or uses up one of at most 32 axes.
+    // allow(deep-input): a child has at most half of its parent's records.
     node = @follow(
       node,
       filters[left],

@@ -4,7 +4,7 @@
 // one. A pair's entry is the number of bits that its two items share.
 import ./cube { CubeColumn }
 import ./layout { Column }
-import ./record_list { RecordList, count_ones }
+import ./record_list { RecordList }
 import ./tile { Block, blank_block, lanes }
 
 // So many blocks of every item stay in the cache, and their counts fit in 16 bits.

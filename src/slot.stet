@@ -3,7 +3,7 @@
 // A node stands for the records that have some combination of values. If they number no more than
 // the tree's list size, it's a list of them. Otherwise it's a branch, which has a slot for each
 // category of each column that it covers. A slot has a child's count and where the child starts, so
-// a node needs no header. The root starts at 0.
+// a node needs no header. Starts are counted from the root, which comes just after the cube.
 import ./records { RecordCount }
 
 // A slot has 32 bits for its child's start, and their highest number marks an omitted child.

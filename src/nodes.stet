@@ -74,7 +74,7 @@ fn Nodes.count_under(self, top: Node, filters: [Filter], edit trail: Trail) -> I
 
   var node = top, excluded = 0
   for at, filter in reverse filters {
-    if at + node.depth < max_depth and @cube.word_count > 0 {
+    if at + node.depth < max_depth and @is_in_cube(node, trail) {
       if @count_from_cube(filters[..at + 1], trail[..node.depth]) is some(count) {
         return count - excluded
       }
@@ -84,13 +84,27 @@ fn Nodes.count_under(self, top: Node, filters: [Filter], edit trail: Trail) -> I
       return count_matches(@list(node), @columns, filters[..at + 1]) - excluded
     }
 
+    if at == 0 { return @child_size(node, filter) - excluded }
+
     node = @follow(node, filter, edit trail, (other, edit own) => {
       // allow(deep-input): a child has at most half of its parent's records.
-      excluded += if at == 0 { other.size } else { @count_under(other, filters[..at], edit own) }
+      excluded += @count_under(other, filters[..at], edit own)
     })
   }
 
   node.size - excluded
+}
+
+// How many of a branch's records pass the filter.
+inline fn Nodes.child_size(self, branch: Node, filter: Filter) -> Int {
+  slots = @slots(branch, filter.position)
+  if slots[filter.category] != slot.omitted { return slot.count_of(slots[filter.category]) }
+  branch.size - slots.sum(word => slot.count_of(word))
+}
+
+// Whether there's a cube, and it has every column that led to the node.
+inline fn Nodes.is_in_cube(self, node: Node, trail: Trail) -> Bool {
+  (if node.depth == 0 { 0 } else { trail[0].position }) < @cube.columns.size
 }
 
 simd fn Nodes.count_from_cube(self, filters: [Filter], trail: [Filter]) -> Int? {
@@ -129,7 +143,7 @@ fn Nodes.tally_under(self, top: Node, question: Question, edit trail: Trail, edi
     decreases left
 
     rest = Question { ..question, filters: filters[..left] }
-    if left + axes.size + node.depth <= max_depth and @cube.word_count > 0 {
+    if left + axes.size + node.depth <= max_depth and @is_in_cube(node, trail) {
       if @tally_from_cube(rest, trail[..node.depth], edit cells) { return }
     }
 

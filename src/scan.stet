@@ -19,7 +19,29 @@ const records_per_mask = 2
 // The running counts for more cells wouldn't stay in the cache.
 const max_masks = 512
 
-pub simd fn count_matches(list: RecordList, columns: [Column], filters: [Filter]) -> Int {
+pub inline fn count_matches(list: RecordList, columns: [Column], filters: [Filter]) -> Int {
+  if 0 < list.size < 64 {
+    count_word(list, columns, filters)
+  } else {
+    count_blocks(list, columns, filters)
+  }
+}
+
+// A column with thousands of values leads to many tiny lists, where vectors would only cost time.
+inline fn count_word(list: RecordList, columns: [Column], filters: [Filter]) -> Int {
+  var mask = (u64(1) << list.size) - 1
+  for filter in filters {
+    field = columns[filter.position].field
+    for bit in 0..field.width {
+      flip = u64((filter.category >> bit) & 1) -% 1
+      mask &= list.load_word(field.first_plane + bit, 0, 0) ^ flip
+    }
+  }
+
+  mask.count_ones()
+}
+
+simd fn count_blocks(list: RecordList, columns: [Column], filters: [Filter]) -> Int {
   if is_long(list) {
     count_stripes<long>(list, columns, filters)
   } else {

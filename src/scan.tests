@@ -14,7 +14,7 @@ test "a list's counts and tallies are direct counts" {
   sample = Sample.random(
     edit rng,
     [each(5, 40), 2, 3],
-    each(0, 1, 20, 64, 65, 700, 1536, 1537, 2048, 2049, 4000),
+    each(0, 1, 20, 63, 64, 65, 700, 1536, 1537, 2048, 2049, 4000),
   )
   records = sample.records()
   Layout { columns, positions } = Layout(records)

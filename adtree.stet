@@ -96,6 +96,8 @@ pub simd fn Tree.count(self, conditions: [Condition]) -> Int fails UnknownColumn
 }
 
 inline fn Tree.count_usual<n>(self, conditions: [Condition]) -> Int? {
+  claim never allocates
+
   filters = try to_distinct_filters<n>(conditions, @layout)
   @nodes().count(@root(), filters)
 }

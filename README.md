@@ -3,6 +3,8 @@ A Stet package that answers counting questions about categorical records, for pr
 
 It builds an all-dimensions tree (Moore and Lee, 1998): counts for combinations of values, in one packed array. Each branch omits a column's commonest value and recovers its count by subtraction. A combination that few records have keeps a list of them instead, and the builder adjusts the list size to meet your memory budget.
 
+The array begins with a cube: the counts for combinations of up to four columns, laid out so that most short questions need no walk. It leaves out each column's commonest value too.
+
 ## Using it
 Add it with `stet add DIR stats/adtree`, where DIR is this folder.
 
@@ -43,34 +45,50 @@ demo/main.stet goes on to test which traits go together. Run it with `stet build
 Bad input fails with `UnknownColumn`, `UnknownValue`, `WrongLength`, `TooManyCells` or `TooManyRecords`. The format allows 2^32 - 1 records, as many values in a column, and 32 GiB for a tree that has branches.
 
 ## The budget
-The budget covers the finished tree, with its lists, but not the allocator's rounding of its three allocations. If the tree wouldn't fit, the builder doubles `list_size` until one list holds every record, then tries halving it, and takes the first size that fits. If none does, `needed` is the least budget that the same call accepts. That tree is often just one list, which every question has to scan, so give it more if you can.
+The budget covers the finished tree, with its cube and its lists, but not the allocator's rounding of its four allocations. The cube takes at most half of what the budget has beyond one list of all the records, so it never causes a refusal. With less room, it covers fewer columns or shorter combinations.
 
-While it works, the builder also holds a few bit-packed copies of the records. Trying sizes can take most of its time, so pass an earlier tree's `list_size` when you rebuild from similar records.
+If the rest wouldn't fit, the builder doubles `list_size` until one list holds every record, then tries halving it, and takes the first size that fits. With the default size, it begins at the first double that looks as if it will fit, and leaves the shorter ones for last. If none fits, `needed` is the least budget that the same call accepts. That tree is often just one list, which every question has to scan, so give it more if you can.
+
+The builder uses all cores. While it works, it also holds a few bit-packed copies of the records, and the cube's counts before they're packed. Trying sizes can take most of its time, so pass an earlier tree's `list_size` when you rebuild from similar records.
 
 ## Speed
-Lists are stored by bit planes, and scanned 512 records at a time. These times are for a million records, a budget of 256 MB and a million counts of each size, on one core of an AMD EPYC with AVX-512. A vectorized direct count takes 140 to 350 µs.
+Lists are stored by bit planes, and scanned up to 2,048 records at a time. These times are from an AMD EPYC with four cores and AVX-512, for a million records and a budget of 256 MB. Each question uses one core.
+
+bench/search.stet times a whole search, with two million counts of 1 to 4 conditions, and 200,000 tables of 2 or 3 columns with up to 2 conditions. The peak includes the benchmark's own data and its `Records`.
+
+| Records | Add | Build | Counts | Tables | Total | Tree | Peak |
+|-|-:|-:|-:|-:|-:|-:|-:|
+| `survey`: 30 related columns of 2 to 6 values | 0.05 s | 0.14 s | 0.17 s | 0.55 s | 0.91 s | 166 MB | 256 MB |
+| `basket`: 300 rare yes-or-no columns | 0.14 s | 0.08 s | 0.19 s | 0.07 s | 0.48 s | 74 MB | 196 MB |
+
+To repeat a row, run `stet build bench/search.stet -o tmp/search && tmp/search survey`.
+
+bench/main.stet times each size of question, with a million counts of each. A vectorized direct count takes 150 to 350 µs.
 
 | Records | Tree | List size | Build | Count of 2, 3 and 4 columns (µs) | Table of 2 columns (µs) |
 |-|-:|-:|-:|-|-:|
-| `coins`: 20 even yes-or-no columns | 20 MB | 512 | 1.6 s | 0.04, 0.07, 0.12 | 0.15 |
-| `basket`: 300 rare yes-or-no columns | 72 MB | 512 | 3.9 s | 0.04, 0.25, 0.49 | 0.16 |
-| `survey`: 30 related columns of 2 to 6 values | 172 MB | 32,768 | 4.5 s | 0.39, 4.6, 11 | 2.9 |
-| `codes`: 8 columns of up to 40,000 values (50 in the tables) | 9 MB | 512 | 0.2 s | 2.7, 6.4, 11 | 1.6 |
+| `coins`: 20 even yes-or-no columns | 20 MB | 512 | 0.6 s | 0.02, 0.03, 0.05 | 0.12 |
+| `basket` | 74 MB | 512 | 0.1 s | 0.02, 0.04, 0.14 | 0.12 |
+| `survey` | 157 MB | 65,536 | 0.15 s | 0.02, 0.03, 0.21 | 0.21 |
+| `codes`: 8 columns of up to 40,000 values (50 in the tables) | 18 MB | 512 | 0.07 s | 1.9, 4.3, 7.3 | 0.6 |
 
-To repeat a row, run `stet build bench/main.stet -o tmp/bench && tmp/bench coins 1000000 256 1000000`. Each commonest value in a question multiplies its work, so one that names dozens of them may read most of the tree.
+To repeat a row, run `stet build bench/main.stet -o tmp/bench && tmp/bench coins 1000000 256 1000000`.
+
+A question that the cube can't answer walks the tree. The cube has no column with over 512 categories, and there's none for 1,024 records or fewer. In a walk, each commonest value in a question multiplies its work, so one that names dozens of them may read most of the tree.
 
 ## What's proved
 These hold for calls that return or fail. The package isn't proved free of panics, and most indexes and sums are checked as it runs.
-- A tree's `bytes()` is never over its budget, and a refusal always asks for more than it was given. `bytes()` is worked out from the array's length and the number of columns.
+- A tree's `bytes()` is never over its budget, and a refusal always asks for more than it was given. `bytes()` is worked out from the array's length, and the number of columns in the tree and in its cube.
 - A cross-tabulation's total is the sum of its cells. That the cells are right is only tested.
 - A missing value is given a category that no value shares. Keeping it apart from there on is only tested.
-- A record is accepted exactly when there's room, and it has a known or missing value for each column. A refusal changes nothing.
+- A record is accepted exactly when there's room, and it has a known or missing value for each column. A refusal changes nothing. That its values are stored rightly is only tested.
 - A branch's slot gives back the count and the position that were packed into it, and can't be mistaken for an omitted one.
-- The walks that build and read the tree end, and the one that counts doesn't allocate.
+- The recursive walks that build and read the tree end, and the one that counts doesn't allocate.
 
 ## What's only tested
-- Every count, cell and total equals a direct count. That's tried on random records, list sizes and budgets, on every question about small tables, and on an optimized build with 200,000 records.
+- Every count, cell and total equals a direct count. That's tried on random records, list sizes and budgets, on every question about small tables, and on an optimized build with 200,000 records. On a million records, the answers of a whole search are compared with those of the package before it had a cube.
 - Each branch omits one commonest value for each column, and stores nothing under it.
+- The cube keeps to its share of the budget, and gives way to the lists when that's tight.
 - The size that a refusal names is accepted, and a byte less isn't.
 - `bytes()` agrees with the runtime's own estimate of a tree's memory.
 - A question about an unknown column or value is refused.

@@ -103,7 +103,8 @@ test "the cube gives way to the lists when the budget is tight" {
   expect Tree(source, needed).cube.bytes() == 0
   expect Tree(source, no_limit).cube.has(4, 11)
   for budget_bytes in needed..needed + 4000 by 97 {
-    expect Tree(source, budget_bytes).bytes() <= budget_bytes
+    tree = Tree(source, budget_bytes)
+    expect tree.bytes() <= budget_bytes and 2 * tree.cube.bytes() <= budget_bytes - needed
   }
 }
 

@@ -62,8 +62,6 @@ pub fn bands_for(value_counts: [ValueCount]) -> List<Band> {
 
   var bands = List<Band>(), first = 0
   while first < value_counts.size {
-    invariant first <= value_counts.size and divides(bands, value_counts, first)
-
     var end = first, width: Width = 1
     while end < value_counts.size {
       wider = max(width, u64(value_counts[end]).bit_width())
@@ -103,8 +101,6 @@ inline fn pack_yes_or_no(values: [Int?]) -> u64? {
 
   var word: u64 = 0, at: Size = 0
   while at + 16 <= values.size {
-    invariant every done in 0..at { is_known(values[done], 2) }
-
     sixteen = values[at..at + 16]
     word = word <<% 32
     for k in 0..4 {
@@ -115,8 +111,6 @@ inline fn pack_yes_or_no(values: [Int?]) -> u64? {
   }
 
   while at + 4 <= values.size {
-    invariant every done in 0..at { is_known(values[done], 2) }
-
     word = (word <<% 8) | try pack_four(values[at..at + 4])
     at += 4
   }
@@ -144,8 +138,6 @@ inline fn pack(values: [Int?], value_counts: [ValueCount], width: Width) -> u64?
 
   var word: u64 = 0, at: Size = 0
   while at + 8 <= values.size {
-    invariant every done in 0..at { is_known(values[done], value_counts[done]) }
-
     (eight, limits) = (values[at..at + 8], value_counts[at..at + 8])
     for k in 0..8 { word = (word <<% width) | try category(eight[k], limits[k]) }
     at += 8

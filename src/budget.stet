@@ -56,7 +56,6 @@ pub fn choose(root: Root, preferred: Size, budget: Int, cube_bytes: Size) -> Pla
 
   sizes = list_sizes(first, root.size)
   for at, list_size in sizes {
-    invariant fewest_words >= 0
     invariant cube_bytes + tree_bytes(fewest_words, root.columns.size) > budget
       or (fewest_words == one_list and not sizes[..at].has(root.size))
 

@@ -58,6 +58,7 @@ pub fn Records.add(edit self, record: [Int?]) fails WrongLength | UnknownValue |
 
   start = @pending.size
   for at, band in @bands {
+    // The earlier records' words stay as they were, so a refusal only has to cut the list back.
     invariant @pending.size >= start and @pending[..start] == old @pending
     invariant every column in 0..columns_before(@bands, at) {
       is_known(record[column], @value_counts[column])

@@ -49,7 +49,14 @@ The budget covers the finished tree, with its cube and its lists, but not the al
 
 If the rest wouldn't fit, the builder doubles `list_size` until one list holds every record, then tries halving it, and takes the first size that fits. With the default size, it begins at the first double that looks as if it will fit, and leaves the shorter ones for last. If none fits, `needed` is the least budget that the same call accepts. That tree is often just one list, which every question has to scan, so give it more if you can.
 
-The builder uses all cores. While it works, it also holds a few bit-packed copies of the records, and the cube's counts before they're packed. Trying sizes can take most of its time, so pass an earlier tree's `list_size` when you rebuild from similar records.
+The builder uses all cores. Trying sizes can take most of its time, so pass an earlier tree's `list_size` when you rebuild from similar records.
+
+The budget doesn't cover what the builder holds while it works:
+- A few bit-packed copies of the records, and some more on each core.
+- The cube's counts before they're packed, at 4 bytes each, and as much again while they're added up.
+- On each core, 8 bytes for each value of the column that it's counting. That only matters for a column with millions of values, where it can be as large as the tree.
+
+Every branch that covers such a column has 8 bytes for each value too, whether or not a record has it, so number only the values that occur. For 5,000 records with columns of 100,000,000, 3 and 2 values and a budget of 1,000 MB, the tree is 800 MB, and the peak is 800 MB too (bench/wide.stet).
 
 ## Speed
 Lists are stored by bit planes, and scanned up to 2,048 records at a time. These times are from an AMD EPYC with four cores and AVX-512, for a million records and a budget of 256 MB. Each question uses one core.

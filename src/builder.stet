@@ -2,7 +2,7 @@
 //
 // The root's children are independent, so they're divided into jobs that run on all cores.
 import parallel
-import ./group { Group, Part }
+import ./group { Group, Part, UsedSlot, stored_count, used_slots }
 import ./layout { Column, plane_count, slot_count }
 import ./record_list { Field, list_words }
 import ./root { Root }
@@ -16,11 +16,11 @@ const digit_width = 3
 pub type Plan {
   pub readonly list_size: Size,
   pub readonly word_count: Size,
-  root_slots: List<u64>,
+  root_slots: List<List<UsedSlot>>,
   jobs: List<Job>,
 }
 
-// The root's children for a run of one column's categories, and everything under them. Its weight
+// The root's children for a run of one column's used slots, and everything under them. Its weight
 // is a rough guess at its size.
 type Job { position: Size, first: Size, end: Size, weight: Int, word_count: Size = 0 }
 
@@ -79,15 +79,16 @@ fn share(amount: Int, weight: Int, total_weight: Int) -> Int {
 }
 
 // Each value of a column's first digit is a job. The heaviest come first.
-fn jobs_for(columns: [Column], slots: [u64]) -> List<Job> {
+fn jobs_for(columns: [Column], root_slots: [List<UsedSlot>]) -> List<Job> {
   var jobs = List<Job>()
   for position, column in columns {
-    step = 1 << max(column.field.width - digit_width, 0)
-    for first in 0..column.category_count by step {
-      end = min(first + step, column.category_count)
-      record_count = slots[column.first_slot..][first..end].sum(word => slot.count_of(word))
-      weight = record_count * (column.field.first_plane + 1)
-      if record_count > 0 { jobs.push(Job { position, first, end, weight }) }
+    slots = root_slots[position]
+    var first: Size = 0
+    while first < slots.size {
+      end = digit_end(slots, first, column.field)
+      weight = stored_count(slots[first..end]) * (column.field.first_plane + 1)
+      if weight > 0 { jobs.push(Job { position, first, end, weight }) }
+      first = end
     }
   }
 
@@ -95,9 +96,25 @@ fn jobs_for(columns: [Column], slots: [u64]) -> List<Job> {
   jobs
 }
 
+// The bits of a field that are below its highest digit.
+fn below_digit(field: Field) -> Field {
+  Field { ..field, width: max(field.width - digit_width, 0) }
+}
+
+// Where the run of slots ends whose categories have the same highest digit as the one at `first`.
+fn digit_end(slots: [UsedSlot], first: Size, field: Field) -> Size {
+  claim first < result <= slots.size
+
+  shift = below_digit(field).width
+  digit = slots[first].category >> shift
+  var end = first + 1
+  while end < slots.size and (slots[end].category >> shift) == digit { end += 1 }
+  end
+}
+
 fn measure_job(
   root: Root,
-  root_slots: [u64],
+  root_slots: [List<UsedSlot>],
   job: Job,
   list_size: Size,
   max_words: slot.Start,
@@ -115,7 +132,7 @@ pub fn write(root: Root, plan: Plan, edit words: [u64]) {
   if root.size <= plan.list_size { return root.copy_to(edit words) }
 
   jobs = plan.jobs
-  var bounds: List<Int> = [plan.root_slots.size]
+  var bounds: List<Int> = [slot_count(root.columns)]
   for job in jobs { bounds.push(bounds[bounds.size - 1] + job.word_count) }
 
   job_slots = parallel.map_parts(edit words, bounds, (at, edit part) => {
@@ -131,10 +148,17 @@ pub fn write(root: Root, plan: Plan, edit words: [u64]) {
     }
   })
 
-  words[..plan.root_slots.size].copy_from(plan.root_slots)
-  for at, job in jobs {
-    words[root.columns[job.position].first_slot..][job.first..job.end].copy_from(job_slots[at])
+  for position, column in root.columns {
+    put_slots(plan.root_slots[position], edit words[column.first_slot..])
   }
+
+  for at, job in jobs {
+    put_slots(job_slots[at], edit words[root.columns[job.position].first_slot..])
+  }
+}
+
+fn put_slots(slots: [UsedSlot], edit words: [u64]) {
+  for used in slots { words[used.category] = used.word }
 }
 
 // One walk both measures and writes, so that they can't disagree. `start` is where its words lie in
@@ -160,17 +184,16 @@ fn Builder.allot(edit self, count: Size) -> slot.Start {
 fn Builder.add_job(
   edit self,
   root: Root,
-  root_slots: [u64],
+  root_slots: [List<UsedSlot>],
   job: Job,
   edit words: [u64],
-) -> List<u64> fails OutOfRoom {
-  column = @columns[job.position]
-  column_slots = root_slots[column.first_slot..][..column.category_count]
-  commonest_count = root.size - column_slots.sum(word => slot.count_of(word))
-  var slots = copy column_slots[job.first..job.end]
+) -> List<UsedSlot> fails OutOfRoom {
+  field = @columns[job.position].field
+  commonest_count = root.size - stored_count(root_slots[job.position])
+  var slots = copy root_slots[job.position][job.first..job.end]
   root.with_group(job.position, group => {
-    split = Split { group, position: job.position, field: column.field, commonest_count }
-    @add_digit(split, job.first, edit slots, edit words)
+    split = Split { group, position: job.position, field, commonest_count }
+    @add_digit(split, edit slots, edit words)
   })
 
   slots
@@ -185,65 +208,63 @@ fn Builder.add_branch(edit self, group: Group, column_count: Size, edit words: [
 
   covered = @columns[..column_count]
   start = @allot(slot_count(covered))
-  var slots = List.filled(slot_count(covered), u64(0))
   for position, column in covered {
-    edit own = slots[column.first_slot..][..column.category_count]
-    commonest_count = group.count_slots(column, edit own)
+    var slots = used_slots(group.count(column))
+    commonest_count = group.list.size - stored_count(slots)
 
     // allow(deep-input): a child has at most half of its parent's records.
     @add_children(
       Split { group, position, field: column.field, commonest_count },
-      edit own,
+      edit slots,
       edit words,
     )
-  }
 
-  if @start is not none { words[start..][..slots.size].copy_from(slots) }
+    if @start is not none { put_slots(slots, edit words[start + column.first_slot..]) }
+  }
 }
 
 // How the column at `position` divides a group. `field` is those of its low bits that still tell
 // the group's records apart.
 type Split { group: Group, position: Size, field: Field, commonest_count: Int }
 
-// The bits below the highest digit.
-fn Split.rest(self) -> Field {
-  Field { ..@field, width: max(@field.width - digit_width, 0) }
-}
-
 // Adds a child for each slot that has a count, and notes there where the child starts.
-fn Builder.add_children(edit self, split: Split, edit slots: [u64], edit words: [u64])
+fn Builder.add_children(edit self, split: Split, edit slots: [UsedSlot], edit words: [u64])
     fails OutOfRoom {
   decreases (split.position, 2 * split.field.width + 3)
 
-  step = 1 << split.rest().width
-  for first in 0..slots.size by step {
-    @add_digit(split, first, edit slots[first..min(first + step, slots.size)], edit words)
+  var first: Size = 0
+  while first < slots.size {
+    decreases slots.size - first
+
+    end = digit_end(slots, first, split.field)
+    @add_digit(split, edit slots[first..end], edit words)
+    first = end
   }
 }
 
-// The same, for the categories from `first` on that share their highest digit.
-fn Builder.add_digit(edit self, split: Split, first: Int, edit slots: [u64], edit words: [u64])
+// The same, for slots whose categories share their highest digit.
+fn Builder.add_digit(edit self, split: Split, edit slots: [UsedSlot], edit words: [u64])
     fails OutOfRoom {
   decreases (split.position, 2 * split.field.width + 2)
 
   var size = 0, largest = 0
-  for word in slots {
+  for UsedSlot { word, .. } in slots {
     size += if word == slot.omitted { split.commonest_count } else { slot.count_of(word) }
     largest = max(largest, slot.count_of(word))
   }
 
   if largest == 0 { return }
 
-  rest = split.rest()
+  rest = below_digit(split.field)
   digit = Field { first_plane: rest.end(), width: split.field.width - rest.width }
-  part = Part { group: split.group, field: digit, number: first >> rest.width, size }
+  part = Part { group: split.group, field: digit, number: slots[0].category >> rest.width, size }
   if rest.width == 0 {
-    if @start is some(start) { slots[0] = slot.pack(size, start + @used) }
+    if @start is some(start) { slots[0].word = slot.pack(size, start + @used) }
     @add_child(part, split.position, edit words)
   } else if @start is none and largest <= @list_size {
     // The size of a list follows from its count, so there's no need to find its records.
-    for word in slots {
-      _ = @allot(list_words(slot.count_of(word), rest.first_plane))
+    for used in slots {
+      _ = @allot(list_words(slot.count_of(used.word), rest.first_plane))
     }
   } else {
     selection = part.select()

@@ -1,3 +1,4 @@
+import bytes
 import random
 import ./layout { Layout }
 import ./records { Records }
@@ -75,4 +76,14 @@ test "a rare category can share its high bits with the commonest" {
   words = nodes_of(records, 1)
   expect words.size == 19
   expect words[2 + 9] == slot.omitted and words[2 + 10] == slot.pack(1, 18) and words[18] == 1
+}
+
+// A copy of every slot once made the builder hold three times as much as the tree.
+test "a plan grows with the records, and not with a column's values" {
+  var rng = random.new(1)
+  records = Sample.random(edit rng, [200_000, 3, 2], 100).records()
+  layout = Layout(records)
+  plan = try measure(Root(layout, records), 4, 1 << 40)
+  expect plan.word_count > 200_000
+  expect (try bytes.memory_size(plan)) < 10_000
 }

@@ -3,6 +3,7 @@
 //
 // The guess assumes that the columns are unrelated, so it only needs the root's counts. Related
 // columns make a smaller tree than that. Nothing but the order of the tries depends on it.
+import ./group { UsedSlot }
 import ./layout { slot_count }
 import ./record_list { list_words }
 import ./root { Root }
@@ -28,14 +29,14 @@ pub fn first_list_size(root: Root, shortest: Size, max_words: Int) -> Size {
 }
 
 // The words that the nodes would take if the columns were unrelated.
-fn forecast(root: Root, slots: [u64], list_size: Size) -> F64 {
+fn forecast(root: Root, slots: [List<UsedSlot>], list_size: Size) -> F64 {
   // `words[h]` is for a branch of the records halved h times, which covers the columns so far.
   var words = List.filled(u64(root.size / list_size).bit_width() + 1, 0.0)
-  for column in root.columns {
+  for position, column in root.columns {
     words = List.filled_by(words.size, halvings => {
       var total = words[halvings] + F64(column.category_count)
-      for word in slots[column.first_slot..][..column.category_count] {
-        size = slot.count_of(word) >> halvings
+      for used in slots[position] {
+        size = slot.count_of(used.word) >> halvings
         total += if size <= list_size {
           F64(list_words(size, column.field.first_plane))
         } else {

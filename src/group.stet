@@ -23,15 +23,27 @@ pub fn Group.count(self, column: Column) -> List<Int> {
   counts
 }
 
-// Puts each category's count in its slot, but omits the commonest, and returns that one's count.
-pub fn Group.count_slots(self, column: Column, edit slots: [u64]) -> Int {
-  counts = @count(column)
-  for category, count in counts { slots[category] = slot.pack(count, 0) }
+// A category that some of a branch's records have, and its slot. The other slots are 0, and the
+// builder leaves them out, since a column may have far more categories than there are records.
+pub data UsedSlot { category: Size, word: u64 }
 
+// The slots for a column's counts, in order, with no starts yet. The commonest's is omitted.
+pub fn used_slots(counts: [Int]) -> List<UsedSlot> {
   omitted = commonest(counts)
-  slots[omitted] = slot.omitted
-  counts[omitted]
+  var slots = List<UsedSlot>()
+  for category, count in counts {
+    if category == omitted {
+      slots.push(UsedSlot { category, word: slot.omitted })
+    } else if count != 0 {
+      slots.push(UsedSlot { category, word: slot.pack(count, 0) })
+    }
+  }
+
+  slots
 }
+
+// The records that these slots count, which leaves out the commonest category's.
+pub fn stored_count(slots: [UsedSlot]) -> Int { slots.sum(used => slot.count_of(used.word)) }
 
 pub fn commonest(counts: [Int]) -> Int {
   counts.find_max_by(count => count) else panic("a column has a category")

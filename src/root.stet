@@ -1,7 +1,7 @@
 // All of the records, as the builder sees them.
 import parallel
 import ./band { Plane }
-import ./group { Group }
+import ./group { Group, UsedSlot, used_slots }
 import ./layout { Column, Layout }
 import ./record_list { RecordList, count_ones, join_planes, put_planes }
 import ./records { RecordCount, Records }
@@ -60,13 +60,9 @@ pub inline fn Root.with_group<T: Owned, E>(self, position: Size, use: fn(Group) 
   }
 }
 
-// The slots of the root as a branch, with the count of each child but not its start.
-pub fn Root.slots(self) -> List<u64> {
-  parallel
-    .filled_by(@columns.size, position => {
-      var slots = List.filled(@columns[position].category_count, u64(0))
-      _ = @with_group(position, group => group.count_slots(@columns[position], edit slots))
-      slots
-    })
-    .flatten()
+// Each column's slots in the root as a branch, with the count of each child but not its start.
+pub fn Root.slots(self) -> List<List<UsedSlot>> {
+  parallel.filled_by(@columns.size, position => {
+    @with_group(position, group => used_slots(group.count(@columns[position])))
+  })
 }

@@ -93,7 +93,7 @@ These hold for calls that return or fail. The package isn't proved free of panic
 - The recursive walks that build and read the tree end, and the one that counts doesn't allocate.
 
 ## What's only tested
-- Every count, cell and total equals a direct count. That's tried on random records, list sizes and budgets, on every question about small tables, and on an optimized build with 200,000 records. On a million records, the answers of a whole search are compared with those of the package before it had a cube.
+- Every count, cell and total equals a direct count. That's tried on random records, list sizes and budgets, on every question about small tables, and on an optimized build with 200,000 records. On a million records, it's tried on every answer of the benchmark's whole search.
 - Each branch omits one commonest value for each column, and stores nothing under it.
 - The cube keeps to its share of the budget, and gives way to the lists when that's tight.
 - The size that a refusal names is accepted, and a byte less isn't.

@@ -1,10 +1,13 @@
 // Times a whole search for traits that go together: adding records, building a tree, and asking it
 // for counts and cross-tabulations. It prints a digest of every answer, so that two builds can be
-// compared, and logs the time that each part took.
-import adtree { Condition, Records, Tree, ValueCount }
+// compared, and logs the time that each part took. With --check, it also compares every answer
+// with a direct count, and panics at one that's wrong.
+import adtree { Condition, CrossTab, Records, Tree, ValueCount }
+import parallel
 import random
+import ./direct { Direct }
 
-const usage = "usage: search survey|basket [RECORDS [LIST_SIZE]]"
+const usage = "usage: search [--check] survey|basket [RECORDS [LIST_SIZE]]"
 
 const budget_bytes = 256_000_000
 
@@ -135,7 +138,7 @@ fn timed(edit total: Duration, work: fn()) {
   total += Clock.monotonic() - start
 }
 
-fn search(source: Source, size: Size, list_size: Size) {
+fn search(source: Source, size: Size, list_size: Size, direct: Direct?) {
   start = Clock.monotonic()
   records = source.records(size)
   added = Clock.monotonic()
@@ -149,6 +152,8 @@ fn search(source: Source, size: Size, list_size: Size) {
     timed(edit counting, () => {
       for conditions in counts { digest = mixed(digest, answer_count(tree, conditions)) }
     })
+
+    if direct is some(plain) { check_counts(tree, plain, counts) }
   }
 
   for _ in 0..table_batches {
@@ -156,6 +161,8 @@ fn search(source: Source, size: Size, list_size: Size) {
     timed(edit tabulating, () => {
       for question in tables { digest = mixed_table(digest, tree, question) }
     })
+
+    if direct is some(plain) { check_tables(tree, plain, tables) }
   }
 
   Console.print("digest {digest.hex(16)}")
@@ -169,11 +176,27 @@ fn answer_count(tree: Tree, conditions: [Condition]) -> Int {
   tree.count(conditions) catch _ { panic("a good question was refused") }
 }
 
-fn mixed_table(digest: u64, tree: Tree, question: TableQuestion) -> u64 {
-  found = tree.cross_tab(question.columns, question.given) catch _ {
-    panic("a good table was refused")
-  }
+fn answer_table(tree: Tree, question: TableQuestion) -> CrossTab {
+  tree.cross_tab(question.columns, question.given) catch _ { panic("a good table was refused") }
+}
 
+fn check_counts(tree: Tree, direct: Direct, counts: [List<Condition>]) {
+  wrong = parallel.find_where(counts, each => answer_count(tree, each) != direct.count(each))
+  if wrong is some(at) { panic("count {at} of a batch is wrong") }
+}
+
+fn check_tables(tree: Tree, direct: Direct, tables: [TableQuestion]) {
+  wrong = parallel.find_where(tables, question => {
+    found = answer_table(tree, question)
+    found.cells != direct.cells(question.columns, question.given)
+      or found.total != direct.count(question.given)
+  })
+
+  if wrong is some(at) { panic("table {at} of a batch is wrong") }
+}
+
+fn mixed_table(digest: u64, tree: Tree, question: TableQuestion) -> u64 {
+  found = answer_table(tree, question)
   var result = mixed(digest, found.total)
   for cell in found.cells { result = mixed(result, cell) }
   result
@@ -185,7 +208,9 @@ fn print_usage() -> u8 {
 }
 
 fn main() -> u8 {
-  args = Env.args()
+  all_args = Env.args()
+  is_checked = not all_args.is_empty() and all_args[0] == "--check"
+  args = all_args[Int(is_checked)..]
   if args.is_empty() or args.size > 3 { return print_usage() }
 
   numbers = args[1..].filter_map(arg => u32.of(try arg.to_int()))
@@ -201,6 +226,16 @@ fn main() -> u8 {
     return print_usage()
   }
 
-  search(source, size, numbers.get(1) else adtree.default_list_size)
+  direct: Direct? = if is_checked {
+    Direct.new(
+      source.value_counts().map(count => Int(count)),
+      size,
+      (row, column) => source.value(row, column),
+    )
+  } else {
+    none
+  }
+
+  search(source, size, numbers.get(1) else adtree.default_list_size, direct)
   0
 }

@@ -32,6 +32,8 @@ pub fn Direct.cells(self, columns: [Int], given: [(Int, Int?)]) -> List<Int> {
 }
 
 fn Direct.cells_among(self, records: [u64], columns: [Int]) -> List<Int> {
+  claim terminates
+
   values = @columns[columns[0]]
   if columns.size == 1 { return values.map(having => count_both(records, having)) }
 
@@ -39,6 +41,8 @@ fn Direct.cells_among(self, records: [u64], columns: [Int]) -> List<Int> {
   for having in values {
     var both = copy records
     keep_only(edit both, having)
+
+    // allow(deep-input): each call has one column fewer, and a search's tables have three.
     cells.append(@cells_among(both, columns[1..]))
   }
 

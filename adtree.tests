@@ -108,6 +108,17 @@ test "the cube gives way to the lists when the budget is tight" {
   }
 }
 
+test "the cube has no entry for a column's commonest value, whichever that is" {
+  usual: Int? = each(some(0), some(1), some(2), none)
+  var rows = List.filled(2000, [usual, usual].list())
+  for at, value in [some(0), some(1), some(2), none] { rows[at] = [value, value] }
+  cube = Tree(Sample { value_counts: [3, 3], rows }.records(), no_limit).cube
+  expect cube.columns.map(column => Int(column.commonest)) == List.filled(2, usual else 3)
+
+  // An entry that counted the usual value would need 11 bits.
+  expect cube.levels.map(level => Int(level.width)) == [32, 2, 2, 0, 0]
+}
+
 test "every question about a small table has the direct answer" {
   var rng = random.new(each(0..3))
   sample = Sample.random(edit rng, [2, 3, 1, 2], 90)

@@ -33,12 +33,22 @@ pub data CubeColumn { commonest: Rank, rank_count: Rank, firsts: [EntryCount; ma
 pub const bytes_per_column = 20
 
 // The ranks begin after the commonest category, and go round.
+pub spec fn CubeColumn.rank(self, category: Int) -> Int {
+  category - @commonest - 1 + if category > @commonest { 0 } else { @rank_count + 1 }
+}
+
 pub inline fn CubeColumn.rank_of(self, category: Category) -> Int {
+  claim result == @rank(category)
+
   rank = category - Int(@commonest) - 1
   rank + ((rank >> 63) & (Int(@rank_count) + 1))
 }
 
 pub inline fn CubeColumn.category_of(self, rank: Int) -> Int {
+  claim if 0 <= rank <= @rank_count and @commonest <= @rank_count {
+    0 <= result <= @rank_count and @rank(result) == rank
+  }
+
   category = rank + Int(@commonest) + 1
   if category > @rank_count { category - Int(@rank_count) - 1 } else { category }
 }

@@ -5,7 +5,7 @@
 import parallel
 import ./cube { Cube, CubeColumn, Depth, EntryCount, Level, Rank, max_depth }
 import ./cube_shape { Shape }
-import ./group { Group, Part, commonest }
+import ./group { Group, Part, commonest, is_commonest }
 import ./layout { Column }
 import ./pairs { count_pairs }
 import ./root { Root }
@@ -49,6 +49,16 @@ fn rank_column(root: Root, shape: Shape, position: Size) -> CubeColumn {
   var firsts = [EntryCount(0); max_depth]
   for depth in 1..=shape.depth_at(position) {
     firsts[depth - 1] = EntryCount(shape.entries_before(depth, position))
+  }
+
+  rank_categories(counts, firsts)
+}
+
+fn rank_categories(counts: [Int], firsts: [EntryCount; max_depth]) -> CubeColumn {
+  // Just one category has no entries, and no other is commoner.
+  claim is_commonest(result.commonest, counts)
+  claim every category in 0..counts.size {
+    (result.rank_of(category) < result.rank_count) == (category != result.commonest)
   }
 
   CubeColumn { commonest: Rank(commonest(counts)), rank_count: Rank(counts.size - 1), firsts }

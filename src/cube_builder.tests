@@ -19,6 +19,29 @@ fn all_filters(columns: [Column], column_count: Int, depth: Int) -> List<List<Fi
   all
 }
 
+// Each level has an entry for each combination of uncommon categories, and takes no other room.
+fn expect_commonest_left_out(cube: Cube, columns: [Column], rows: [List<Int>]) {
+  for position, column in cube.columns {
+    counts = List.filled_by(columns[position].category_count, category => {
+      rows.count(row => row[position] == category)
+    })
+
+    expect counts[column.commonest] == counts.max()
+  }
+
+  var word_count = Int(not cube.columns.is_empty())
+  for depth in 1..=max_depth {
+    level = cube.levels[depth]
+    entry_count = all_filters(columns, level.column_count, depth).count(filters => {
+      filters.all(filter => filter.category != cube.columns[filter.position].commonest)
+    })
+
+    word_count += (entry_count * Int(level.width)).ceil_div(64)
+  }
+
+  expect cube.word_count == word_count
+}
+
 // Compares at most `max_count` of each level's combinations with direct counts.
 fn expect_direct_cube(edit rng: random.Rng, sample: Sample, max_count: Int) -> Cube {
   records = sample.records()
@@ -29,6 +52,7 @@ fn expect_direct_cube(edit rng: random.Rng, sample: Sample, max_count: Int) -> C
 
   order = layout.positions.sorted_indexes((a, b) => a < b)
   rows = sample.rows.map(row => order.map(column => row[column] else sample.value_counts[column]))
+  expect_commonest_left_out(cube, layout.columns, rows)
   for depth in 1..=max_depth {
     questions = all_filters(layout.columns, cube.levels[depth].column_count, depth)
     for filters in rng.sample(questions, min(questions.size, max_count)) {

@@ -29,9 +29,21 @@ pub data UsedSlot { category: Size, word: u64 }
 
 // The slots for a column's counts, in order, with no starts yet. The commonest's is omitted.
 pub fn used_slots(counts: [Int]) -> List<UsedSlot> {
+  claim result.count(used => used.word == slot.omitted) == 1
+  claim every used in result { is_slot_for(used, counts) }
+  claim every category, count in counts {
+    count == 0 or any used in result { used.category == category }
+  }
+
   omitted = commonest(counts)
   var slots = List<UsedSlot>()
   for category, count in counts {
+    invariant slots.count(used => used.word == slot.omitted) == Int(omitted < category)
+    invariant every used in slots { is_slot_for(used, counts) }
+    invariant every earlier in 0..category {
+      counts[earlier] == 0 or any used in slots { used.category == earlier }
+    }
+
     if category == omitted {
       slots.push(UsedSlot { category, word: slot.omitted })
     } else if count != 0 {
@@ -42,10 +54,25 @@ pub fn used_slots(counts: [Int]) -> List<UsedSlot> {
   slots
 }
 
+spec fn is_slot_for(used: UsedSlot, counts: [Int]) -> Bool {
+  used.category < counts.size
+    and if used.word == slot.omitted {
+      is_commonest(used.category, counts)
+    } else {
+      slot.count_of(used.word) == counts[used.category]
+    }
+}
+
 // The records that these slots count, which leaves out the commonest category's.
 pub fn stored_count(slots: [UsedSlot]) -> Int { slots.sum(used => slot.count_of(used.word)) }
 
+pub spec fn is_commonest(category: Int, counts: [Int]) -> Bool {
+  0 <= category < counts.size and every count in counts { count <= counts[category] }
+}
+
 pub fn commonest(counts: [Int]) -> Int {
+  claim is_commonest(result, counts)
+
   counts.find_max_by(count => count) else panic("a column has a category")
 }
 

@@ -10,8 +10,8 @@ pub module
 import ./src/budget { choose, cube_allowance, tree_bytes }
 import ./src/builder
 import ./src/categories
-import ./src/conditions as questions { to_distinct_filters, to_filters }
-import ./src/cross_tab { tabulate }
+import ./src/conditions as questions { are_valid, to_distinct_filters, to_filters }
+import ./src/cross_tab { are_columns, table_size, tabulate }
 import ./src/cube { Cube, bytes_per_column }
 import ./src/cube_builder { CountedCube }
 import ./src/cube_shape { Shape }
@@ -56,6 +56,9 @@ pub type Tree {
   pub readonly list_size: Size,
 }
 
+// How many values each column has.
+pub spec fn Tree.values_per_column(self) -> [ValueCount] { @layout.values_per_column() }
+
 // Builds a tree of at most `budget_bytes`. If it wouldn't fit with lists of `list_size` records,
 // the builder tries longer lists and then shorter ones, and takes the first size that fits. With
 // the default size, it begins with longer lists if shorter ones look too large.
@@ -63,6 +66,9 @@ pub fn Tree.new(source: Records, budget_bytes: Int, list_size: Size = default_li
     fails BudgetTooSmall {
   claim if succeeds { result.bytes() <= budget_bytes }
   claim if fails BudgetTooSmall(refusal) { refusal.needed > budget_bytes }
+  claim if succeeds {
+    result.values_per_column() == source.values_per_column() and result.record_count == source.size
+  }
 
   layout = Layout(source)
   root = Root(layout, source)
@@ -84,6 +90,8 @@ pub fn Tree.bytes(self) -> Int {
 
 // The number of records that meet every condition.
 pub simd fn Tree.count(self, conditions: [Condition]) -> Int fails UnknownColumn | UnknownValue {
+  claim succeeds == are_valid(conditions, @values_per_column())
+
   usual: Int? = match conditions.size {
     1 => @count_usual<1>(conditions)
     2 => @count_usual<2>(conditions)
@@ -126,6 +134,17 @@ pub fn Tree.cross_tab(
   given: [Condition] = [],
   max_cells: CellLimit = default_max_cells,
 ) -> CrossTab fails UnknownColumn | UnknownValue | TooManyCells {
+  spec is_valid =
+    are_columns(columns, @values_per_column()) and are_valid(given, @values_per_column())
+
+  claim succeeds == (is_valid and table_size(columns, @values_per_column()) <= max_cells)
+  claim if fails TooManyCells(_) { is_valid }
+  claim if succeeds {
+    result.columns == columns
+      and result.values_per_column() == columns.map(column => @values_per_column()[column])
+      and result.cells.size == table_size(columns, @values_per_column())
+  }
+
   tabulate(@nodes(), @root(), @layout, columns, given, max_cells)
 }
 

@@ -183,6 +183,25 @@ test "a question about an unknown column or value is refused" {
   expect tree.count([(0, 0), (0, 1), (0, -1)]) fails UnknownValue { column: 0, value: -1 }
 }
 
+// The proofs don't rule out a panic. A short count, a long one and a table each check in their own
+// way, and have to carry on past a condition that no record meets.
+test "a bad condition is refused wherever it is in a question" {
+  tree = Tree(Sample { value_counts: [2, 2, 0], rows: [[0, 1, none]] }.records(), no_limit)
+  size = each(1, 2, 3, 4, 5, 8, 9)
+  (at, bad) = (each(0, size - 1), each(-1, 3, 1 << 32, Int.min_value(), Int.max_value()))
+  var conditions: List<Condition> = List.filled_by(size, other => (other % 3, none))
+  conditions[at] = (bad, 0)
+  expect tree.count(conditions) fails UnknownColumn { column: bad }
+  expect tree.cross_tab([0], conditions) fails UnknownColumn { column: bad }
+  expect tree.cross_tab(conditions.map(condition => condition.0)) fails UnknownColumn {
+    column: bad,
+  }
+
+  conditions[at] = (1, bad)
+  expect tree.count(conditions) fails UnknownValue { column: 1, value: bad }
+  expect tree.cross_tab([0], conditions) fails UnknownValue { column: 1, value: bad }
+}
+
 fn expect_direct_table(tree: Tree, sample: Sample, columns: [Int], given: [Condition]) {
   var direct = Map<List<Int?>, Int>()
   for row in sample.rows {

@@ -192,10 +192,14 @@ pub fn Band.columns(
   value_counts: [ValueCount],
   size: Size,
 ) -> List<PackedColumn> {
+  claim result.map(column => column.value_count) == value_counts[@first..@end]
+
   tile = pending.planes(stored.size)
   tail_number = size / block_size
   var columns = List<PackedColumn>()
   for at, value_count in value_counts[@first..@end] {
+    invariant columns.map(column => column.value_count) == value_counts[@first..@first + at]
+
     first = stored.size - (at + 1) * @width
     var planes = List<Plane>()
     for plane in first..first + u64(value_count).bit_width() {

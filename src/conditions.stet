@@ -1,18 +1,31 @@
 // Checks a caller's conditions, and turns them into filters in the tree's order.
-import ./categories { category_of }
+import ./band { is_known }
+import ./categories { ValueCount, category_of }
 import ./layout { Layout }
 import ./scan { Filter, blank_filter }
 
 // A column, and the value that a record must have there. With none, it must be missing.
 pub type Condition = (Int, Int?)
 
+// Whether there's such a column, and the value is missing or one of that column's.
+pub spec fn is_valid(condition: Condition, value_counts: [ValueCount]) -> Bool {
+  0 <= condition.0 < value_counts.size and is_known(condition.1, value_counts[condition.0])
+}
+
+pub spec fn are_valid(conditions: [Condition], value_counts: [ValueCount]) -> Bool {
+  every condition in conditions { is_valid(condition, value_counts) }
+}
+
 // Writes one filter for each column that's named, by rising position, and returns how many there
 // are. Returns none if no record can meet the conditions.
 pub inline fn to_filters(conditions: [Condition], layout: Layout, edit filters: [Filter]) -> Size? {
   require filters.size >= conditions.size
+  claim succeeds == are_valid(conditions, layout.values_per_column())
 
   var size = 0, is_possible = true
-  for (number, value) in conditions {
+  for done, (number, value) in conditions {
+    invariant are_valid(conditions[..done], layout.values_per_column())
+
     position = layout.position(number)
     column = layout.columns[position]
     category = category_of(number, value, column.value_count)
@@ -39,12 +52,16 @@ pub inline fn to_filters(conditions: [Condition], layout: Layout, edit filters: 
 // branch, since a processor can't guess their order. Returns none for any other question.
 pub inline fn to_distinct_filters<n>(conditions: [Condition], layout: Layout) -> [Filter; n]? {
   require conditions.size == n
+  claim if fails { not are_valid(conditions, layout.values_per_column()) }
+  claim if succeeds and result is not none { are_valid(conditions, layout.values_per_column()) }
 
   if layout.columns.size > 1 << 32 { return none }
 
   // A key is a position above a category.
   var keys = [u64(0); n], is_usual = true
   for at in 0..n {
+    invariant are_valid(conditions[..at], layout.values_per_column())
+
     (number, value) = conditions[at]
     position = layout.position(number)
     column = layout.columns[position]

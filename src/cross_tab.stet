@@ -2,8 +2,9 @@
 //
 // The tree fills in a table of its own, whose axes are in the tree's order and have only the
 // categories that it stores. Those counts are then moved to where the caller expects them.
+import ./band { is_known }
 import ./categories { UnknownValue, ValueCount, category_of }
-import ./conditions { Condition, to_filters }
+import ./conditions { Condition, are_valid, to_filters }
 import ./layout { Layout }
 import ./nodes { Node, Nodes }
 import ./records { WrongLength }
@@ -25,6 +26,31 @@ pub type CrossTab {
   pub readonly total: Int,
 }
   claim @total == @cells.sum()
+  claim @value_counts.size == @columns.size
+
+// How many values each of the table's columns has.
+pub spec fn CrossTab.values_per_column(self) -> [ValueCount] { @value_counts }
+
+pub spec fn are_columns(columns: [Int], value_counts: [ValueCount]) -> Bool {
+  every column in columns { 0 <= column < value_counts.size }
+}
+
+// A table has a cell for each combination of its columns' values, including the missing ones.
+pub spec fn table_size(columns: [Int], value_counts: [ValueCount]) -> Int {
+  claim result >= 1
+
+  first = columns.first() else return 1
+  ((value_counts.get(first) else 0) + 1) * table_size(columns[1..], value_counts)
+}
+
+proof fn more_columns_make_more_cells(columns: [Int], value_counts: [ValueCount], at: Int) {
+  require 0 <= at <= columns.size
+  claim table_size(columns[at..], value_counts) <= table_size(columns, value_counts)
+
+  if at > 0 {
+    more_columns_make_more_cells(columns[1..], value_counts, at - 1)
+  }
+}
 
 pub data TooManyCells { max_cells: Int }
 
@@ -36,6 +62,10 @@ pub TooManyCells is Shown {
 
 // The cell for these values, one for each of the table's columns.
 pub fn CrossTab.count(self, values: [Int?]) -> Int fails WrongLength | UnknownValue {
+  claim succeeds
+    == (values.size == @columns.size
+      and every at, value in values { is_known(value, @values_per_column()[at]) })
+
   if values.size != @columns.size {
     fail WrongLength { expected: @columns.size, found: values.size }
   }
@@ -78,6 +108,17 @@ type Asked {
 
 // `axes` has room for two for each column.
 fn Asked.tabulate(self, edit filters: [Filter], edit axes: [Axis]) -> CrossTab {
+  spec known = @layout.values_per_column()
+  spec is_valid = are_columns(@columns, known) and are_valid(@given, known)
+
+  claim succeeds == (is_valid and table_size(@columns, known) <= @max_cells)
+  claim if fails TooManyCells(_) { is_valid }
+  claim if succeeds {
+    result.columns == @columns
+      and result.value_counts == @columns.map(column => known[column])
+      and result.cells.size == table_size(@columns, known)
+  }
+
   count = @columns.size
   value_counts = List.filled_by(count, at => {
     axes[at].position = @layout.position(@columns[at])
@@ -87,8 +128,11 @@ fn Asked.tabulate(self, edit filters: [Filter], edit axes: [Axis]) -> CrossTab {
   filter_count = to_filters(@given, @layout, edit filters)
   var cell_count = 1
   for at in reverse 0..count {
+    invariant cell_count == table_size(@columns[at..], known) and cell_count <= @max_cells
+
     axes[at].stride = cell_count
     if i128(cell_count) * (value_counts[at] + 1) > @max_cells {
+      proof more_columns_make_more_cells(@columns, known, at)
       fail TooManyCells { max_cells: @max_cells }
     }
 

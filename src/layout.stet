@@ -17,7 +17,14 @@ pub data Column {
 }
 
 // `columns` is in the tree's order, and `positions` says where each of the caller's columns went.
-pub data Layout { columns: List<Column>, positions: List<Size> }
+pub type Layout { pub readonly columns: List<Column>, pub readonly positions: List<Size> }
+  claim @positions.size == @columns.size
+  claim every position in @positions { position < @columns.size }
+
+// How many values each of the caller's columns has.
+pub spec fn Layout.values_per_column(self) -> [ValueCount] {
+  @positions.map(position => @columns[position].value_count)
+}
 
 // A Column is five words, and a position is one.
 pub const words_per_column = 6
@@ -29,10 +36,19 @@ pub UnknownColumn is Shown {
 }
 
 pub fn Layout.new(records: Records) -> Layout {
+  claim result.values_per_column() == records.values_per_column()
+
   packed = packed_columns(records)
   var columns = List<Column>(), positions = List.filled(packed.size, Size(0))
   columns.reserve_exact(packed.size)
-  for number in packed.sorted_indexes((a, b) => stored_categories(a) < stored_categories(b)) {
+  order = packed.sorted_indexes((a, b) => stored_categories(a) < stored_categories(b))
+  for at, number in order {
+    invariant columns.size == at and positions.size == packed.size
+    invariant every position in 0..at {
+      positions[order[position]] == position
+        and columns[position].value_count == packed[order[position]].value_count
+    }
+
     category_count = stored_categories(packed[number])
     width = u64(category_count - 1).bit_width()
     positions[number] = columns.size

@@ -31,9 +31,12 @@ pub TooManyRecords is Shown {
   fn text(self) -> Text { "a tree can count at most {max_records} records" }
 }
 
+// What the records were started with.
+pub spec fn Records.values_per_column(self) -> [ValueCount] { @value_counts }
+
 // Starts with no records. Column c's values are the numbers from 0 to value_counts[c] - 1.
 pub fn Records.new(value_counts: [ValueCount]) -> Records {
-  claim result.size == 0
+  claim result.size == 0 and result.values_per_column() == value_counts
 
   bands = bands_for(value_counts)
   Records {
@@ -49,6 +52,7 @@ pub fn Records.new(value_counts: [ValueCount]) -> Records {
 pub fn Records.add(edit self, record: [Int?]) fails WrongLength | UnknownValue | TooManyRecords {
   claim succeeds == (old @size < max_records and (old self).can_hold(record))
   claim if succeeds { @size == old @size + 1 } else { identical(self, old self) }
+  claim @values_per_column() == (old self).values_per_column()
 
   if record.size != @value_counts.size {
     fail WrongLength { expected: @value_counts.size, found: record.size }
@@ -90,8 +94,13 @@ pub fn Records.add(edit self, record: [Int?]) fails WrongLength | UnknownValue |
 
 // This isn't a method, so that the package's callers can't reach it.
 pub fn packed_columns(records: Records) -> List<PackedColumn> {
+  claim result.map(column => column.value_count) == records.values_per_column()
+
   var columns = List<PackedColumn>()
   for at, band in records.bands {
+    invariant columns.map(column => column.value_count)
+      == records.value_counts[..columns_before(records.bands, at)]
+
     pending = Pending {
       words: records.pending[min(at, records.pending.size)..],
       step: records.bands.size,

@@ -17,8 +17,9 @@ test "a list's counts and tallies are direct counts" {
     each(0, 1, 20, 63, 64, 65, 700, 1536, 1537, 2048, 2049, 4000),
   )
   records = sample.records()
-  Layout { columns, positions } = Layout(records)
-  words = join_planes(Layout(records).planes(records), records.size)
+  layout = Layout(records)
+  (columns, positions) = (layout.columns, layout.positions)
+  words = join_planes(layout.planes(records), records.size)
   list = RecordList(words, records.size)
 
   filters = [Filter { position: positions[1], category: 1 }]

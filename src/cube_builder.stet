@@ -4,7 +4,7 @@
 // are counted in the same way, until a cube only needs pairs of columns.
 import parallel
 import ./cube { Cube, CubeColumn, Depth, EntryCount, Level, Rank, max_depth }
-import ./cube_shape { Shape }
+import ./cube_shape { Shape, level_bytes }
 import ./group { Group, Part, commonest, is_commonest }
 import ./layout { Column }
 import ./pairs { count_pairs }
@@ -19,6 +19,8 @@ pub type CountedCube { pub readonly cube: Cube, record_count: u32, parts: List<L
 type Counter { columns: [Column], ranks: [CubeColumn], shape: read Shape }
 
 pub fn CountedCube.new(root: Root, shape: Shape) -> CountedCube {
+  claim result.cube.bytes() <= shape.most_bytes()
+
   column_count = shape.column_count(1)
   ranks = parallel.filled_by(column_count, position => rank_column(root, shape, position))
   counter = Counter { columns: root.columns, ranks, shape }
@@ -31,6 +33,9 @@ pub fn CountedCube.new(root: Root, shape: Shape) -> CountedCube {
   levels[0].width = 32
   var word_count = Int(column_count > 0)
   for depth in 1..=shape.firsts.size {
+    invariant 8 * word_count
+      <= 8 * Int(column_count > 0) + shape.firsts[..depth - 1].sum(firsts => level_bytes(firsts))
+
     own = parts[..shape.column_count(depth)]
     width = own.map(part => u64(part[depth - 1].max() else 0).bit_width()).max() else 0
     levels[depth] = Level { column_count: own.size, first_bit: 64 * word_count, width: u8(width) }

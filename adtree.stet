@@ -7,7 +7,7 @@
 
 pub module
 
-import ./src/budget { choose, cube_allowance, tree_bytes }
+import ./src/budget { choose, cube_allowance, least_bytes, tree_bytes }
 import ./src/builder
 import ./src/categories
 import ./src/conditions as questions { are_valid, to_distinct_filters, to_filters }
@@ -15,7 +15,7 @@ import ./src/cross_tab { are_columns, table_size, tabulate }
 import ./src/cube { Cube, bytes_per_column }
 import ./src/cube_builder { CountedCube }
 import ./src/cube_shape { Shape }
-import ./src/layout as layouts { Layout }
+import ./src/layout as layouts { Layout, record_bits }
 import ./src/nodes { Node, Nodes }
 import ./src/record_list { padding }
 import ./src/records
@@ -65,7 +65,13 @@ pub spec fn Tree.values_per_column(self) -> [ValueCount] { @layout.values_per_co
 pub fn Tree.new(source: Records, budget_bytes: Int, list_size: Size = default_list_size) -> Tree
     fails BudgetTooSmall {
   claim if succeeds { result.bytes() <= budget_bytes }
-  claim if fails BudgetTooSmall(refusal) { refusal.needed > budget_bytes }
+  claim if fails BudgetTooSmall(refusal) { budget_bytes < refusal.needed <= plain_bytes(source) }
+  claim if budget_bytes >= plain_bytes(source) { succeeds }
+  claim succeeds == (least_budget(source, list_size) <= budget_bytes)
+  claim if fails BudgetTooSmall(refusal) {
+    refusal.budget == budget_bytes and refusal.needed == least_budget(source, list_size)
+  }
+
   claim if succeeds {
     result.values_per_column() == source.values_per_column() and result.record_count == source.size
   }
@@ -81,6 +87,20 @@ pub fn Tree.new(source: Records, budget_bytes: Int, list_size: Size = default_li
   cube = counted.write(edit words[..nodes_start])
   builder.write(root, plan, edit words[nodes_start..][..plan.word_count])
   Tree { layout, cube, words, record_count: source.size, list_size: plan.list_size }
+}
+
+// Room for all the records as one list. It's worked out apart from the builder, so that a builder
+// that asked for too much wouldn't be proved.
+pub spec fn plain_bytes(source: Records) -> Int {
+  value_counts = source.values_per_column()
+  8 * source.size.ceil_div(64) * record_bits(value_counts) + 48 * value_counts.size + 56
+}
+
+// The smallest tree that the builder finds. It doesn't depend on the budget, so the size that a
+// refusal names is accepted, and a byte less isn't.
+pub spec fn least_budget(source: Records, list_size: Size) -> Int {
+  layout = Layout(source)
+  least_bytes(Root(layout, source), list_size)
 }
 
 // The memory that the tree holds: its array, and its descriptions of the columns.

@@ -26,46 +26,87 @@ pub fn tree_bytes(word_count: Int, column_count: Int) -> Int {
   8 * (word_count + padding + words_per_column * column_count)
 }
 
+// The words of a tree that's one list of all the records, which is always possible.
+pub fn one_list_words(root: Root) -> Size { list_words(root.size, plane_count(root.columns)) }
+
 // The cube may have half of what's left once one list has every record. So it never causes a
 // refusal.
 pub fn cube_allowance(root: Root, budget: Int) -> Int {
-  one_list = tree_bytes(list_words(root.size, plane_count(root.columns)), root.columns.size)
+  one_list = tree_bytes(one_list_words(root), root.columns.size)
   if budget > one_list { (budget - one_list) / 2 } else { 0 }
 }
 
-// Plans the first of `list_sizes` whose tree fits in `budget` bytes, along with a cube.
+// Plans the first of `sizes_to_try` whose tree fits in `budget` bytes, along with a cube.
+//
+// If there's no room for one list, the budget only decides where the search stops. That's why the
+// size that a refusal names is sure to be accepted.
 pub fn choose(root: Root, preferred: Size, budget: Int, cube_bytes: Size) -> Plan {
+  spec has_room_for_one_list =
+    cube_bytes + tree_bytes(one_list_words(root), root.columns.size) <= budget
+  spec least = cube_bytes + least_bytes(root, preferred)
+
   claim if succeeds {
     cube_bytes + tree_bytes(result.word_count, root.columns.size) <= budget
   }
 
-  claim if fails BudgetTooSmall(refusal) { refusal.needed > budget }
+  claim succeeds == (least <= budget)
+  claim if has_room_for_one_list { succeeds }
+  claim if fails BudgetTooSmall(refusal) { refusal.budget == budget and refusal.needed == least }
 
-  budget_words = max(max(budget, 0) - cube_bytes, 0) / 8
+  room = (max(budget, 0) - cube_bytes - tree_bytes(0, root.columns.size)).floor_div(8)
+  one_list = one_list_words(root)
+  var fewest = one_list
+  sizes = sizes_to_try(root, preferred, max(room, one_list))
+  for at, list_size in sizes {
+    invariant fewest <= one_list
+    invariant fewest > room or (fewest == one_list and not sizes[..at].has(root.size))
+    invariant has_room_for_one_list
+      or (fewest == fewest_words(root, sizes[..at], one_list) and fewest > room)
 
-  // One list of all the records is always possible, and is among the sizes that are tried.
-  one_list = list_words(root.size, plane_count(root.columns))
-  var fewest_words = one_list
+    // A tree is of no interest once it's over the budget and larger than another.
+    plan = measure(root, list_size, max(room, fewest)) else continue
+    if plan.word_count <= room {
+      proof more_sizes_take_no_more(root, sizes, one_list, at + 1)
+      return plan
+    }
 
-  // Starting from a double of the default changes the order of the sizes, but not which they are.
+    fewest = min(fewest, plan.word_count)
+  }
+
+  fail BudgetTooSmall { budget, needed: cube_bytes + tree_bytes(fewest, root.columns.size) }
+}
+
+// The smallest tree that `choose` finds, if it has no cube.
+pub spec fn least_bytes(root: Root, preferred: Size) -> Int {
+  sizes = sizes_to_try(root, preferred, one_list_words(root))
+  8 * fewest_words(root, sizes, one_list_words(root)) + tree_bytes(0, root.columns.size)
+}
+
+// The fewest words that any of these list sizes takes, or `most` if that's fewer.
+spec fn fewest_words(root: Root, sizes: [Size], most: Size) -> Int {
+  claim 0 <= result <= most
+
+  last = sizes.last() else return most
+  before = fewest_words(root, sizes[..sizes.size - 1], most)
+  if measure(root, last, before) is some(plan) { min(before, plan.word_count) } else { before }
+}
+
+proof fn more_sizes_take_no_more(root: Root, sizes: [Size], most: Size, count: Int) {
+  require 0 <= count <= sizes.size
+  claim fewest_words(root, sizes, most) <= fewest_words(root, sizes[..count], most)
+}
+
+// Starting from a double of the default changes the order of the sizes, but not which they are.
+fn sizes_to_try(root: Root, preferred: Size, max_words: Int) -> List<Size> {
+  claim result.has(root.size)
+
   first = if preferred == default_list_size {
-    first_list_size(root, preferred, budget_words)
+    first_list_size(root, preferred, max_words)
   } else {
     preferred
   }
 
-  sizes = list_sizes(first, root.size)
-  for at, list_size in sizes {
-    invariant cube_bytes + tree_bytes(fewest_words, root.columns.size) > budget
-      or (fewest_words == one_list and not sizes[..at].has(root.size))
-
-    // A tree is of no interest once it's over the budget and larger than another.
-    plan = measure(root, list_size, max(budget_words, fewest_words)) else continue
-    if cube_bytes + tree_bytes(plan.word_count, root.columns.size) <= budget { return plan }
-    fewest_words = min(fewest_words, plan.word_count)
-  }
-
-  fail BudgetTooSmall { budget, needed: cube_bytes + tree_bytes(fewest_words, root.columns.size) }
+  list_sizes(first, root.size)
 }
 
 // The preferred size, then its doubles until one list holds every record, and then its halves.

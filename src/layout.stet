@@ -37,6 +37,7 @@ pub UnknownColumn is Shown {
 
 pub fn Layout.new(records: Records) -> Layout {
   claim result.values_per_column() == records.values_per_column()
+  claim plane_count(result.columns) <= record_bits(records.values_per_column())
 
   packed = packed_columns(records)
   var columns = List<Column>(), positions = List.filled(packed.size, Size(0))
@@ -49,6 +50,9 @@ pub fn Layout.new(records: Records) -> Layout {
         and columns[position].value_count == packed[order[position]].value_count
     }
 
+    invariant plane_count(columns)
+      <= order[..at].sum(earlier => category_bits(packed.get(earlier)?.value_count else 0))
+
     category_count = stored_categories(packed[number])
     width = u64(category_count - 1).bit_width()
     positions[number] = columns.size
@@ -60,8 +64,22 @@ pub fn Layout.new(records: Records) -> Layout {
     })
   }
 
+  spec numbers = range_list(0, packed.size)
+  prove is_permutation(order, numbers)
+  proof permutation_sum(
+    order,
+    numbers,
+    number => category_bits(packed.get(number)?.value_count else 0),
+  )
   Layout { columns, positions }
 }
+
+// The most bits that a record takes in a list, which is when each column has a missing value.
+pub spec fn record_bits(value_counts: [ValueCount]) -> Int {
+  value_counts.sum(value_count => category_bits(value_count))
+}
+
+spec fn category_bits(value_count: ValueCount) -> Int { u64(value_count).bit_width() }
 
 fn stored_categories(column: PackedColumn) -> Int {
   column.value_count + Int(column.has_missing or column.value_count == 0)

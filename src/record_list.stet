@@ -31,6 +31,8 @@ pub fn plane_bits(size: RecordCount) -> Size {
 
 // The words that a list takes, without its padding.
 pub fn list_words(size: RecordCount, plane_count: Int) -> Int {
+  claim if plane_count >= 0 { 0 <= result <= size.ceil_div(64) * plane_count }
+
   (plane_bits(size) * plane_count).ceil_div(64)
 }
 

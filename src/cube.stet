@@ -8,9 +8,12 @@
 //
 // Level k has the entries for k columns, ordered by the last of those. A column's part of it has,
 // for each entry of level k - 1 that only has earlier columns, one entry for each of its ranks.
-part cube_tally
+part cube_tally, proofs/cube
 
 import ./categories { Category }
+import ./conditions { are_in_order }
+import ./direct { category_in, direct_count, fit }
+import ./layout { Column }
 import ./scan { Filter }
 
 pub const max_depth = 4
@@ -66,6 +69,74 @@ pub inline fn Cube.has(self, depth: Size, last_position: Size) -> Bool {
   depth <= max_depth and last_position < @levels[depth].column_count
 }
 
+// Whether every entry is the count that it should be, for these rows.
+pub spec fn Cube.stores(self, words: [u64], columns: [Column], rows: [[Int]]) -> Bool {
+  @suits(columns) and (@columns.is_empty() or @has_entries(words, 0, 0, rows, 0))
+}
+
+spec fn Cube.suits(self, columns: [Column]) -> Bool {
+  @levels[0].column_count == 0
+    and @levels[1].column_count == @columns.size <= columns.size
+    and (every depth in 1..max_depth {
+      @levels[depth + 1].column_count <= @levels[depth].column_count
+    })
+    and every position, column in @columns {
+      column.commonest <= column.rank_count
+        and column.rank_count + 1 == columns[position].category_count
+    }
+}
+
+// Whether an entry counts these rows, and so do those that add columns from `first` on to it.
+spec fn Cube.has_entries(
+  self,
+  words: [u64],
+  depth: Int,
+  index: Int,
+  rows: [[Int]],
+  first: Int,
+) -> Bool {
+  decreases max_depth - depth
+
+  if @entry_at(words, depth, index) != rows.size { return false }
+  if depth < 0 or depth >= max_depth { return true }
+
+  every position, column in @columns {
+    if first <= position < @levels[depth + 1].column_count {
+      every rank in 0..Int(column.rank_count) {
+        @has_entries(
+          words,
+          depth + 1,
+          column.index_after(depth, index, rank),
+          column.up_to(rows, position, rank),
+          position + 1,
+        )
+      }
+    }
+  }
+}
+
+// The rows that have this rank or a lower one.
+spec fn CubeColumn.up_to(self, rows: [[Int]], position: Int, rank: Int) -> [[Int]] {
+  rows.filter(row => @rank(category_in(row, position)) <= rank)
+}
+
+spec fn CubeColumn.index_after(self, depth: Int, index: Int, rank: Int) -> Int {
+  (@firsts.get(depth) else 0) + index * @rank_count + rank
+}
+
+spec fn Cube.entry_at(self, words: [u64], depth: Int, index: Int) -> Int {
+  level = @levels.get(depth) else return 0
+  number_at(words, level.first_bit + index * level.width, level.width)
+}
+
+// The number in `width` bits of the words, from this one on.
+spec fn number_at(words: [u64], bit: Int, width: Width) -> Int {
+  claim result >= 0 and if width == 0 { result == 0 }
+
+  (low, high) = (words.get(bit >> 6) else 0, words.get((bit >> 6) + 1) else 0)
+  ((low >> (bit & 63)) | ((high <<% 1) <<% (63 - (bit & 63)))) & ((u64(1) <<% width) -% 1)
+}
+
 data Place { depth: Int, index: Int }
 
 const no_columns = Place { depth: 0, index: 0 }
@@ -76,12 +147,16 @@ inline fn Cube.bit_of(self, place: Place) -> Int {
 }
 
 inline fn bits_at(words: [u64], bit: Int, width: Width) -> Int {
+  claim result == number_at(words, bit, width)
+
   pair = words[bit >> 6..][..2]
   bits = (pair[0] >> (bit & 63)) | ((pair[1] <<% 1) <<% (63 - (bit & 63)))
   Int(bits & ((u64(1) << width) - 1))
 }
 
 inline fn Cube.entry(self, words: [u64], place: Place) -> Int {
+  claim result == @entry_at(words, place.depth, place.index)
+
   bits_at(words, @bit_of(place), @levels[place.depth].width)
 }
 
@@ -106,24 +181,51 @@ inline fn Cube.difference(self, filter: Filter, place: Place, finish: fn(Place) 
   }
 
   lower = Place { depth: (place.depth + 1) & has_lower, index: (index - 1) & has_lower }
-  finish(upper) - (finish(lower) & has_lower)
+  prove upper
+    == if rank < column.rank_count { Place { depth: place.depth + 1, index } } else { place }
+  prove if rank > 0 { lower.depth == place.depth + 1 and lower.index == index - 1 }
+
+  (up_to_rank, below_rank) = (finish(upper), finish(lower))
+  prove (below_rank & has_lower) == if rank > 0 { below_rank } else { 0 }
+  up_to_rank - (below_rank & has_lower)
 }
 
 // Counts the records that pass the filters, whose positions rise. It has to be able to answer.
 pub inline fn Cube.count(self, words: [u64], filters: [Filter]) -> Int {
+  claim result == @recovered(words, 0, 0, filters)
+
   match filters {
-    [a] => @difference(a, no_columns, place => @entry(words, place))
+    [a] => @count_one(words, a, no_columns)
     [a, b] => @count_pair(words, a, b, no_columns)
-    [a, b, c] => @difference(a, no_columns, place => @count_pair(words, b, c, place))
-    [a, b, c, d] => {
-      @difference(a, no_columns, one => @difference(b, one, two => @count_pair(words, c, d, two)))
-    }
+    [a, b, c] => @count_three(words, a, b, c, no_columns)
+    [a, b, c, d] => @difference(a, no_columns, one => @count_three(words, b, c, d, one))
     else => panic("a cube is asked about one to four columns")
   }
 }
 
+inline fn Cube.count_three(
+  self,
+  words: [u64],
+  a: Filter,
+  b: Filter,
+  c: Filter,
+  place: Place,
+) -> Int {
+  claim result == @recovered(words, place.depth, place.index, [a, b, c])
+
+  @difference(a, place, one => @count_pair(words, b, c, one))
+}
+
 inline fn Cube.count_pair(self, words: [u64], a: Filter, b: Filter, place: Place) -> Int {
-  @difference(a, place, one => @difference(b, one, two => @entry(words, two)))
+  claim result == @recovered(words, place.depth, place.index, [a, b])
+
+  @difference(a, place, one => @count_one(words, b, one))
+}
+
+inline fn Cube.count_one(self, words: [u64], a: Filter, place: Place) -> Int {
+  claim result == @recovered(words, place.depth, place.index, [a])
+
+  @difference(a, place, one => @entry(words, one))
 }
 
 // Whether it can answer a question about `count` columns, whose positions rise.
@@ -136,6 +238,8 @@ pub inline fn Cube.can_answer(
   count: Size,
   position_of: fn(Int) -> Size,
 ) -> Bool {
+  claim if result { @covers(words, List.filled_by(count, position_of)) }
+
   if count == 0 or count > max_depth { return false }
 
   last_position = position_of(count - 1)
@@ -144,8 +248,19 @@ pub inline fn Cube.can_answer(
 
   var least = Int.max_value()
   for left_out in 0..count {
+    invariant least >= 0
+      and (least > 0 or any earlier in 0..left_out {
+        @has_none_uncommon(words, List.filled_by(count, position_of).without(earlier))
+      })
+
     var place = no_columns
     for at in 0..count {
+      invariant place.depth == at - Int(at > left_out)
+      invariant {
+        others = List.filled_by(count, position_of).without(left_out)[..place.depth]
+        place.index == @last_index(others) and @have_ranks(others)
+      }
+
       column = @columns[position_of(at)]
       if column.rank_count == 0 { return false }
       if at == left_out { continue }

@@ -42,6 +42,11 @@ fn expect_commonest_left_out(cube: Cube, columns: [Column], rows: [List<Int>]) {
   expect cube.word_count == word_count
 }
 
+// This is what the proof of `Cube.count` takes for granted.
+fn expect_entries(_cube: Cube, _words: [u64], _columns: [Column], _rows: [List<Int>]) {
+  tested claim _cube.stores(_words, _columns, _rows)
+}
+
 // Compares at most `max_count` of each level's combinations with direct counts.
 fn expect_direct_cube(edit rng: random.Rng, sample: Sample, max_count: Int) -> Cube {
   records = sample.records()
@@ -53,6 +58,7 @@ fn expect_direct_cube(edit rng: random.Rng, sample: Sample, max_count: Int) -> C
   order = layout.positions.sorted_indexes((a, b) => a < b)
   rows = sample.rows.map(row => order.map(column => row[column] else sample.value_counts[column]))
   expect_commonest_left_out(cube, layout.columns, rows)
+  expect_entries(cube, words, layout.columns, rows)
   for depth in 1..=max_depth {
     questions = all_filters(layout.columns, cube.levels[depth].column_count, depth)
     for filters in rng.sample(questions, min(questions.size, max_count)) {

@@ -18,6 +18,33 @@ pub fn Field.end(self) -> Int { @first_plane + @width }
 
 // `words` begins with the list, and goes on for at least the padding.
 pub type RecordList { pub readonly words: [u64], pub readonly size: RecordCount, plane_bits: Size }
+  claim if @size > 64 { @plane_bits == 64 * ((@size + 63) >> 6) }
+
+// Word k of a plane. Its bits past the list's end belong to something else.
+pub spec fn RecordList.plane_word(self, plane: Int, k: Int) -> u64 {
+  start = plane * @plane_bits
+  (@words.get((start >> 6) + k) else 0) >> (start & 63)
+}
+
+pub spec fn RecordList.bit(self, record: Int, plane: Int) -> Bool {
+  has_bit(@plane_word(plane, record / 64), record % 64)
+}
+
+// The number that a record has in `width` planes, from `first` on.
+pub spec fn RecordList.number(self, record: Int, first: Int, width: Int) -> Int {
+  claim if width >= 0 { 0 <= result < 1 << width }
+
+  if width <= 0 { return 0 }
+  @number(record, first, width - 1)
+    + if @bit(record, first + width - 1) { 1 << (width - 1) } else { 0 }
+}
+
+// Whether a record has the lowest `width` bits of a number, in the planes from `first` on.
+pub spec fn RecordList.has_bits(self, record: Int, first: Int, width: Int, number: Int) -> Bool {
+  if width <= 0 { return true }
+  @has_bits(record, first, width - 1, number)
+    and @bit(record, first + width - 1) == (((number >> (width - 1)) & 1) == 1)
+}
 
 pub inline fn RecordList.new(words: [u64], size: RecordCount) -> RecordList {
   RecordList { words, size, plane_bits: plane_bits(size) }
@@ -79,6 +106,8 @@ pub inline fn RecordList.everyone(self, block: Int) -> Block {
 
 // One block of a plane. Its bits outside `everyone(block)` belong to something else.
 pub inline fn RecordList.load(self, plane: Int, block: Int) -> Block {
+  claim every k in 0..lanes { result[k] == @plane_word(plane, block * lanes + k) }
+
   start = plane * @plane_bits
   at = (start >> 6) + block * lanes
   source = @words[at..at + lanes]
@@ -94,6 +123,8 @@ pub inline fn RecordList.prefetch(self, plane: Int, block: Int) {
 
 // One lane of what `load` returns.
 pub inline fn RecordList.load_word(self, plane: Int, block: Int, lane: Int) -> u64 {
+  claim result == @plane_word(plane, block * lanes + lane)
+
   start = plane * @plane_bits
   @words[(start >> 6) + block * lanes + lane] >> (start & 63)
 }

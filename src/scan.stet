@@ -1,8 +1,12 @@
 // Counts and tallies the records of one list.
+part proofs/scan
+
 import ./categories { Category }
+import ./conditions { is_stored }
+import ./direct { direct_count, passes }
 import ./layout { Column }
 import ./record_list { RecordList }
-import ./stripe { Stripe, is_long, long, prefetch_start, short }
+import ./stripe { Stripe, flip_keeps_equal_bits, is_long, long, prefetch_start, short }
 import ./tile { Block, blank_block, lanes }
 
 // Asks that the column at `position` has this category, which is one that the tree stores.
@@ -19,7 +23,24 @@ const records_per_mask = 2
 // The running counts for more cells wouldn't stay in the cache.
 const max_masks = 512
 
+// Whether the list has these rows, in any order, with their categories in these columns.
+pub spec fn is_list_of(list: RecordList, columns: [Column], rows: [[Int]]) -> Bool {
+  (every column in columns {
+    column.field.width <= 32 and column.category_count <= 1 << column.field.width
+  })
+    and is_permutation(
+      range_list(0, list.size).map(record => row_in(list, columns, record)),
+      rows.map(row => row.first_items(columns.size)),
+    )
+}
+
+spec fn row_in(list: RecordList, columns: [Column], record: Int) -> [Int] {
+  columns.map(column => list.number(record, column.field.first_plane, column.field.width))
+}
+
 pub inline fn count_matches(list: RecordList, columns: [Column], filters: [Filter]) -> Int {
+  claim result == matches_before(list, columns, filters, list.size)
+
   if 0 < list.size < 64 {
     count_word(list, columns, filters)
   } else {
@@ -29,19 +50,38 @@ pub inline fn count_matches(list: RecordList, columns: [Column], filters: [Filte
 
 // A column with thousands of values leads to many tiny lists, where vectors would only cost time.
 inline fn count_word(list: RecordList, columns: [Column], filters: [Filter]) -> Int {
+  proved require list.size < 64
+  claim result == matches_before(list, columns, filters, list.size)
+
   var mask = (u64(1) << list.size) - 1
-  for filter in filters {
+  for done, filter in filters {
+    invariant every j in 0..64 {
+      has_bit(mask, j) == is_match(list, columns, filters[..done], j)
+    }
+
     field = columns[filter.position].field
     for bit in 0..field.width {
+      invariant every j in 0..64 {
+        has_bit(mask, j)
+          == (is_match(list, columns, filters[..done], j)
+            and list.has_bits(j, field.first_plane, bit, filter.category))
+      }
+
       flip = u64((filter.category >> bit) & 1) -% 1
-      mask &= list.load_word(field.first_plane + bit, 0, 0) ^ flip
+      bits = list.load_word(field.first_plane + bit, 0, 0)
+      proof flip_keeps_equal_bits(mask, bits, flip)
+      mask &= bits ^ flip
     }
   }
 
+  proof ones_are_matches(list, columns, filters, 0, mask)
+  proof none_is_past_the_end(list, columns, filters, 64)
   mask.count_ones()
 }
 
 simd fn count_blocks(list: RecordList, columns: [Column], filters: [Filter]) -> Int {
+  claim result == matches_before(list, columns, filters, list.size)
+
   if is_long(list) {
     count_stripes<long>(list, columns, filters)
   } else {
@@ -50,35 +90,86 @@ simd fn count_blocks(list: RecordList, columns: [Column], filters: [Filter]) -> 
 }
 
 inline fn count_stripes<n>(list: RecordList, columns: [Column], filters: [Filter]) -> Int {
+  proved require n == short or list.size > 64
+  claim result == matches_before(list, columns, filters, list.size)
+
   var sums = blank_block
+  spec var counted = 0
   for first in 0..list.word_count() by n {
-    add_ones(edit sums, matches(Stripe<n>.new(list, first), columns, filters))
+    invariant counted == first and first % n == 0
+    invariant sums.sum() == matches_before(list, columns, filters, 64 * first)
+
+    stripe = Stripe<n>.new(list, first)
+    masks = matches(stripe, columns, filters)
+    add_ones(edit sums, masks)
+    proof stripe_ones_are_matches(list, columns, filters, stripe.at, first, masks)
+    proof if stripe.at < first {
+      none_is_past_the_end(list, columns, filters, 64 * (first + n))
+      none_is_past_the_end(list, columns, filters, 64 * max(stripe.at + n, first))
+    }
+
+    spec counted += n
   }
 
+  proof none_is_past_the_end(list, columns, filters, 64 * counted)
   total(sums)
 }
 
 inline fn matches<n>(stripe: Stripe<n>, columns: [Column], filters: [Filter]) -> [u64; n] {
+  claim if stripe.is_aligned() { are_matches(result, stripe, columns, filters) }
+
   var mask = stripe.records
-  for filter in filters {
+  for done, filter in filters {
+    invariant if stripe.is_aligned() { are_matches(mask, stripe, columns, filters[..done]) }
+
     mask = stripe.narrow(mask, columns[filter.position].field, filter.category)
   }
 
   mask
 }
 
-// A stripe's own counts are added first. They can't overflow, so only one sum needs a check.
-inline fn add_ones<n>(edit sums: Block, bits: [u64; n]) {
-  var ones = [u64(0); n]
-  for k in 0..n { ones[k] = u64(bits[k].count_ones()) }
-  for k in 0..lanes {
-    var lane_ones: u64 = 0
-    for block in 0..n / lanes { lane_ones += ones[block * lanes + k] }
-    sums[k] += lane_ones
+spec fn are_matches<n>(
+  masks: [u64; n],
+  stripe: Stripe<n>,
+  columns: [Column],
+  filters: [Filter],
+) -> Bool {
+  every k in 0..n {
+    every j in 0..64 {
+      has_bit(masks[k], j)
+        == (has_bit(stripe.records[k], j)
+          and has_categories(stripe.list, columns, filters, 64 * (stripe.at + k) + j))
+    }
   }
 }
 
+// A stripe's own counts are added first. They can't overflow, so only one sum needs a check.
+inline fn add_ones<n>(edit sums: Block, bits: [u64; n]) {
+  claim sums.sum() == (old sums).sum() + bits.sum(word => word.count_ones())
+
+  var ones = [u64(0); n]
+  for k in 0..n { ones[k] = u64(bits[k].count_ones()) }
+  prove ones[..] == bits.map(word => u64(word.count_ones()))
+  for k in 0..lanes {
+    invariant sums.sum()
+      == (old sums).sum() + range_list(0, k).sum(lane => lane_total(ones, lane, n / lanes))
+
+    var lane_ones: u64 = 0
+    for block in 0..n / lanes {
+      invariant lane_ones == lane_total(ones, k, block)
+
+      lane_ones += ones[block * lanes + k]
+    }
+
+    sums[k] += lane_ones
+  }
+
+  proof lanes_add_up(ones, n / lanes)
+}
+
 inline fn total(sums: Block) -> Int {
+  claim result == sums.sum()
+
   var sum: u64 = 0
   for k in 0..lanes { sum += sums[k] }
   Int(sum)

@@ -40,3 +40,18 @@ test "a list's counts and tallies are direct counts" {
     expect cell == 1000 - wanted
   }
 }
+
+// This is what the proof of a count takes for granted.
+test "a list has the rows that it was made from, and no others" {
+  var rng = random.new(1)
+  sample = Sample.random(edit rng, [2, 5, 40], each(1, 20, 64, 65, 600))
+  records = sample.records()
+  layout = Layout(records)
+  words = join_planes(layout.planes(records), records.size)
+  list = RecordList(words, records.size)
+  var rows = sample.rows.map(row => List.filled_by(3, at => row[at] else sample.value_counts[at]))
+  claim is_list_of(list, layout.columns, rows)
+
+  rows[0][1] ^= 1
+  claim not is_list_of(list, layout.columns, rows)
+}

@@ -27,6 +27,14 @@ pub inline fn prefetch_start(list: RecordList, field: Field) {
 
 // The stripe for the words from `first` on. The last one may begin earlier, to stay in the list.
 pub inline fn Stripe.new(list: RecordList, first: Size) -> Stripe<n> {
+  claim identical(result.list, list) and result.at == min(first, list.word_count() + padding - n)
+  claim every k in 0..n {
+    every j in 0..64 {
+      has_bit(result.records[k], j)
+        == (result.at + k >= first and 64 * (result.at + k) + j < list.size)
+    }
+  }
+
   var records = [u64.max_value(); n]
   whole_words = list.size >> 6
   if first + n <= whole_words { return Stripe { list, at: first, records } }
@@ -48,7 +56,16 @@ pub inline fn Stripe.new(list: RecordList, first: Size) -> Stripe<n> {
   Stripe { list, at, records }
 }
 
+// A short stripe is a whole block, and a long one needs planes that start on a word.
+pub spec fn Stripe.is_aligned(self) -> Bool {
+  if n == short { @at % lanes == 0 } else { @list.size > 64 }
+}
+
 pub inline fn Stripe.load(self, plane: Int) -> [u64; n] {
+  claim if @is_aligned() {
+    every k in 0..n { result[k] == @list.plane_word(plane, @at + k) }
+  }
+
   var bits = [u64(0); n]
   if n == short {
     block = @list.load(plane, @at / lanes)
@@ -68,14 +85,59 @@ pub inline fn Stripe.load(self, plane: Int) -> [u64; n] {
 
 // Those of `mask`'s records whose field holds `number`.
 pub inline fn Stripe.narrow(self, mask: [u64; n], field: Field, number: Int) -> [u64; n] {
+  claim if @is_aligned() {
+    @is_narrowed(result, mask, field.first_plane, field.width, number)
+  }
+
   var kept = mask
   for bit in 0..field.width {
+    invariant if @is_aligned() { @is_narrowed(kept, mask, field.first_plane, bit, number) }
+
     flip = u64((number >> bit) & 1) -% 1
     bits = @load(field.first_plane + bit)
-    for k in 0..n { kept[k] &= bits[k] ^ flip }
+    spec before = kept
+    for k in 0..n {
+      invariant every i in 0..n {
+        kept[i] == if i < k { before[i] & (bits[i] ^ flip) } else { before[i] }
+      }
+
+      kept[k] &= bits[k] ^ flip
+    }
+
+    prove every k in 0..n {
+      every j in 0..64 {
+        has_bit(kept[k], j)
+          == (has_bit(before[k], j) and has_bit(bits[k], j) == (((number >> bit) & 1) == 1))
+      }
+    } by {
+      flip_keeps_equal_bits(before[k], bits[k], flip)
+    }
   }
 
   kept
+}
+
+pub spec fn Stripe.is_narrowed(
+  self,
+  kept: [u64; n],
+  mask: [u64; n],
+  first: Int,
+  width: Int,
+  number: Int,
+) -> Bool {
+  every k in 0..n {
+    every j in 0..64 {
+      has_bit(kept[k], j)
+        == (has_bit(mask[k], j) and @list.has_bits(64 * (@at + k) + j, first, width, number))
+    }
+  }
+}
+
+pub proof fn flip_keeps_equal_bits(mask: u64, bits: u64, flip: u64) {
+  require flip == 0 or flip == u64.max_value()
+  claim every j in 0..64 {
+    has_bit(mask & (bits ^ flip), j) == (has_bit(mask, j) and has_bit(bits, j) == (flip == 0))
+  }
 }
 
 // Passes `use` each number below `count`, from last to first, with the bits of the records whose

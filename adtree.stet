@@ -10,7 +10,10 @@ pub module
 import ./src/budget { choose, cube_allowance, least_bytes, tree_bytes }
 import ./src/builder
 import ./src/categories
-import ./src/conditions as questions { are_valid, to_distinct_filters, to_filters }
+import ./src/conditions as questions {
+  are_valid, filters_count_the_same, meets, none_meets_the_impossible, to_distinct_filters,
+  to_filters,
+}
 import ./src/cross_tab { are_columns, table_size, tabulate }
 import ./src/cube { Cube, bytes_per_column }
 import ./src/cube_builder { CountedCube }
@@ -18,7 +21,7 @@ import ./src/cube_shape { Shape }
 import ./src/layout as layouts { Layout, record_bits }
 import ./src/nodes { Node, Nodes }
 import ./src/record_list { padding }
-import ./src/records
+import ./src/records { is_record }
 import ./src/root { Root }
 import ./src/scan { Filter, blank_filter }
 
@@ -54,10 +57,26 @@ pub type Tree {
   pub readonly record_count: RecordCount,
   // The most records that a list may hold, as the builder chose it.
   pub readonly list_size: Size,
+  source_rows: ProofOnly<[[Int?]]>,
 }
 
 // How many values each column has.
 pub spec fn Tree.values_per_column(self) -> [ValueCount] { @layout.values_per_column() }
+
+// The records that it was built from.
+pub spec fn Tree.rows(self) -> [[Int?]] { @source_rows }
+
+// Whether its array holds what it should for these records. `count` is proved right if it does.
+// That `Tree.new` makes it so is tested, by this same definition.
+pub spec fn Tree.stores(self, added: [[Int?]]) -> Bool {
+  @record_count == added.size
+    and (every record in added { is_record(record, @values_per_column()) })
+    and @nodes().stores(added.map(record => @layout.row_of(record)))
+}
+
+spec fn Tree.is_direct(self, count: Int, conditions: [Condition]) -> Bool {
+  if @stores(@rows()) { count == @rows().count(record => meets(record, conditions)) }
+}
 
 // Builds a tree of at most `budget_bytes`. If it wouldn't fit with lists of `list_size` records,
 // the builder tries longer lists and then shorter ones, and takes the first size that fits. With
@@ -73,7 +92,7 @@ pub fn Tree.new(source: Records, budget_bytes: Int, list_size: Size = default_li
   }
 
   claim if succeeds {
-    result.values_per_column() == source.values_per_column() and result.record_count == source.size
+    result.values_per_column() == source.values_per_column() and result.rows() == source.rows()
   }
 
   layout = Layout(source)
@@ -86,7 +105,14 @@ pub fn Tree.new(source: Records, budget_bytes: Int, list_size: Size = default_li
   var words = List.filled(nodes_start + plan.word_count + padding, u64(0))
   cube = counted.write(edit words[..nodes_start])
   builder.write(root, plan, edit words[nodes_start..][..plan.word_count])
-  Tree { layout, cube, words, record_count: source.size, list_size: plan.list_size }
+  Tree {
+    layout,
+    cube,
+    words,
+    record_count: source.size,
+    list_size: plan.list_size,
+    source_rows: proof_only(source.rows()),
+  }
 }
 
 // Room for all the records as one list. It's worked out apart from the builder, so that a builder
@@ -111,6 +137,9 @@ pub fn Tree.bytes(self) -> Int {
 // The number of records that meet every condition.
 pub simd fn Tree.count(self, conditions: [Condition]) -> Int fails UnknownColumn | UnknownValue {
   claim succeeds == are_valid(conditions, @values_per_column())
+  claim if succeeds and @stores(@rows()) {
+    result == @rows().count(record => meets(record, conditions))
+  }
 
   usual: Int? = match conditions.size {
     1 => @count_usual<1>(conditions)
@@ -124,9 +153,14 @@ pub simd fn Tree.count(self, conditions: [Condition]) -> Int fails UnknownColumn
 }
 
 inline fn Tree.count_usual<n>(self, conditions: [Condition]) -> Int? {
+  claim if succeeds and result is some(count) { @is_direct(count, conditions) }
   claim never allocates
 
   filters = try to_distinct_filters<n>(conditions, @layout)
+  proof if @stores(@rows()) {
+    filters_count_the_same(@rows(), @layout, conditions, filters)
+  }
+
   @nodes().count(@root(), filters)
 }
 
@@ -141,9 +175,18 @@ fn Tree.count_any(self, conditions: [Condition]) -> Int {
 }
 
 inline fn Tree.count_using(self, conditions: [Condition], edit filters: [Filter]) -> Int {
+  claim if succeeds { @is_direct(result, conditions) }
   claim never allocates
 
-  size = to_filters(conditions, @layout, edit filters) else return 0
+  size = to_filters(conditions, @layout, edit filters) else {
+    proof if @stores(@rows()) { none_meets_the_impossible(@rows(), @layout, conditions) }
+    return 0
+  }
+
+  proof if @stores(@rows()) {
+    filters_count_the_same(@rows(), @layout, conditions, filters[..size])
+  }
+
   @nodes().count(@root(), filters[..size])
 }
 
@@ -169,9 +212,15 @@ pub fn Tree.cross_tab(
 }
 
 fn Tree.nodes(self) -> Nodes {
-  Nodes { words: @words, cube: @cube, columns: @layout.columns, list_size: @list_size }
+  Nodes {
+    words: @words,
+    cube: @cube,
+    columns: @layout.columns,
+    list_size: @list_size,
+    rows: proof_only(@source_rows.map(record => @layout.row_of(record))),
+  }
 }
 
 fn Tree.root(self) -> Node {
-  Node { start: @cube.word_count, size: @record_count, depth: 0 }
+  Node { start: @cube.word_count, size: @record_count, depth: 0, path: proof_only([]) }
 }

@@ -69,6 +69,46 @@ test "a negative budget is refused like any other" {
   panic("the budget was accepted")
 }
 
+// `Tree.count` is proved right for a tree that stores its records, so these tests stand for every
+// question that could be asked of theirs.
+test "a tree stores its records, whatever the budget" {
+  set_max_claim_steps(500_000_000)
+  seed = each(0..120)
+  var rng = random.new(seed)
+  sample = if seed % 2 == 0 { Sample.of_any_shape(edit rng) } else { Sample.with_cube(edit rng) }
+  source = sample.records()
+  list_size = any_list_size(edit rng)
+  budget_bytes = needed_bytes(source, 0, list_size) * [1, 2, 4, 1000][rng.below(4)]
+  tree = Tree(source, budget_bytes, list_size)
+  claim tree.stores(sample.rows)
+}
+
+test "a tree stores many lopsided columns, or columns with many values" {
+  set_max_claim_steps(500_000_000)
+  var rng = random.new(1)
+  sample = if each(true, false) {
+    Sample.of_baskets(edit rng, 70, 0.04, 1100)
+  } else {
+    Sample.random(edit rng, [700, 2, 65, 9], 1100)
+  }
+
+  tree = Tree(sample.records(), no_limit, each(20, 512))
+  claim tree.stores(sample.rows)
+}
+
+test "a tree doesn't store its records if its cube, a slot or a list is a bit out" {
+  set_max_claim_steps(500_000_000)
+  var rng = random.new(1)
+  sample = Sample.of_baskets(edit rng, 3, 0.4, 1100)
+  var tree = Tree(sample.records(), no_limit)
+  claim tree.stores(sample.rows)
+
+  // The root's second slot counts the first column's 1s, and its six slots are followed by a list.
+  root = tree.cube.word_count
+  tree.words[each(root - 1, root + 1, root + 6)] ^= 1
+  claim not tree.stores(sample.rows)
+}
+
 test "every count equals a direct count, whatever the budget" (seed: u32) {
   var rng = random.new(seed)
   sample = Sample.of_any_shape(edit rng)

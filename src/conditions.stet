@@ -1,7 +1,11 @@
 // Checks a caller's conditions, and turns them into filters in the tree's order.
+part proofs/conditions
+
 import ./band { is_known }
 import ./categories { Category, ValueCount, category_of }
+import ./direct { category_in, direct_count, fit, passes }
 import ./layout { Column, Layout }
+import ./records { is_record }
 import ./scan { Filter, blank_filter }
 
 // A column, and the value that a record must have there. With none, it must be missing.
@@ -14,6 +18,13 @@ pub spec fn is_valid(condition: Condition, value_counts: [ValueCount]) -> Bool {
 
 pub spec fn are_valid(conditions: [Condition], value_counts: [ValueCount]) -> Bool {
   every condition in conditions { is_valid(condition, value_counts) }
+}
+
+// Whether a record has every one of these values. Only a missing value equals a missing one.
+pub spec fn meets(record: [Int?], conditions: [Condition]) -> Bool {
+  every condition in conditions {
+    0 <= condition.0 < record.size and record[condition.0] == condition.1
+  }
 }
 
 // Whether the filters' positions rise, and each asks for a category that the tree stores.

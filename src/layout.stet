@@ -4,7 +4,7 @@
 // covers those before it. So a column's slots and planes are at the same place in every node.
 // Columns with more categories come later, since fewer nodes then have to cover them.
 import ./band { PackedColumn, Plane }
-import ./categories { ValueCount }
+import ./categories { Category, ValueCount }
 import ./record_list { Field }
 import ./records { Records, packed_columns }
 
@@ -20,10 +20,27 @@ pub data Column {
 pub type Layout { pub readonly columns: List<Column>, pub readonly positions: List<Size> }
   claim @positions.size == @columns.size
   claim every position in @positions { position < @columns.size }
+  claim @positions.all_distinct(position => position)
 
 // How many values each of the caller's columns has.
 pub spec fn Layout.values_per_column(self) -> [ValueCount] {
   @positions.map(position => @columns[position].value_count)
+}
+
+// A record's categories, in the tree's order.
+pub spec fn Layout.row_of(self, record: [Int?]) -> [Int] {
+  claim result.size == @columns.size
+  claim every category in result { -1 <= category < 1 << 32 }
+
+  range_list(0, @columns.size).map(position => @category_at(record, position))
+}
+
+spec fn Layout.category_at(self, record: [Int?], position: Int) -> Int {
+  claim -1 <= result < 1 << 32
+
+  number = @positions.find_where(each => each == position) else return -1
+  value = record.get(number) else return -1
+  Category.of(value else @columns[position].value_count) else -1
 }
 
 // A Column is five words, and a position is one.

@@ -17,6 +17,7 @@ pub type Records {
   pending: List<u64>,
   planes: List<BandPlanes>,
   pub readonly size: RecordCount,
+  added: ProofOnly<List<List<Int?>>> = proof_only([]),
 }
   claim divides(@bands, @value_counts, @value_counts.size)
 
@@ -34,9 +35,12 @@ pub TooManyRecords is Shown {
 // What the records were started with.
 pub spec fn Records.values_per_column(self) -> [ValueCount] { @value_counts }
 
+// The records that have been added.
+pub spec fn Records.rows(self) -> [[Int?]] { @added }
+
 // Starts with no records. Column c's values are the numbers from 0 to value_counts[c] - 1.
 pub fn Records.new(value_counts: [ValueCount]) -> Records {
-  claim result.size == 0 and result.values_per_column() == value_counts
+  claim result.size == 0 and result.rows().is_empty() and result.values_per_column() == value_counts
 
   bands = bands_for(value_counts)
   Records {
@@ -50,9 +54,10 @@ pub fn Records.new(value_counts: [ValueCount]) -> Records {
 
 // Adds a record, which has a value for each column, or none where that's missing.
 pub fn Records.add(edit self, record: [Int?]) fails WrongLength | UnknownValue | TooManyRecords {
-  claim succeeds == (old @size < max_records and (old self).can_hold(record))
+  claim succeeds == (old @size < max_records and is_record(record, old @value_counts))
   claim if succeeds { @size == old @size + 1 } else { identical(self, old self) }
   claim @values_per_column() == (old self).values_per_column()
+  claim if succeeds { @rows() == (old self).rows() + [record] }
 
   if record.size != @value_counts.size {
     fail WrongLength { expected: @value_counts.size, found: record.size }
@@ -79,6 +84,7 @@ pub fn Records.add(edit self, record: [Int?]) fails WrongLength | UnknownValue |
   }
 
   @size += 1
+  @added = proof_only(@added + [record])
   if @size % block_size == 0 {
     for at, edit planes in @planes {
       add_block(
@@ -112,8 +118,9 @@ pub fn packed_columns(records: Records) -> List<PackedColumn> {
   columns
 }
 
-spec fn Records.can_hold(self, record: [Int?]) -> Bool {
-  record.size == @value_counts.size and every at, value in record {
-    if value is some(n) { 0 <= n < @value_counts[at] }
+// Whether it has a known or a missing value for each column.
+pub spec fn is_record(record: [Int?], value_counts: [ValueCount]) -> Bool {
+  record.size == value_counts.size and every at, value in record {
+    if value is some(n) { 0 <= n < value_counts[at] }
   }
 }

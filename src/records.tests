@@ -11,6 +11,13 @@ fn stored_category(column: PackedColumn, row: Int) -> Int {
   category
 }
 
+// A type that has a field for proofs has no `==`.
+fn is_same(a: Records, b: Records) -> Bool {
+  Records { value_counts, bands, pending, planes, size, added: _ } = a
+  (value_counts, bands, pending, planes, size)
+    == (b.value_counts, b.bands, b.pending, b.planes, b.size)
+}
+
 fn expect_stored(sample: Sample) {
   columns = packed_columns(sample.records())
   expect columns.map(column => column.value_count) == sample.value_counts
@@ -63,7 +70,7 @@ test "yes-or-no columns keep their values, and refuse any other wherever it is" 
   (column, value) = (each(0, 15, 31, 32, 48, 52), each(2, 4, -1, 1 << 62))
   record[column] = value
   expect records.add(record) fails UnknownValue { .. }
-  expect records == sample.records()
+  expect is_same(records, sample.records())
 }
 
 test "a column's only missing value is kept, whichever block it's in" {
@@ -77,7 +84,7 @@ test "a record that's refused for its last column leaves nothing in the earlier 
   var records = Records.new(value_counts), record = List<Int?>.filled(70, 1)
   record[69] = each(2, -1, Int.min_value(), Int.max_value())
   expect records.add(record) fails UnknownValue { column: 69, .. }
-  expect records == Records.new(value_counts)
+  expect is_same(records, Records.new(value_counts))
 }
 
 test "a bad record is refused, and none of it is kept" {
@@ -85,7 +92,7 @@ test "a bad record is refused, and none of it is kept" {
   expect records.add([1]) fails WrongLength { expected: 2, found: 1 }
   expect records.add([none, 3]) fails UnknownValue { column: 1, value: 3 }
   expect records.add([-1, 0]) fails UnknownValue { column: 0, value: -1 }
-  expect records == Records.new([2, 3])
+  expect is_same(records, Records.new([2, 3]))
 }
 
 test "a record is refused if its count wouldn't fit in a tree" {

@@ -300,6 +300,40 @@ test "axes and conditions can alternate in every way" {
   }
 }
 
+// A walk only remembers its first four steps. Each combination occurs, and ties are broken
+// differently from one branch to the next.
+test "answers are right where a walk goes through more branches than it remembers" {
+  var rng = random.new(1)
+  numbers = List.filled_by(each(300, 1100), at => if at < 128 { at } else { rng.below(128) })
+  rows = numbers.map(number => List.filled_by(7, column => some((number >> column) & 1)))
+  sample = Sample { value_counts: List.filled(7, 2), rows }
+  tree = Tree(sample.records(), no_limit, each(0, 10))
+  for row in rows[..128] {
+    conditions = List.filled_by(7, column => (column, row[column]))
+    expect tree.count(conditions) == sample.count(conditions)
+  }
+
+  for row in rows[..8] {
+    expect_direct_table(tree, sample, [0, 1], List.filled_by(5, at => (at + 2, row[at])))
+  }
+
+  expect_direct_table(tree, sample, [6, 5, 4, 3, 2, 1, 0], [])
+}
+
+test "answers are right for a column with far more values than there are records" {
+  var rng = random.new(each(0..2))
+  (value_count, list_size) = each((100_000, 4), (0xffff_ffff, 512))
+  var sample = Sample.random(edit rng, [ValueCount(value_count), 3, 2], 200)
+  (sample.rows[0][0], sample.rows[1][0]) = (value_count - 1, none)
+  tree = Tree(sample.records(), no_limit, list_size)
+  expect tree.list_size == min(list_size, 200)
+  for row in sample.rows[..40] {
+    conditions = List.filled_by(1 + rng.below(3), column => (column, row[column]))
+    expect tree.count(conditions) == sample.count(conditions)
+    expect_direct_table(tree, sample, [2, 1], [(0, row[0])])
+  }
+}
+
 test "a table has its columns in the order asked, with missing values last" {
   rows: List<List<Int?>> = [[0, 0], [1, 0], [1, 0], [none, 0], [1, none]]
   tree = Tree(Sample { value_counts: [2, 1], rows }.records(), no_limit, each(0, 512))
@@ -321,6 +355,14 @@ test "a table that's too large, or has an unknown column or value, is refused" {
   found = tree.cross_tab([1, 0], max_cells: 12)
   expect found.count([0]) fails WrongLength { expected: 2, found: 1 }
   expect found.count([0, 2]) fails UnknownValue { column: 0, value: 2 }
+}
+
+test "each refusal says what was wrong" {
+  expect "{UnknownColumn { column: 3 }}" == "there's no column 3"
+  expect "{UnknownValue { column: 3, value: 7 }}" == "column 3 has no value 7"
+  expect "{WrongLength { expected: 2, found: 1 }}" == "got 1 values for 2 columns"
+  expect "{TooManyRecords {}}" == "a tree can count at most 4294967295 records"
+  expect "{TooManyCells { max_cells: 9 }}" == "the table would have more than max_cells, which is 9"
 }
 
 fn zeros(count: Int) -> List<u8> { List.filled(count, u8(0)) }

@@ -73,6 +73,13 @@ test "yes-or-no columns keep their values, and refuse any other wherever it is" 
   expect is_same(records, sample.records())
 }
 
+test "any number of columns keep their values, as they're packed in fours, eights and sixteens" {
+  var rng = random.new(1)
+  (column_count, value_count) = (each(0..=66), each(1, 2, 3))
+  rows = List.filled_by(6, _ => List.filled_by(column_count, _ => some(rng.below(value_count))))
+  expect_stored(Sample { value_counts: List.filled(column_count, ValueCount(value_count)), rows })
+}
+
 test "a column's only missing value is kept, whichever block it's in" {
   var rows: List<List<Int?>> = List.filled(1600, [0, 2])
   rows[each(0, 600, 1535, 1599)] = [none, none]

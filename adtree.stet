@@ -131,6 +131,9 @@ pub spec fn least_budget(source: Records, list_size: Size) -> Int {
 
 // The memory that the tree holds: its array, and its descriptions of the columns.
 pub fn Tree.bytes(self) -> Int {
+  // The builder uses `tree_bytes` too, so a slip there would otherwise leave its claims true.
+  claim result == 8 * @words.size + 48 * @layout.columns.size + 20 * @cube.columns.size
+
   tree_bytes(@words.size - padding, @layout.columns.size) + bytes_per_column * @cube.columns.size
 }
 

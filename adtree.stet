@@ -182,6 +182,7 @@ inline fn Tree.count_using(self, conditions: [Condition], edit filters: [Filter]
   claim never allocates
 
   size = to_filters(conditions, @layout, edit filters) else {
+    // No record has a category that the tree leaves out, or two in one column.
     proof if @stores(@rows()) { none_meets_the_impossible(@rows(), @layout, conditions) }
     return 0
   }

@@ -198,8 +198,6 @@ pub fn Band.columns(
   tail_number = size / block_size
   var columns = List<PackedColumn>()
   for at, value_count in value_counts[@first..@end] {
-    invariant columns.map(column => column.value_count) == value_counts[@first..@first + at]
-
     first = stored.size - (at + 1) * @width
     var planes = List<Plane>()
     for plane in first..first + u64(value_count).bit_width() {

@@ -78,7 +78,6 @@ pub inline fn to_filters(conditions: [Condition], layout: Layout, edit filters: 
 
   var size = 0, is_possible = true
   for done, (number, value) in conditions {
-    invariant are_valid(conditions[..done], layout.values_per_column())
     invariant 0 <= size <= done
     invariant if is_possible {
       are_in_order(filters[..size], layout.columns)
@@ -121,12 +120,7 @@ inline fn insert(edit filters: [Filter], size: Int, at: Int, filter: Filter) {
   require 0 <= at <= size < filters.size
   claim filters[..size + 1] == before[..at] + [filter] + before[at..size]
 
-  for later in reverse at..size {
-    invariant every i in 0..later { filters[i] == before[i] }
-    invariant every i in later..size { filters[i + 1] == before[i] }
-
-    filters[later + 1] = filters[later]
-  }
+  for later in reverse at..size { filters[later + 1] = filters[later] }
 
   filters[at] = filter
 }
@@ -163,11 +157,7 @@ pub inline fn to_distinct_filters<n>(conditions: [Condition], layout: Layout) ->
 
   sort_keys(edit keys)
   var filters = [blank_filter; n]
-  for at in 0..n {
-    invariant every earlier in 0..at { filters[earlier] == from_key(keys[earlier]) }
-
-    filters[at] = from_key(keys[at])
-  }
+  for at in 0..n { filters[at] = from_key(keys[at]) }
 
   for at in 1..n {
     is_usual = is_usual & (filters[at - 1].position != filters[at].position)

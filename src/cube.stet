@@ -248,11 +248,6 @@ pub inline fn Cube.can_answer(
 
   var least = Int.max_value()
   for left_out in 0..count {
-    invariant least >= 0
-      and (least > 0 or any earlier in 0..left_out {
-        @has_none_uncommon(words, List.filled_by(count, position_of).without(earlier))
-      })
-
     var place = no_columns
     for at in 0..count {
       invariant place.depth == at - Int(at > left_out)

@@ -39,10 +39,6 @@ pub fn used_slots(counts: [Int]) -> List<UsedSlot> {
   var slots = List<UsedSlot>()
   for category, count in counts {
     invariant slots.count(used => used.word == slot.omitted) == Int(omitted < category)
-    invariant every used in slots { is_slot_for(used, counts) }
-    invariant every earlier in 0..category {
-      counts[earlier] == 0 or any used in slots { used.category == earlier }
-    }
 
     if category == omitted {
       slots.push(UsedSlot { category, word: slot.omitted })

@@ -208,10 +208,6 @@ inline fn Nodes.count_in_children(
       total == stored_total(slots, rows, position, filters, category)
     }
 
-    proof if is_sound {
-      branch_has_children(self, branch, position, filters, category)
-    }
-
     if slot.count_of(word) == 0 { continue }
 
     child = @child(branch, Filter { position, category }, word, edit trail)

@@ -6,7 +6,7 @@ import ./conditions { is_stored }
 import ./direct { direct_count, passes }
 import ./layout { Column }
 import ./record_list { RecordList }
-import ./stripe { Stripe, flip_keeps_equal_bits, is_long, long, prefetch_start, short }
+import ./stripe { Stripe, is_long, long, prefetch_start, short }
 import ./tile { Block, blank_block, lanes }
 
 // Asks that the column at `position` has this category, which is one that the tree stores.
@@ -55,10 +55,6 @@ inline fn count_word(list: RecordList, columns: [Column], filters: [Filter]) -> 
 
   var mask = (u64(1) << list.size) - 1
   for done, filter in filters {
-    invariant every j in 0..64 {
-      has_bit(mask, j) == is_match(list, columns, filters[..done], j)
-    }
-
     field = columns[filter.position].field
     for bit in 0..field.width {
       invariant every j in 0..64 {
@@ -103,15 +99,10 @@ inline fn count_stripes<n>(list: RecordList, columns: [Column], filters: [Filter
     masks = matches(stripe, columns, filters)
     add_ones(edit sums, masks)
     proof stripe_ones_are_matches(list, columns, filters, stripe.at, first, masks)
-    proof if stripe.at < first {
-      none_is_past_the_end(list, columns, filters, 64 * (first + n))
-      none_is_past_the_end(list, columns, filters, 64 * max(stripe.at + n, first))
-    }
 
     spec counted += n
   }
 
-  proof none_is_past_the_end(list, columns, filters, 64 * counted)
   total(sums)
 }
 
@@ -119,9 +110,7 @@ inline fn matches<n>(stripe: Stripe<n>, columns: [Column], filters: [Filter]) ->
   claim if stripe.is_aligned() { are_matches(result, stripe, columns, filters) }
 
   var mask = stripe.records
-  for done, filter in filters {
-    invariant if stripe.is_aligned() { are_matches(mask, stripe, columns, filters[..done]) }
-
+  for filter in filters {
     mask = stripe.narrow(mask, columns[filter.position].field, filter.category)
   }
 

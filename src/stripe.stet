@@ -103,15 +103,6 @@ pub inline fn Stripe.narrow(self, mask: [u64; n], field: Field, number: Int) -> 
 
       kept[k] &= bits[k] ^ flip
     }
-
-    prove every k in 0..n {
-      every j in 0..64 {
-        has_bit(kept[k], j)
-          == (has_bit(before[k], j) and has_bit(bits[k], j) == (((number >> bit) & 1) == 1))
-      }
-    } by {
-      flip_keeps_equal_bits(before[k], bits[k], flip)
-    }
   }
 
   kept
@@ -130,13 +121,6 @@ pub spec fn Stripe.is_narrowed(
       has_bit(kept[k], j)
         == (has_bit(mask[k], j) and @list.has_bits(64 * (@at + k) + j, first, width, number))
     }
-  }
-}
-
-pub proof fn flip_keeps_equal_bits(mask: u64, bits: u64, flip: u64) {
-  require flip == 0 or flip == u64.max_value()
-  claim every j in 0..64 {
-    has_bit(mask & (bits ^ flip), j) == (has_bit(mask, j) and has_bit(bits, j) == (flip == 0))
   }
 }
 

@@ -14,10 +14,6 @@ pub proof fn filters_count_the_same(
 
   prove every record in records {
     passes(layout.row_of(record), filters) == meets(record, conditions)
-  } by {
-    prove every condition in conditions { agrees(record, layout, condition) } by {
-      filter_agrees(record, layout, condition)
-    }
   }
 }
 
@@ -27,23 +23,5 @@ pub proof fn none_meets_the_impossible(records: [[Int?]], layout: Layout, condit
   require are_valid(conditions, layout.values_per_column()), is_impossible(conditions, layout)
   claim records.count(record => meets(record, conditions)) == 0
 
-  prove every record in records { not meets(record, conditions) } by {
-    prove every condition in conditions { agrees(record, layout, condition) } by {
-      filter_agrees(record, layout, condition)
-    }
-  }
-}
-
-spec fn agrees(record: [Int?], layout: Layout, condition: Condition) -> Bool {
-  filter = filter_for(condition, layout)
-  0 <= condition.0 < record.size
-    and filter.position < layout.columns.size
-    and (category_in(layout.row_of(record), filter.position) == filter.category)
-      == (record[condition.0] == condition.1)
-}
-
-proof fn filter_agrees(record: [Int?], layout: Layout, condition: Condition) {
-  require is_record(record, layout.values_per_column()),
-    is_valid(condition, layout.values_per_column())
-  claim agrees(record, layout, condition)
+  prove every record in records { not meets(record, conditions) }
 }

@@ -189,8 +189,6 @@ proof fn recovers_a_direct_count(
     rank = column.rank(filter.category)
     ranks_differ_by_a_category(column, rows, filters)
     recovers_a_direct_count(cube, words, columns, depth, index, rows, first, rest)
-    prove column.up_to(rows, position, column.rank_count) == rows
-    prove column.up_to(rows, position, -1).size == 0
     prove every stored in 0..Int(column.rank_count) {
       cube.recovered(words, depth + 1, column.index_after(depth, index, stored), rest)
         == direct_count(column.up_to(rows, position, stored), rest)

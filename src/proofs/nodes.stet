@@ -71,21 +71,11 @@ proof fn subtraction_recovers(
     count_below(rows, position, filters, end)
       == stored_total(slots, rows, position, filters, end)
         + if omitted < end { direct_count(having(rows, position, omitted), filters) } else { 0 }
-  } by {
-    one_more_category(rows, position, filters, end - 1)
   }
 }
 
 spec fn count_below(rows: [[Int]], position: Int, filters: [Filter], end: Int) -> Int {
   rows.count(row => 0 <= category_in(row, position) < end and passes(row, filters))
-}
-
-proof fn one_more_category(rows: [[Int]], position: Int, filters: [Filter], category: Int) {
-  claim if category >= 0 {
-    count_below(rows, position, filters, category + 1)
-      == count_below(rows, position, filters, category)
-        + direct_count(having(rows, position, category), filters)
-  }
 }
 
 proof fn last_filter_selects(rows: [[Int]], filters: [Filter]) {
@@ -95,12 +85,6 @@ proof fn last_filter_selects(rows: [[Int]], filters: [Filter]) {
 
   claim direct_count(rows, filters)
     == direct_count(having(rows, last.position, last.category), filters[..filters.size - 1])
-
-  prove every row in rows {
-    passes(row, filters)
-      == (category_in(row, last.position) == last.category
-        and passes(row, filters[..filters.size - 1]))
-  }
 }
 
 proof fn path_is_more_filters(nodes: Nodes, filters: [Filter], path: [Filter]) {
@@ -110,7 +94,6 @@ proof fn path_is_more_filters(nodes: Nodes, filters: [Filter], path: [Filter]) {
   if path.first() is some(latest) {
     path_is_more_filters(nodes, filters + [latest], path[1..])
     last_filter_selects(nodes.rows_at(path[1..]), filters + [latest])
-    prove filters + [latest] + path[1..] == filters + path
   }
 }
 

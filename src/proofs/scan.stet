@@ -45,19 +45,15 @@ pub proof fn matches_are_direct(
   claim matches_before(list, columns, filters, list.size) == direct_count(rows, filters)
 
   found = range_list(0, list.size).map(record => row_in(list, covered, record))
-  shortened = rows.map(row => row.first_items(column_count))
   prove every end in 0..list.size + 1 {
     matches_before(list, columns, filters, end) == direct_count(found[..end], filters)
   } by {
     categories_are_numbers(list, columns, column_count, filters, end - 1)
   }
 
-  permutation_filter(found, shortened, row => passes(row, filters))
   prove every row in rows {
     passes(row.first_items(column_count), filters) == passes(row, filters)
   }
-
-  prove direct_count(shortened, filters) == direct_count(rows, filters)
 }
 
 proof fn categories_are_numbers(
@@ -163,11 +159,7 @@ proof fn stripe_ones_are_matches(
   if masks.last() is some(mask) {
     k = masks.size - 1
     stripe_ones_are_matches(list, columns, filters, at, first, masks[..k])
-    if at + k >= first {
-      ones_are_matches(list, columns, filters, at + k, mask)
-    } else {
-      ones_are_bits(mask)
-    }
+    if at + k >= first { ones_are_matches(list, columns, filters, at + k, mask) }
   }
 }
 
@@ -181,14 +173,12 @@ proof fn lanes_add_up(counts: [u64], block_count: Int) {
   claim range_list(0, lanes).sum(lane => lane_total(counts, lane, block_count))
     == counts[..block_count * lanes].sum()
 
-  if block_count > 0 {
-    lanes_add_up(counts, block_count - 1)
-    start = (block_count - 1) * lanes
-    prove every k in 0..lanes + 1 {
-      range_list(0, k).sum(lane => lane_total(counts, lane, block_count))
-          - counts[..start + k].sum()
-        == range_list(0, k).sum(lane => lane_total(counts, lane, block_count - 1))
-          - counts[..start].sum()
-    }
+  if block_count > 0 { lanes_add_up(counts, block_count - 1) }
+}
+
+proof fn flip_keeps_equal_bits(mask: u64, bits: u64, flip: u64) {
+  require flip == 0 or flip == u64.max_value()
+  claim every j in 0..64 {
+    has_bit(mask & (bits ^ flip), j) == (has_bit(mask, j) and has_bit(bits, j) == (flip == 0))
   }
 }

@@ -8,7 +8,7 @@
 //
 // Level k has the entries for k columns, ordered by the last of those. A column's part of it has,
 // for each entry of level k - 1 that only has earlier columns, one entry for each of its ranks.
-part cube_tally, proofs/cube
+part cube_tally, proofs/cube, proofs/cube_tally
 
 import ./categories { Category }
 import ./conditions { are_in_order }

@@ -14,6 +14,7 @@ import ./categories { Category }
 import ./conditions { are_in_order }
 import ./direct { category_in, direct_count, fit }
 import ./layout { Column }
+import ./proofs/division { divides_as, divides_twice }
 import ./scan { Filter }
 
 pub const max_depth = 4

@@ -152,7 +152,7 @@ inline fn Span.add_places(self, count: Size, edit places: [Place]) {
 
       invariant every i in at + 1..min(count, places.size) { places[i] == before[i] }
 
-      proof divides(step * count + at, step, count, at)
+      proof divides_as(step * count + at, step, count, at)
       rank = @first + step
       places[step * count + at] = if rank < @column.rank_count {
         @column.place_after(place, rank)
@@ -211,7 +211,12 @@ inline fn Cube.read_differences(
       }
 
       proof if span.is_sound() and span.is_axis {
-        divides(at * span.size + column.category_of(rank), at, span.size, column.category_of(rank))
+        divides_as(
+          at * span.size + column.category_of(rank),
+          at,
+          span.size,
+          column.category_of(rank),
+        )
       }
 
       upper = u32(bits_at(words, bit, width))
@@ -221,7 +226,7 @@ inline fn Cube.read_differences(
     }
 
     proof if span.is_sound() and span.is_axis {
-      divides(at * span.size + column.commonest, at, span.size, column.commonest)
+      divides_as(at * span.size + column.commonest, at, span.size, column.commonest)
     }
 
     if stored < span.size {
@@ -272,7 +277,7 @@ inline fn Span.take_differences(self, sums: [u32], edit counts: [u32]) -> Size {
       }
 
       proof if is_sound {
-        divides(at * @size + @column.category_of(rank), at, @size, @column.category_of(rank))
+        divides_as(at * @size + @column.category_of(rank), at, @size, @column.category_of(rank))
       }
 
       upper = sums[rank * run + at]

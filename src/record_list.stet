@@ -16,6 +16,9 @@ pub data Field { first_plane: Size, width: Size }
 
 pub fn Field.end(self) -> Int { @first_plane + @width }
 
+// Whether it has room for the numbers below `count`.
+pub spec fn Field.can_hold(self, count: Int) -> Bool { @width <= 32 and count <= 1 << @width }
+
 // `words` begins with the list, and goes on for at least the padding.
 pub type RecordList { pub readonly words: [u64], pub readonly size: RecordCount, plane_bits: Size }
   claim if @size > 64 { @plane_bits == 64 * ((@size + 63) >> 6) }

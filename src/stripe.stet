@@ -2,6 +2,8 @@
 //
 // Finding a plane takes more instructions than testing a block of it, so a long list is read four
 // blocks at a time. A short one is read by single blocks, which never go past its padding.
+part proofs/stripe
+
 import ./record_list { Field, RecordList, padding }
 import ./tile { lanes }
 
@@ -28,12 +30,7 @@ pub inline fn prefetch_start(list: RecordList, field: Field) {
 // The stripe for the words from `first` on. The last one may begin earlier, to stay in the list.
 pub inline fn Stripe.new(list: RecordList, first: Size) -> Stripe<n> {
   claim identical(result.list, list) and result.at == min(first, list.word_count() + padding - n)
-  claim every k in 0..n {
-    every j in 0..64 {
-      has_bit(result.records[k], j)
-        == (result.at + k >= first and 64 * (result.at + k) + j < list.size)
-    }
-  }
+  claim result.is_from(first)
 
   var records = [u64.max_value(); n]
   whole_words = list.size >> 6
@@ -54,6 +51,16 @@ pub inline fn Stripe.new(list: RecordList, first: Size) -> Stripe<n> {
   }
 
   Stripe { list, at, records }
+}
+
+// Whether it has the records in its words from `first` on, and the list has no others before the
+// next stripe.
+pub spec fn Stripe.is_from(self, first: Int) -> Bool {
+  (@at == first or @at < first and @list.size <= 64 * (@at + n)) and every k in 0..n {
+    every j in 0..64 {
+      has_bit(@records[k], j) == (@at + k >= first and 64 * (@at + k) + j < @list.size)
+    }
+  }
 }
 
 // A short stripe is a whole block, and a long one needs planes that start on a word.
@@ -138,16 +145,37 @@ pub inline fn Stripe.each_number(self, field: Field, count: Int, use: fn(Int, [u
     for low in reverse 0..8 {
       if 8 * eights + low >= count { continue }
 
-      var bits = copy mask
-      for k in 0..n {
-        bits[k] &= matching(ones[k], low, 1)
-          & matching(twos[k], low, 2)
-          & matching(fours[k], low, 4)
+      bits = with_low_bits(mask, ones, twos, fours, low)
+      proof if @is_aligned() and field.can_hold(count) {
+        digits_make_a_number(self, field, count, eights, low, mask, ones, twos, fours, bits)
       }
 
       use(8 * eights + low, bits)
     }
   }
+}
+
+inline fn with_low_bits<n>(
+  mask: [u64; n],
+  ones: [u64; n],
+  twos: [u64; n],
+  fours: [u64; n],
+  low: Int,
+) -> [u64; n] {
+  claim every k in 0..n {
+    result[k]
+      == mask[k]
+        & matching(ones[k], low, 1)
+        & matching(twos[k], low, 2)
+        & matching(fours[k], low, 4)
+  }
+
+  var bits = copy mask
+  for k in 0..n {
+    bits[k] &= matching(ones[k], low, 1) & matching(twos[k], low, 2) & matching(fours[k], low, 4)
+  }
+
+  bits
 }
 
 inline fn matching(bits: u64, number: Int, place: Int) -> u64 {

@@ -216,7 +216,7 @@ proof fn next_stage(
   (places, done, width) = (places_in(spans[..left]), cells_in(spans[left + 1..]), span.width())
   prove places_in(spans[..left + 1]) == span.size * places
     and cells_in(spans[left..]) == width * done
-  divides(sums.size, places * done, span.size, 0)
+  divides_as(sums.size, places * done, span.size, 0)
   prove every at, count in counts {
     count == cube.cell_from(
       words,
@@ -264,21 +264,6 @@ proof fn sum_is_a_cell(
   prove spans[..left + 1][..left] == spans[..left]
   prove places_in(spans[..left + 1]) == span.size * places
   prove at < span.size * (places * done)
-  divides(at, step * places + within / done, done, within % done)
-  divides(at / done, step, places, within / done)
-}
-
-pub proof fn divides(number: Int, quotient: Int, divisor: Int, remainder: Int) {
-  require quotient >= 0, 0 <= remainder < divisor, number == quotient * divisor + remainder
-  claim number / divisor == quotient and number % divisor == remainder
-}
-
-pub proof fn divides_twice(number: Int, a: Int, b: Int) {
-  require number >= 0, a > 0, b > 0
-  claim number / (a * b) == number / a / b
-  claim number % (a * b) % a == number % a and number % (a * b) / a == number / a % b
-
-  rest = number / a % b * a + number % a
-  divides(number, number / a / b, a * b, rest)
-  divides(rest, number / a % b, a, number % a)
+  divides_as(at, step * places + within / done, done, within % done)
+  divides_as(at / done, step, places, within / done)
 }

@@ -75,7 +75,7 @@ pub spec fn Cube.stores(self, words: [u64], columns: [Column], rows: [[Int]]) ->
   @suits(columns) and (@columns.is_empty() or @has_entries(words, 0, 0, rows, 0))
 }
 
-spec fn Cube.suits(self, columns: [Column]) -> Bool {
+pub spec fn Cube.suits(self, columns: [Column]) -> Bool {
   @levels[0].column_count == 0
     and @levels[1].column_count == @columns.size <= columns.size
     and (every depth in 1..max_depth {

@@ -36,6 +36,8 @@ pub spec fn cell_count(axes: [Axis], columns: [Column]) -> Int {
 
 // Whether the axes' positions rise, and each one's stride is all the cells of those before it.
 pub spec fn are_axes(axes: [Axis], columns: [Column]) -> Bool {
+  claim if result { cell_count(axes, columns) >= 1 }
+
   axis = axes.last() else return true
   earlier = axes[..axes.size - 1]
   are_axes(earlier, columns)
@@ -44,6 +46,13 @@ pub spec fn are_axes(axes: [Axis], columns: [Column]) -> Bool {
     and axis.stride >= 1
     and columns.get(axis.position) is some(column)
     and 1 <= column.category_count <= 1 << 32
+}
+
+// Whether the axes make this many cells, and no filter is on an axis's column.
+pub spec fn are_table(filters: [Filter], axes: [Axis], columns: [Column], size: Int) -> Bool {
+  are_axes(axes, columns) and size == cell_count(axes, columns) and every axis in axes {
+    every filter in filters { filter.position != axis.position }
+  }
 }
 
 // The categories that a cell stands for.

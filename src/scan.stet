@@ -3,7 +3,7 @@ part proofs/scan, proofs/scan_tally
 
 import ./categories { Category }
 import ./conditions { is_stored }
-import ./direct { are_axes, cell_count, cell_filters, direct_count, earlier_axes, passes }
+import ./direct { are_axes, cell_count, cell_filters, direct_count, earlier_axes, fit, passes }
 import ./layout { Column }
 import ./proofs/division { divides_as }
 import ./record_list { RecordList }

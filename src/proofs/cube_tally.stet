@@ -4,6 +4,7 @@ part of cube
 // The filters for one cell of the terms' table.
 pub spec fn Cube.filters_for(self, terms: [Term], cell: Int) -> [Filter] {
   claim result.size == terms.size
+    and every at, term in terms { result[at].position == term.position }
 
   term = terms.first() else return []
   width = @width_of(term)
@@ -20,8 +21,26 @@ pub spec fn Cube.width_of(self, term: Term) -> Int {
 }
 
 pub spec fn Cube.cells_for(self, terms: [Term]) -> Int {
+  claim result >= 1
+
   term = terms.first() else return 1
   @width_of(term) * @cells_for(terms[1..])
+}
+
+pub proof fn one_more_term(cube: Cube, terms: [Term], term: Term, cell: Int) {
+  require cell >= 0
+
+  spec category =
+    term.category else (Category.of(cell / cube.cells_for(terms) % cube.width_of(term)) else 0)
+
+  claim cube.cells_for(terms + [term]) == cube.cells_for(terms) * cube.width_of(term)
+  claim cube.filters_for(terms + [term], cell)
+    == cube.filters_for(terms, cell) + [Filter { position: term.position, category }]
+
+  if terms.first() is some(first) {
+    one_more_term(cube, terms[1..], term, cell / cube.width_of(first))
+    divides_twice(cell, cube.width_of(first), cube.cells_for(terms[1..]))
+  }
 }
 
 // Whether the cube has the term's column, and its category is one of that column's.

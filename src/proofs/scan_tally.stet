@@ -48,6 +48,31 @@ spec fn has_a_cell(list: RecordList, columns: [Column], axes: [Axis], record: In
   }
 }
 
+pub proof fn each_record_has_a_cell(
+  list: RecordList,
+  columns: [Column],
+  column_count: Int,
+  rows: [[Int]],
+  axes: [Axis],
+) {
+  require 0 <= column_count <= columns.size,
+    is_list_of(list, columns[..column_count], rows),
+    fit(rows, columns)
+  require axes.size > 0,
+    are_axes(axes, columns),
+    every axis in axes { axis.position < column_count }
+  claim can_tally(list, columns, axes, cell_count(axes, columns))
+
+  covered = columns[..column_count]
+  found = range_list(0, list.size).map(record => row_in(list, covered, record))
+  shortened = rows.map(row => row.first_items(column_count))
+  prove fit(shortened, covered)
+  prove fit(found, covered)
+  prove every record in 0..list.size { has_a_cell(list, columns, axes, record) } by {
+    prove found[record] == row_in(list, covered, record)
+  }
+}
+
 spec fn can_split<n>(stripe: Stripe<n>, columns: [Column], axes: [Axis]) -> Bool {
   stripe.is_aligned() and have_room(columns, axes)
 }

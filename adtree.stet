@@ -212,7 +212,9 @@ pub fn Tree.cross_tab(
       and result.cells.size == table_size(columns, @values_per_column())
   }
 
-  tabulate(@nodes(), @root(), @layout, columns, given, max_cells)
+  claim if succeeds and @stores(@rows()) { result.is_direct(@rows(), given) }
+
+  tabulate(@nodes(), @root(), @layout, @source_rows, columns, given, max_cells)
 }
 
 fn Tree.nodes(self) -> Nodes {

@@ -2,12 +2,20 @@
 //
 // The tree fills in a table of its own, whose axes are in the tree's order and have only the
 // categories that it stores. Those counts are then moved to where the caller expects them.
-import ./band { is_known }
+part proofs/cross_tab
+
 import ./categories { UnknownValue, ValueCount, category_of }
-import ./conditions { Condition, are_valid, to_filters }
-import ./layout { Layout }
-import ./nodes { Node, Nodes }
-import ./records { WrongLength }
+import ./conditions {
+  Condition, are_in_order, are_valid, meets, none_meets_the_impossible, stand_for, to_filters,
+}
+import ./direct {
+  are_axes, are_small, are_table, category_in, cell_count, cell_filters, direct_count, fit, having,
+  passes,
+}
+import ./layout { Column, Layout }
+import ./nodes { Node, Nodes, last_filter_selects }
+import ./proofs/division { divides_as }
+import ./records { WrongLength, is_record }
 import ./scan { Axis, Filter, blank_filter }
 
 // Cells are numbered in 32 bits while they're tallied.
@@ -43,12 +51,29 @@ pub spec fn table_size(columns: [Int], value_counts: [ValueCount]) -> Int {
   ((value_counts.get(first) else 0) + 1) * table_size(columns[1..], value_counts)
 }
 
-proof fn more_columns_make_more_cells(columns: [Int], value_counts: [ValueCount], at: Int) {
-  require 0 <= at <= columns.size
-  claim table_size(columns[at..], value_counts) <= table_size(columns, value_counts)
+// The last column changes fastest, and a missing value comes after the others.
+spec fn cell_number(values: [Int?], value_counts: [ValueCount]) -> Int {
+  value_count = value_counts.last() else return 0
+  value = values.last() else return 0
+  earlier = cell_number(values[..values.size - 1], value_counts[..value_counts.size - 1])
+  earlier * (value_count + 1) + (value else value_count)
+}
 
-  if at > 0 {
-    more_columns_make_more_cells(columns[1..], value_counts, at - 1)
+pub spec fn CrossTab.cell_for(self, values: [Int?]) -> Int? {
+  @cells.get(cell_number(values, @value_counts))
+}
+
+pub spec fn values_in(record: [Int?], columns: [Int]) -> [Int?] {
+  columns.map(column => record.get(column) else none)
+}
+
+// Whether each cell, and the total, is a direct count of the records that meet the conditions.
+pub spec fn CrossTab.is_direct(self, records: [[Int?]], given: [Condition]) -> Bool {
+  @total == records.count(record => meets(record, given)) and every values: List<Int?> {
+    if is_record(values, @value_counts) {
+      @cell_for(values)
+        == records.count(record => meets(record, given) and values_in(record, @columns) == values)
+    }
   }
 }
 
@@ -62,9 +87,8 @@ pub TooManyCells is Shown {
 
 // The cell for these values, one for each of the table's columns.
 pub fn CrossTab.count(self, values: [Int?]) -> Int fails WrongLength | UnknownValue {
-  claim succeeds
-    == (values.size == @columns.size
-      and every at, value in values { is_known(value, @values_per_column()[at]) })
+  claim succeeds == is_record(values, @values_per_column())
+  claim if succeeds { result == @cell_for(values) }
 
   if values.size != @columns.size {
     fail WrongLength { expected: @columns.size, found: values.size }
@@ -72,6 +96,8 @@ pub fn CrossTab.count(self, values: [Int?]) -> Int fails WrongLength | UnknownVa
 
   var cell = 0
   for at, value in values {
+    invariant cell == cell_number(values[..at], @value_counts[..at])
+
     cell = cell * (@value_counts[at] + 1) + category_of(@columns[at], value, @value_counts[at])
   }
 
@@ -82,11 +108,12 @@ pub fn tabulate(
   nodes: Nodes,
   root: Node,
   layout: Layout,
+  records: ProofOnly<[[Int?]]>,
   columns: [Int],
   given: [Condition],
   max_cells: CellLimit,
 ) -> CrossTab {
-  asked = Asked { nodes, root, layout, columns, given, max_cells }
+  asked = Asked { nodes, root, layout, records, columns, given, max_cells }
   if columns.size <= few_columns and given.size <= few_columns {
     var filters = [blank_filter; few_columns], axes = [blank_axis; 2 * few_columns]
     return asked.tabulate(edit filters, edit axes)
@@ -101,9 +128,18 @@ type Asked {
   nodes: Nodes,
   root: Node,
   layout: read Layout,
+  records: ProofOnly<[[Int?]]>,
   columns: [Int],
   given: [Condition],
   max_cells: CellLimit,
+}
+
+spec fn Asked.is_sound(self) -> Bool {
+  @nodes.stores(@nodes.rows)
+    and @nodes.is_root(@root)
+    and @nodes.columns == @layout.columns
+    and @nodes.rows == @records.map(record => @layout.row_of(record))
+    and every record in @records { is_record(record, @layout.values_per_column()) }
 }
 
 // `axes` has room for two for each column.
@@ -119,6 +155,8 @@ fn Asked.tabulate(self, edit filters: [Filter], edit axes: [Axis]) -> CrossTab {
       and result.cells.size == table_size(@columns, known)
   }
 
+  claim if succeeds and @is_sound() { result.is_direct(@records, @given) }
+
   count = @columns.size
   value_counts = List.filled_by(count, at => {
     axes[at].position = @layout.position(@columns[at])
@@ -126,34 +164,84 @@ fn Asked.tabulate(self, edit filters: [Filter], edit axes: [Axis]) -> CrossTab {
   })
 
   filter_count = to_filters(@given, @layout, edit filters)
-  var cell_count = 1
+  var size = 1
   for at in reverse 0..count {
-    invariant cell_count == table_size(@columns[at..], known) and cell_count <= @max_cells
+    invariant size == table_size(@columns[at..], known) and size <= @max_cells
+    invariant every i in 0..count { @layout.positions.get(@columns[i]) == axes[i].position }
+    invariant every i in at..count { axes[i].stride == table_size(@columns[i + 1..], known) }
 
-    axes[at].stride = cell_count
-    if i128(cell_count) * (value_counts[at] + 1) > @max_cells {
+    axes[at].stride = size
+    if i128(size) * (value_counts[at] + 1) > @max_cells {
       proof more_columns_make_more_cells(@columns, known, at)
       fail TooManyCells { max_cells: @max_cells }
     }
 
-    cell_count *= value_counts[at] + 1
+    size *= value_counts[at] + 1
   }
 
-  var cells = List.filled(cell_count, 0)
-  if filter_count is some(size) {
-    @fill(filters[..size], edit axes[..count], edit axes[count..], edit cells)
+  var cells = List.filled(size, 0)
+  spec wanted = axes[..count]
+  if filter_count is some(used) {
+    @fill(filters[..used], edit axes[..count], edit axes[count..], edit cells)
+    proof if @is_sound() {
+      prove every cell, found in cells {
+        found == cell_count_of(@records, @columns, @given, known, cell)
+      } by {
+        rows_are_placed_as_records(
+          @records,
+          @layout,
+          @columns,
+          wanted,
+          @given,
+          filters[..used],
+          cell,
+        )
+      }
+    }
+  } else {
+    proof if @is_sound() { none_meets_the_impossible(@records, @layout, @given) }
   }
 
-  CrossTab { columns: @columns, value_counts, total: cells.sum(), cells }
+  found = CrossTab { columns: @columns, value_counts, total: cells.sum(), cells }
+  proof if @is_sound() {
+    cells_make_the_table(found, @records, @columns, @given, known)
+  }
+
+  found
 }
 
 // `axes` come to describe the tree's own table, and `wanted` how each of those runs in the
 // caller's.
 fn Asked.fill(self, filters: [Filter], edit wanted: [Axis], edit axes: [Axis], edit cells: [Int]) {
+  spec is_sound = @is_sound() and are_in_order(filters, @layout.columns)
+  spec rows = passing(@nodes.rows, filters)
+
+  claim if is_sound {
+    every cell, count in cells {
+      count == (old cells)[cell] + placed_at(rows, old wanted, cell)
+    }
+  }
+
   wanted.sort_with((a, b) => a.position < b.position)
+  spec sorted = wanted
 
   var size = 0, tally_size = 1, first_cell = 0
   for at in 0..wanted.size {
+    invariant 0 <= size <= at
+      and size <= axes.size
+      and first_cell >= 0
+      and wanted[at..] == sorted[at..]
+    invariant every i in 0..size {
+      wanted[i].position == axes[i].position and axes[i].position <= sorted[at - 1].position
+    }
+
+    invariant are_table(filters, axes[..size], @layout.columns, tally_size)
+    invariant if is_sound {
+      every row in rows {
+        place(row, sorted[..at]) == first_cell + place(row, wanted[..size])
+      }
+    }
+
     axis = wanted[at]
     category_count = @layout.columns[axis.position].category_count
     if filters.first_where(filter => filter.position == axis.position) is some(fixed) {
@@ -169,32 +257,114 @@ fn Asked.fill(self, filters: [Filter], edit wanted: [Axis], edit axes: [Axis], e
 
   var counts = List.filled(tally_size, 0)
   @nodes.tally(@root, filters, axes[..size], edit counts)
+  proof if is_sound {
+    prove every cell, count in counts {
+      count == direct_count(rows, cell_filters(axes[..size], cell))
+    } by {
+      passing_is_more_filters(@nodes.rows, filters, cell_filters(axes[..size], cell))
+    }
+
+    prove every row in rows {
+      place(row, old wanted) == first_cell + place(row, wanted[..size])
+        and place(row, wanted[..size]) >= 0
+    }
+
+    prove every cell in 0..cells.size {
+      placed_at(rows, old wanted, cell)
+        == if cell < first_cell { 0 } else { placed_at(rows, wanted[..size], cell - first_cell) }
+    }
+  }
+
   if size == 0 {
-    cells[first_cell] = counts[0]
+    cells[first_cell] += counts[0]
   } else {
-    spread(counts, axes[..size], wanted, edit cells[first_cell..])
+    spread(
+      counts,
+      axes[..size],
+      wanted,
+      edit cells[first_cell..],
+      proof_only(rows),
+      @layout.columns,
+    )
   }
 }
 
-fn spread(counts: [Int], axes: [Axis], wanted: [Axis], edit cells: [Int]) {
+// Adds the counts of the tree's own table to the caller's cells.
+fn spread(
+  counts: [Int],
+  axes: [Axis],
+  wanted: [Axis],
+  edit cells: [Int],
+  rows: ProofOnly<[[Int]]>,
+  columns: [Column],
+) {
+  spec is_sound = can_spread(counts, axes, wanted, rows, columns)
+
+  claim if is_sound {
+    every cell, count in cells {
+      count == (old cells)[cell] + placed_at(rows, wanted[..axes.size], cell)
+    }
+  }
+
   claim terminates
 
   outer = axes.size - 1
-  if outer == 0 { return spread_row(counts, wanted[0].stride, edit cells) }
+  if outer == 0 {
+    return spread_row(counts, axes, wanted, edit cells, rows, columns)
+  }
 
-  var at = 0
-  for part in counts.chunks(axes[outer].stride) {
-    if outer == 1 {
-      spread_row(part, wanted[0].stride, edit cells[at..])
-    } else {
-      // allow(deep-input): each axis at least doubles the cells, so there are at most 32.
-      spread(part, axes[..outer], wanted, edit cells[at..])
+  Axis { position, stride } = axes[outer]
+  for category in 0..columns[position].category_count {
+    invariant if is_sound {
+      every cell, count in cells {
+        count == (old cells)[cell] + placed_before(rows, wanted[..axes.size], cell, category)
+      }
     }
 
-    at += wanted[outer].stride
+    proof if is_sound {
+      one_more_category(counts, axes, wanted, rows, columns, category, cells.size)
+    }
+
+    (part, at) = (counts.chunk(category, stride), category * wanted[outer].stride)
+    spec own = having(rows, position, category)
+    if outer == 1 {
+      spread_row(part, axes[..outer], wanted, edit cells[at..], proof_only(own), columns)
+    } else {
+      // allow(deep-input): each axis at least doubles the cells, so there are at most 32.
+      spread(part, axes[..outer], wanted, edit cells[at..], proof_only(own), columns)
+    }
   }
 }
 
-inline fn spread_row(counts: [Int], stride: Size, edit cells: [Int]) {
-  for at, count in counts { cells[at * stride] = count }
+// The same, for one axis.
+inline fn spread_row(
+  counts: [Int],
+  _axes: [Axis],
+  wanted: [Axis],
+  edit cells: [Int],
+  _rows: ProofOnly<[[Int]]>,
+  _columns: [Column],
+) {
+  spec is_sound = _axes.size == 1 and can_spread(counts, _axes, wanted, _rows, _columns)
+
+  claim if is_sound {
+    every cell, count in cells {
+      count == (old cells)[cell] + placed_at(_rows, wanted[..1], cell)
+    }
+  }
+
+  stride = wanted[0].stride
+  for category, count in counts {
+    invariant if is_sound {
+      every cell, found in cells {
+        found == (old cells)[cell] + placed_before(_rows, wanted[..1], cell, category)
+      }
+    }
+
+    proof if is_sound {
+      one_more_category(counts, _axes, wanted, _rows, _columns, category, cells.size)
+    }
+
+    cells[category * stride] += count
+  }
 }

@@ -16,8 +16,17 @@ pub spec fn direct_count(rows: [[Int]], filters: [Filter]) -> Int {
   rows.count(row => passes(row, filters))
 }
 
+// Whether the rows could be a `ProofOnly` value, whose numbers have 64 bits.
+pub spec fn are_small(rows: [[Int]]) -> Bool {
+  every row in rows {
+    every category in row { Int.min_value() <= category <= Int.max_value() }
+  }
+}
+
 // The rows that have this category at this position.
 pub spec fn having(rows: [[Int]], position: Int, category: Int) -> [[Int]] {
+  claim if are_small(rows) { are_small(result) }
+
   rows.filter(row => category_in(row, position) == category)
 }
 

@@ -8,10 +8,12 @@ import ./categories { Category, ValueCount }
 import ./record_list { Field }
 import ./records { Records, packed_columns }
 
+pub type CategoryCount = Int where 0 <= it <= 1 << 32
+
 pub data Column {
   value_count: ValueCount,
   // This leaves out the missing category if no record has it, which halves a yes-or-no column.
-  category_count: Size,
+  category_count: CategoryCount,
   first_slot: Size,
   field: Field,
 }

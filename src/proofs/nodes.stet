@@ -78,7 +78,7 @@ spec fn count_below(rows: [[Int]], position: Int, filters: [Filter], end: Int) -
   rows.count(row => 0 <= category_in(row, position) < end and passes(row, filters))
 }
 
-proof fn last_filter_selects(rows: [[Int]], filters: [Filter]) {
+pub proof fn last_filter_selects(rows: [[Int]], filters: [Filter]) {
   require filters.size > 0
 
   spec last = filters[filters.size - 1]

@@ -66,8 +66,8 @@ pub spec fn Tree.values_per_column(self) -> [ValueCount] { @layout.values_per_co
 // The records that it was built from.
 pub spec fn Tree.rows(self) -> [[Int?]] { @source_rows }
 
-// Whether its array holds what it should for these records. `count` is proved right if it does.
-// That `Tree.new` makes it so is tested, by this same definition.
+// Whether its array holds what it should for these records. Its answers are proved right if it
+// does. That `Tree.new` makes it so is tested, by this same definition.
 pub spec fn Tree.stores(self, added: [[Int?]]) -> Bool {
   @record_count == added.size
     and (every record in added { is_record(record, @values_per_column()) })
@@ -92,7 +92,9 @@ pub fn Tree.new(source: Records, budget_bytes: Int, list_size: Size = default_li
   }
 
   claim if succeeds {
-    result.values_per_column() == source.values_per_column() and result.rows() == source.rows()
+    result.values_per_column() == source.values_per_column()
+      and result.rows() == source.rows()
+      and result.record_count == source.size
   }
 
   layout = Layout(source)

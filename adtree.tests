@@ -69,8 +69,8 @@ test "a negative budget is refused like any other" {
   panic("the budget was accepted")
 }
 
-// `Tree.count` is proved right for a tree that stores its records, so these tests stand for every
-// question that could be asked of theirs.
+// Counts and tables are proved right for a tree that stores its records, so these tests stand for
+// every question that could be asked of their trees.
 test "a tree stores its records, whatever the budget" {
   set_max_claim_steps(500_000_000)
   seed = each(0..120)

@@ -141,7 +141,6 @@ pub inline fn to_distinct_filters<n>(conditions: [Condition], layout: Layout) ->
   // A key is a position above a category.
   var keys = [u64(0); n], is_usual = true
   for at in 0..n {
-    invariant are_valid(conditions[..at], layout.values_per_column())
     invariant every earlier in 0..at {
       from_key(keys[earlier]) == filter_for(conditions[earlier], layout)
         and if is_usual { is_stored(from_key(keys[earlier]), layout.columns) }

@@ -167,8 +167,6 @@ fn Asked.tabulate(self, edit filters: [Filter], edit axes: [Axis]) -> CrossTab {
   var size = 1
   for at in reverse 0..count {
     invariant size == table_size(@columns[at..], known) and size <= @max_cells
-    invariant every i in 0..count { @layout.positions.get(@columns[i]) == axes[i].position }
-    invariant every i in at..count { axes[i].stride == table_size(@columns[i + 1..], known) }
 
     axes[at].stride = size
     if i128(size) * (value_counts[at] + 1) > @max_cells {

@@ -182,13 +182,7 @@ inline fn Cube.difference(self, filter: Filter, place: Place, finish: fn(Place) 
   }
 
   lower = Place { depth: (place.depth + 1) & has_lower, index: (index - 1) & has_lower }
-  prove upper
-    == if rank < column.rank_count { Place { depth: place.depth + 1, index } } else { place }
-  prove if rank > 0 { lower.depth == place.depth + 1 and lower.index == index - 1 }
-
-  (up_to_rank, below_rank) = (finish(upper), finish(lower))
-  prove (below_rank & has_lower) == if rank > 0 { below_rank } else { 0 }
-  up_to_rank - (below_rank & has_lower)
+  finish(upper) - (finish(lower) & has_lower)
 }
 
 // Counts the records that pass the filters, whose positions rise. It has to be able to answer.

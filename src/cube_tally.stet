@@ -136,10 +136,6 @@ inline fn Span.add_places(self, count: Size, edit places: [Place]) {
   claim every i in 0..count * @size { @has_place(places, before, count, i) }
 
   for at in 0..count {
-    invariant every i in 0..count * @size {
-      if i % count < at { @has_place(places, before, count, i) }
-    }
-
     invariant every i in at..min(count, places.size) { places[i] == before[i] }
 
     place = places[at]
@@ -150,9 +146,6 @@ inline fn Span.add_places(self, count: Size, edit places: [Place]) {
         }
       }
 
-      invariant every i in at + 1..min(count, places.size) { places[i] == before[i] }
-
-      proof divides_as(step * count + at, step, count, at)
       rank = @first + step
       places[step * count + at] = if rank < @column.rank_count {
         @column.place_after(place, rank)
@@ -274,10 +267,6 @@ inline fn Span.take_differences(self, sums: [u32], edit counts: [u32]) -> Size {
         every k in 0..@size {
           if @rank_at(k) < rank { @has_difference(sums, counts, at * @size + k) }
         }
-      }
-
-      proof if is_sound {
-        divides_as(at * @size + @column.category_of(rank), at, @size, @column.category_of(rank))
       }
 
       upper = sums[rank * run + at]

@@ -32,7 +32,7 @@ pub data Nodes {
 // those filters, with the latest first.
 pub data Node { start: Size, size: RecordCount, depth: Size, path: ProofOnly<[Filter]> }
 
-// Whether the cube and the nodes hold what they should for these rows. The counts are proved right
+// Whether the cube and the nodes hold what they should for these rows. The answers are proved right
 // if they do. That the builder makes them so is tested, by this same definition.
 pub spec fn Nodes.stores(self, rows: [[Int]]) -> Bool {
   fit(rows, @columns)
@@ -238,10 +238,8 @@ inline fn Nodes.child_size(self, branch: Node, filter: Filter) -> Int {
   slots = @slots(branch, filter.position)
   proof if is_sound and filter.category < slots.size {
     branch_has_children(self, branch, filter.position, [], filter.category)
-    prove every end in 0..slots.size + 1 {
-      slots[..end].sum(word => slot.count_of(word))
-        == stored_total(slots, rows, filter.position, [], end)
-    }
+    counts_are_the_stored_total(slots, rows, filter.position, slots.size)
+    prove direct_count(rows, []) == branch.size
   }
 
   if slots[filter.category] != slot.omitted { return slot.count_of(slots[filter.category]) }

@@ -158,7 +158,6 @@ fn Nodes.tally_from_cube(
 
     proof if is_sound { earlier_axes(axes, @columns, done + 1) }
     while used < filters.size and filters[used].position < axis.position {
-      invariant 0 <= used <= filters.size and size == used + done and size <= max_depth
       invariant if is_sound {
         terms[..size] == merged(filters[..used], axes[..done])
           and (every filter in filters[..used] { filter.position < axis.position })
@@ -193,7 +192,6 @@ fn Nodes.tally_from_cube(
   proof if is_sound {
     later = filters[used..] + _node.path
     later_filters_follow(filters[..used], axes, later)
-    prove every i in 0..first_terms.size { terms[i] == first_terms[i] }
     prove every at, filter in later { terms[first_terms.size + at] == term_of(filter) }
     prove terms[..size]
       == first_terms
@@ -261,7 +259,6 @@ fn Nodes.tally_rows(self, branch: Node, question: Question, edit trail: Trail, e
     if slot.count_of(word) == 0 { continue }
 
     row = stride * category
-    prove row + stride <= commonest or commonest + stride <= row
     other = @child(branch, Filter { position, category }, word, edit trail)
     spec before = cells
     add_row(edit cells, row, commonest, stride, 1)
@@ -275,12 +272,6 @@ fn Nodes.tally_rows(self, branch: Node, question: Question, edit trail: Trail, e
 
       prove every cell in commonest..commonest + stride {
         cells[cell] == before[cell] - question.weight * inner.count_in(own_rows, cell - commonest)
-      }
-
-      prove every cell in 0..cells.size {
-        row <= cell < row + stride
-          or commonest <= cell < commonest + stride
-          or cells[cell] == before[cell]
       }
     }
   }

@@ -58,7 +58,6 @@ simd fn tally_by_cell<n>(
   spec var counted = 0
   for first in 0..list.word_count() by n {
     invariant counted == first and first % n == 0
-    invariant masks.size == last.stride and sums.size == cells.size
     invariant if is_sound {
       every cell, sum in sums {
         sum.sum() == cell_matches(list, columns, filters, axes, cell, 64 * first)
@@ -68,7 +67,6 @@ simd fn tally_by_cell<n>(
     stripe = Stripe<n>.new(list, first)
     masks[0] = matches(stripe, columns, filters)
     for done in 0..axes.size - 1 {
-      invariant masks.size == last.stride
       invariant if is_sound { are_split(masks, stripe, columns, filters, axes[..done]) }
 
       proof if is_sound { earlier_axes(axes, columns, done + 1) }
@@ -116,12 +114,7 @@ inline fn split_masks<n>(
       }) and (next == 0 or masks[..stride] == (old masks)[..stride])
     }
 
-    spec before = masks
     for at in 0..stride {
-      invariant every cell in 0..masks.size {
-        if not (category * stride <= cell < category * stride + at) { masks[cell] == before[cell] }
-      }
-
       invariant if is_sound {
         every cell in category * stride..category * stride + at {
           is_split(masks, stripe, columns, _filters, axes, cell)
@@ -265,13 +258,6 @@ simd fn tally_by_record(
     prove every cell in 0..cells.size {
       cell_matches(list, columns, filters, axes, cell, 512 * list.block_count())
         == cell_matches(list, columns, filters, axes, cell, list.size)
-    } by {
-      none_is_past_the_end(
-        list,
-        columns,
-        filters + cell_filters(axes, cell),
-        512 * list.block_count(),
-      )
     }
   }
 }
@@ -319,7 +305,6 @@ inline fn WordTally.by_record(
     }
   }
 
-  prove left == 0
   proof if is_sound {
     none_match_between(@list, @columns, _filters, axes, @first() + done, @first() + 64)
   }
@@ -333,10 +318,6 @@ inline fn WordTally.cell_indexes(self, axes: [Axis]) -> [u32; 64] {
 
   var indexes = [u32(0); 64]
   for done, axis in axes {
-    invariant every j in 0..64 {
-      indexes[j] == cell_of(@list, @columns, axes[..done], @first() + j) % (1 << 32)
-    }
-
     field = @columns[axis.position].field
     for bit in 0..field.width {
       invariant every j in 0..64 {

@@ -22,6 +22,4 @@ pub proof fn none_meets_the_impossible(records: [[Int?]], layout: Layout, condit
   require fit(records.map(record => layout.row_of(record)), layout.columns)
   require are_valid(conditions, layout.values_per_column()), is_impossible(conditions, layout)
   claim records.count(record => meets(record, conditions)) == 0
-
-  prove every record in records { not meets(record, conditions) }
 }

@@ -104,10 +104,6 @@ spec fn passing(rows: [[Int]], filters: [Filter]) -> [[Int]] {
 
 proof fn passing_is_more_filters(rows: [[Int]], filters: [Filter], others: [Filter]) {
   claim direct_count(passing(rows, filters), others) == direct_count(rows, filters + others)
-
-  prove every row in rows {
-    passes(row, filters + others) == (passes(row, filters) and passes(row, others))
-  }
 }
 
 // Whether the axes are the caller's columns, of which the last changes fastest.
@@ -139,8 +135,6 @@ proof fn place_is_the_cell_number(
     column = columns[count - 1]
     prove category_in(layout.row_of(record), axes[count - 1].position)
       == (record[column] else known[column])
-    prove table_size(columns[count - 1..], known)
-      == (known[column] + 1) * table_size(columns[count..], known)
     prove record_cell(record, columns[..count], known)
       == record_cell(record, columns[..count - 1], known) * (known[column] + 1)
         + (record[column] else known[column])
@@ -205,18 +199,6 @@ proof fn each_combination_has_its_own_cell(a: [Int?], b: [Int?], value_counts: [
     last = value_counts.size - 1
     each_combination_has_its_own_cell(a[..last], b[..last], value_counts[..last])
     each_combination_has_its_own_cell(b[..last], a[..last], value_counts[..last])
-    divides_as(
-      cell_number(a, value_counts),
-      cell_number(a[..last], value_counts[..last]),
-      value_count + 1,
-      a[last] else value_count,
-    )
-    divides_as(
-      cell_number(b, value_counts),
-      cell_number(b[..last], value_counts[..last]),
-      value_count + 1,
-      b[last] else value_count,
-    )
   }
 }
 
@@ -230,13 +212,7 @@ proof fn cell_is_in_the_table(values: [Int?], columns: [Int], known: [ValueCount
   claim 0 <= number
     and (number + 1) * table_size(columns[count..], known) <= table_size(columns, known)
 
-  if count > 0 {
-    cell_is_in_the_table(values, columns, known, count - 1)
-    (width, rest) = (value_counts[count - 1] + 1, table_size(columns[count..], known))
-    before = cell_number(values[..count - 1], value_counts[..count - 1])
-    prove table_size(columns[count - 1..], known) == width * rest
-    prove before * width <= number < (before + 1) * width
-  }
+  if count > 0 { cell_is_in_the_table(values, columns, known, count - 1) }
 }
 
 proof fn cells_make_the_table(

@@ -246,7 +246,6 @@ proof fn next_stage(
   } by {
     (within, step) = (at / width, span.rank_at(at % width) - span.first)
     divides_twice(at, width, done)
-    prove 0 <= within < places * done
     sum_is_a_cell(cube, words, spans, left, sums, step, within)
     if step > 0 {
       sum_is_a_cell(cube, words, spans, left, sums, step - 1, within)
@@ -280,9 +279,7 @@ proof fn sum_is_a_cell(
       within % done,
     )
 
-  prove spans[..left + 1][..left] == spans[..left]
   prove places_in(spans[..left + 1]) == span.size * places
   prove at < span.size * (places * done)
-  divides_as(at, step * places + within / done, done, within % done)
   divides_as(at / done, step, places, within / done)
 }

@@ -9,8 +9,4 @@ pub proof fn divides_twice(number: Int, a: Int, b: Int) {
   require number >= 0, a > 0, b > 0
   claim number / (a * b) == number / a / b
   claim number % (a * b) % a == number % a and number % (a * b) / a == number / a % b
-
-  rest = number / a % b * a + number % a
-  divides_as(number, number / a / b, a * b, rest)
-  divides_as(rest, number / a % b, a, number % a)
 }

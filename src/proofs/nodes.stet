@@ -53,6 +53,18 @@ spec fn stored_total(
     }
 }
 
+proof fn counts_are_the_stored_total(slots: [u64], rows: [[Int]], position: Int, end: Int) {
+  require 0 <= end <= slots.size
+  require every category, word in slots {
+    word == slot.omitted or slot.count_of(word) == having(rows, position, category).size
+  }
+
+  claim slots[..end].sum(word => slot.count_of(word))
+    == stored_total(slots, rows, position, [], end)
+
+  if end > 0 { counts_are_the_stored_total(slots, rows, position, end - 1) }
+}
+
 // The omitted category has the rows that the others don't.
 proof fn subtraction_recovers(
   slots: [u64],
@@ -91,10 +103,7 @@ proof fn path_is_more_filters(nodes: Nodes, filters: [Filter], path: [Filter]) {
   claim direct_count(nodes.rows_at(path), filters) == direct_count(nodes.rows, filters + path)
   decreases path.size
 
-  if path.first() is some(latest) {
-    path_is_more_filters(nodes, filters + [latest], path[1..])
-    last_filter_selects(nodes.rows_at(path[1..]), filters + [latest])
-  }
+  if path.first() is some(latest) { path_is_more_filters(nodes, filters + [latest], path[1..]) }
 }
 
 proof fn rows_on_a_path_fit(nodes: Nodes, path: [Filter]) {

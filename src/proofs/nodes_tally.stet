@@ -84,13 +84,6 @@ proof fn last_filter_selects_each_cell(rows: [[Int]], question: Question, size: 
       having(rows, last.position, last.category),
       earlier + cell_filters(question.axes, cell),
     )
-  } by {
-    own = cell_filters(question.axes, cell)
-    prove every row in rows {
-      passes(row, question.filters + own) == passes(row, earlier + own + [last])
-    }
-
-    last_filter_selects(rows, earlier + own + [last])
   }
 }
 
@@ -108,13 +101,6 @@ proof fn row_is_a_table(rows: [[Int]], question: Question, columns: [Column], ca
       having(rows, axis.position, category),
       question.filters + cell_filters(inner, cell - axis.stride * category),
     )
-  } by {
-    at = cell - axis.stride * category
-    divides_as(cell, category, axis.stride, at)
-    filters = question.filters + cell_filters(question.axes, cell)
-    prove filters
-      == question.filters + cell_filters(inner, at) + [Filter { position: axis.position, category }]
-    last_filter_selects(rows, filters)
   }
 }
 

@@ -64,13 +64,9 @@ pub proof fn each_record_has_a_cell(
   claim can_tally(list, columns, axes, cell_count(axes, columns))
 
   covered = columns[..column_count]
-  found = range_list(0, list.size).map(record => row_in(list, covered, record))
   shortened = rows.map(row => row.first_items(column_count))
   prove fit(shortened, covered)
-  prove fit(found, covered)
-  prove every record in 0..list.size { has_a_cell(list, columns, axes, record) } by {
-    prove found[record] == row_in(list, covered, record)
-  }
+  prove every record in 0..list.size { has_a_cell(list, columns, axes, record) }
 }
 
 spec fn can_split<n>(stripe: Stripe<n>, columns: [Column], axes: [Axis]) -> Bool {
@@ -135,10 +131,6 @@ proof fn one_more_axis<n>(
     columns,
     filters + cell_filters(axes, category * axis.stride + at),
   )
-
-  divides_as(category * axis.stride + at, category, axis.stride, at)
-  prove filters + cell_filters(axes, category * axis.stride + at)
-    == earlier + [Filter { position: axis.position, category }]
 }
 
 proof fn one_more_stripe<n>(
@@ -154,10 +146,6 @@ proof fn one_more_stripe<n>(
       + masks.sum(mask => mask.count_ones())
 
   stripe_ones_are_matches(stripe.list, columns, filters, stripe.at, first, masks)
-  if stripe.at < first {
-    none_is_past_the_end(stripe.list, columns, filters, 64 * (first + n))
-    none_is_past_the_end(stripe.list, columns, filters, 64 * max(stripe.at + n, first))
-  }
 }
 
 // Whether the cells have gained the matches among the first `count` of the word's records.
@@ -264,8 +252,6 @@ proof fn record_is_in_its_cell(
     joined_filters(list, columns, filters, cell_filters(axes, cell), record)
     categories_decide_the_cell(list, columns, axes, record, cell)
   }
-
-  categories_decide_the_cell(list, columns, axes, record, 0)
 }
 
 proof fn categories_decide_the_cell(

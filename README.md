@@ -47,14 +47,17 @@ Bad input fails with `UnknownColumn`, `UnknownValue`, `WrongLength`, `TooManyCel
 ## The budget
 The budget covers the finished tree, with its cube and its lists, but not the allocator's rounding of its four allocations. The cube takes at most half of what the budget has beyond one list of all the records, so it never causes a refusal. With less room, it covers fewer columns or shorter combinations.
 
-If the rest wouldn't fit, the builder doubles `list_size` until one list holds every record, then tries halving it, and takes the first size that fits. With the default size, it begins at the first double that looks as if it will fit, and leaves the shorter ones for last. If none fits, `needed` is the least budget that the same call accepts. That tree is often just one list, which every question has to scan, so give it more if you can.
+If the rest wouldn't fit, the builder doubles `list_size` until one list holds every record, then tries halving it, and takes the first size that fits. With the default size, it begins at the first double that looks as if it will fit, or be no larger than one list, and leaves the shorter ones for last. If none fits, `needed` is the least budget that the same call accepts. That tree is often just one list, which every question has to scan, so give it more if you can.
+
+A budget with room for one list is always accepted. That's 56 bytes, 48 for each column, and for each record the bits that it takes to write each column's number of values, with the records rounded up to a multiple of 64.
 
 The builder uses all cores. Trying sizes can take most of its time, so pass an earlier tree's `list_size` when you rebuild from similar records.
 
 The budget doesn't cover what the builder holds while it works:
 - A few bit-packed copies of the records, and some more on each core.
 - The cube's counts before they're packed, at 4 bytes each, and as much again while they're added up.
-- On each core, 8 bytes for each value of the column that it's counting. That only matters for a column with millions of values, where it can be as large as the tree.
+- A few copies of the root's slots, at 16 bytes for each value that some record has.
+- On each core, 8 bytes for each value of the column that it's counting. That only matters for columns with millions of values, where it can come to twice the budget.
 
 Every branch that covers such a column has 8 bytes for each value too, whether or not a record has it, so number only the values that occur. For 5,000 records with columns of 100,000,000, 3 and 2 values and a budget of 1,000 MB, the tree is 800 MB, and the peak is 800 MB too (bench/wide.stet).
 
@@ -85,17 +88,36 @@ A question that the cube can't answer walks the tree. The cube has no column wit
 
 ## What's proved
 These hold for calls that return or fail. The package isn't proved free of panics, and most indexes and sums are checked as it runs.
-- A tree's `bytes()` is never over its budget, and a refusal always asks for more than it was given. `bytes()` is worked out from the array's length, and the number of columns in the tree and in its cube.
-- A cross-tabulation's total is the sum of its cells. That the cells are right is only tested.
-- A missing value is given a category that no value shares. Keeping it apart from there on is only tested.
-- A record is accepted exactly when there's room, and it has a known or missing value for each column. A refusal changes nothing. That its values are stored rightly is only tested.
-- A branch's slot gives back the count and the position that were packed into it, and can't be mistaken for an omitted one.
+
+**Answers. The code that reads a tree is proved, and the code that builds one is only tested.** They meet at `Tree.stores`, a definition of what a tree's cube, slots and lists have to hold for its records. If a tree holds that:
+- Every count equals a direct count of the records that were added.
+- So does a cross-tabulation's total, and the cell that `table.count` gives for any values. The cells are in the order described above.
+- A missing value only matches a missing value.
+
+Those proofs cover checking and sorting the conditions, finding the cube's entries, recovering the commonest value by subtraction, walking the tree and scanning its lists.
+
+The rest don't depend on `Tree.stores`.
+
+**The budget**
+- A tree's `bytes()` is never over its budget. `bytes()` is worked out from the array's length, and the number of columns in the tree and in its cube.
+- With the same records and `list_size`, a budget is accepted exactly if it's at least the size that a refusal names.
+- That size is never more than room for one list, as given above, so such a budget is always accepted. It isn't proved to be the least that any list size could take.
+
+**Refusals**
+- A record is accepted exactly when there's room, and it has a known or missing value for each column. A refusal changes nothing.
+- A count is refused exactly if it names an unknown column or value. So is a cross-tabulation, which is also refused if it has over `max_cells` cells. `table.count` is refused exactly if it isn't given a known or missing value for each column. Which column or value a refusal names is only tested.
+
+**The rest**
+- A cross-tabulation's total is the sum of its cells.
+- Given a column's counts, a branch omits just one value, which is a commonest one, and the cube ranks all but one, which is too. That they're given the right counts, and store nothing for that value, is only tested.
 - The recursive walks that build and read the tree end, and the one that counts doesn't allocate.
 
+The claims that callers rely on are in adtree.stet, src/records.stet and src/cross_tab.stet. The lemmas are in src/proofs/.
+
 ## What's only tested
-- Every count, cell and total equals a direct count. That's tried on random records, list sizes and budgets, on every question about small tables, and on an optimized build with 200,000 records. On a million records, it's tried on every answer of the benchmark's whole search.
-- Each branch omits one commonest value for each column, and stores nothing under it.
-- The cube keeps to its share of the budget, and gives way to the lists when that's tight.
-- The size that a refusal names is accepted, and a byte less isn't.
+- The trees that `Tree.new` builds meet `Tree.stores`. That covers packing the records, selecting each child's, and counting and writing the cube. It's checked in full, by the definition that the proofs use, for over a hundred trees of up to about 1,200 records, with various columns, list sizes and budgets.
+- Answers are also compared with direct counts: on random records, list sizes and budgets, on every question about small tables, and in an optimized build. There it's 200,000 records of four kinds, and all 2.2 million questions of each of the benchmark's two searches on a million records (test/search.sh).
+- Each branch stores nothing for its commonest value, and the cube has no entry for a column's.
+- The cube takes at most half of the spare budget, and gives way to the lists when that's tight.
 - `bytes()` agrees with the runtime's own estimate of a tree's memory.
-- A question about an unknown column or value is refused.
+- The builder's plan doesn't grow with a column's unused values. The peaks above were measured by hand.

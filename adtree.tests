@@ -60,6 +60,15 @@ test "lists shrink if counts take less room than records" {
   expect tree.bytes() == 120 and tree.list_size == 250
 }
 
+// A branch would take more words than its slots can address, however large the budget is.
+test "a column that's too wide for a branch is built as one list" {
+  var source = Records.new([0xffff_ffff, 2])
+  for row in 0..10_000 { source.add([row * 400_000, row % 2]) }
+  tree = Tree(source, each(40_000_000_000, no_limit))
+  expect tree.list_size == 10_000 and tree.bytes() < 50_000
+  expect tree.count([(0, 1_200_000), (1, 1)]) == 1
+}
+
 test "a negative budget is refused like any other" {
   _ = Tree(Records.new([2]), Int.min_value()) catch refusal {
     expect "{refusal}" == "the tree needs 104 bytes, but its budget is -9223372036854775808"

@@ -2,10 +2,11 @@
 import parallel
 import ./band { Plane }
 import ./group { Group, UsedSlot, used_slots }
-import ./layout { Column, Layout }
+import ./layout { Column, Layout, slot_count }
 import ./record_list { RecordList, count_ones, join_planes, put_planes }
 import ./records { RecordCount, Records }
 import ./rows { Rows }
+import ./slot
 import ./tile { block_size }
 
 pub type Root {
@@ -62,6 +63,9 @@ pub inline fn Root.with_group<T: Owned, E>(self, position: Size, use: fn(Group) 
 
 // Each column's slots in the root as a branch, with the count of each child but not its start.
 pub fn Root.slots(self) -> List<List<UsedSlot>> {
+  // Counting takes a word for each slot, so it's only for a branch that a tree could hold.
+  proved require slot_count(@columns) <= slot.max_start
+
   parallel.filled_by(@columns.size, position => {
     @with_group(position, group => used_slots(group.count(@columns[position])))
   })

@@ -13,15 +13,17 @@ import ./slot
 // records.
 const most_lists = 16
 
-// Doubles `shortest` for as long as its nodes look larger than `max_words`.
+// Doubles `shortest` for as long as its nodes look larger than `max_words`, or than slots can
+// address.
 pub fn first_list_size(root: Root, shortest: Size, max_words: Int) -> Size {
   require shortest > 0
 
-  if shortest * most_lists >= root.size or slot_count(root.columns) > max_words { return shortest }
+  limit = min(max_words, slot.max_start)
+  if shortest * most_lists >= root.size or slot_count(root.columns) > limit { return shortest }
 
   slots = root.slots()
   var list_size = shortest
-  while list_size * most_lists < root.size and forecast(root, slots, list_size) > F64(max_words) {
+  while list_size * most_lists < root.size and forecast(root, slots, list_size) > F64(limit) {
     list_size *= 2
   }
 

@@ -343,6 +343,18 @@ test "answers are right for a column with far more values than there are records
   }
 }
 
+// The table is the whole tree's, less one for each of the other 1,999 values.
+test "a large table is quick when it's given a wide column's commonest value" {
+  var rng = random.new(1), source = Records.new([200, 200, 200, 2000])
+  for row in 0..200_000 {
+    source.add([rng.below(200), rng.below(200), rng.below(200), row % 2000])
+  }
+
+  source.add([1, 2, 3, 0])
+  found = Tree(source, no_limit, 50).cross_tab([0, 1, 2], given: [(3, 0)])
+  expect found.total == 101 and found.count([1, 2, 3]) == 1
+}
+
 test "a table has its columns in the order asked, with missing values last" {
   rows: List<List<Int?>> = [[0, 0], [1, 0], [1, 0], [none, 0], [1, none]]
   tree = Tree(Sample { value_counts: [2, 1], rows }.records(), no_limit, each(0, 512))

@@ -1,0 +1,88 @@
+// Draws large questions, and panics if the tree takes far longer over one than a plain pass through
+// the records does, or gives another answer.
+import adtree { Condition, Records, Tree, ValueCount }
+import random
+
+// The margins are wide, so that a busy machine passes. They're for work that grows with the product
+// of two sizes, and not for a slower loop. The slack also covers the pages of a large table, most of
+// which a plain pass never touches.
+const max_slowdown = 20
+const slack = 500ms
+const tries = 3
+
+data Question {
+  value_counts: List<ValueCount>,
+  rows: List<List<Int?>>,
+  columns: List<Int>,
+  given: List<Condition>,
+}
+
+// A table of millions of cells, given a value in each of one or two other columns. That's usually
+// their commonest, 0.
+fn large_table(edit rng: random.Rng) -> Question {
+  (axis_count, axis_values) = [(2, 2000), (3, 200), (4, 50), (6, 12), (14, 2)][rng.below(5)]
+  given_count = 1 + rng.below(2)
+  value_counts = List.filled(axis_count, ValueCount(axis_values))
+    + List.filled_by(given_count, _ => ValueCount([3, 40, 400, 3000][rng.below(4)]))
+  lopsided = [0.01, 0.3][rng.below(2)]
+  rows = List.filled_by(300_000, _ => {
+    value_counts.map(count => some(if rng.chance(lopsided) { 0 } else { rng.below(count) }))
+  })
+
+  Question {
+    value_counts,
+    rows,
+    columns: List.filled_by(axis_count, column => column),
+    given: List.filled_by(given_count, at => (axis_count + at, some(Int(rng.chance(0.2))))),
+  }
+}
+
+// The table's cells and its total.
+fn Question.direct(self) -> (List<Int>, Int) {
+  var size = 1
+  for column in @columns { size *= @value_counts[column] + 1 }
+
+  var cells = List.filled(size, 0)
+  for row in @rows {
+    if not @given.all(((column, value)) => row[column] == value) { continue }
+
+    var cell = 0
+    for column in @columns {
+      cell = cell * (@value_counts[column] + 1) + (row[column] else @value_counts[column])
+    }
+
+    cells[cell] += 1
+  }
+
+  total = cells.sum()
+  (cells, total)
+}
+
+fn Question.check(self, name: Str, list_size: Size) {
+  var records = Records.new(@value_counts)
+  for row in @rows { records.add(row) }
+  tree = Tree.new(records, 200_000_000, list_size)
+
+  for _ in 0..tries {
+    start = Clock.monotonic()
+    (cells, total) = @direct()
+    middle = Clock.monotonic()
+    (found, count) = (tree.cross_tab(@columns, @given), tree.count(@given))
+    (plain, taken) = (middle - start, Clock.monotonic() - middle)
+    Console.print("{name}: {taken.ms()} ms, and {plain.ms()} ms directly")
+    if found.cells != cells or found.total != total or count != total {
+      panic("an answer is wrong")
+    }
+
+    if taken <= plain * max_slowdown + slack { return }
+  }
+
+  panic("a question took far longer than a direct count")
+}
+
+fn main() {
+  for seed in 0..30 {
+    var rng = random.new(seed)
+    large_table(edit rng).check("table {seed}", [100, 500][rng.below(2)])
+  }
+}

@@ -4,8 +4,8 @@ import adtree { Condition, Records, Tree, ValueCount }
 import random
 
 // The margins are wide, so that a busy machine passes. They're for work that grows with the product
-// of two sizes, and not for a slower loop. The slack also covers the pages of a large table, most of
-// which a plain pass never touches.
+// of two sizes, and not for a slower loop. The slack also covers the pages of a large table, most
+// of which a plain pass never touches.
 const max_slowdown = 20
 const slack = 500ms
 const tries = 3

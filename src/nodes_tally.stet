@@ -261,9 +261,16 @@ fn Nodes.tally_rows(self, branch: Node, question: Question, edit trail: Trail, e
     row = stride * category
     other = @child(branch, Filter { position, category }, word, edit trail)
     spec before = cells
-    add_row(edit cells, row, commonest, stride, 1)
-    @tally_under(other, inner, edit trail, edit cells[row..row + stride])
-    add_row(edit cells, row, commonest, stride, -1)
+    if other.size <= @list_size and is_sparse(other.size, stride) {
+      opposite = Question { ..inner, weight: -inner.weight }
+      @tally_under(other, inner, edit trail, edit cells[row..row + stride])
+      @tally_under(other, opposite, edit trail, edit cells[commonest..commonest + stride])
+    } else {
+      add_row(edit cells, row, commonest, stride, 1)
+      @tally_under(other, inner, edit trail, edit cells[row..row + stride])
+      add_row(edit cells, row, commonest, stride, -1)
+    }
+
     proof if is_sound {
       own_rows = having(rows, position, category)
       prove every cell in row..row + stride {
@@ -292,6 +299,12 @@ fn Nodes.tally_rows(self, branch: Node, question: Question, edit trail: Trail, e
       )
     }
   }
+}
+
+// Whether it's quicker to scan a list again than to go over its row of cells twice. A list is read
+// 64 records at a time, and a record takes about as long as four cells.
+fn is_sparse(record_count: RecordCount, row_size: Size) -> Bool {
+  4 * max(record_count, 64) < row_size
 }
 
 // Adds `sign` times the `size` cells from `from` on to as many others.

@@ -200,6 +200,16 @@ test "counts are right for many columns, and for columns with many values" {
   }
 }
 
+test "a question about every one of many columns is quick, in any order" {
+  size = 200_000
+  var source = Records.new(List.filled(size, 2))
+  for value in [0, 1, 1] { source.add(List.filled(size, some(value))) }
+  tree = Tree(source, no_limit)
+  conditions: List<Condition> = List.filled_by(size, at => (size - 1 - at, 1))
+  expect tree.count(conditions) == 2
+  expect tree.cross_tab([0], conditions).cells == [0, 2, 0]
+}
+
 test "counts are right for many columns that are seldom 1" {
   var rng = random.new(1)
   sample = Sample.of_baskets(edit rng, 70, 0.04, 1500)

@@ -37,6 +37,27 @@ fn large_table(edit rng: random.Rng) -> Question {
   }
 }
 
+// A condition for each of many columns, in any order. The table has all of those that have no
+// values, which only make one cell.
+fn long_question(edit rng: random.Rng) -> Question {
+  choices: List<ValueCount> = [0, 2, 3, 9]
+  (low, high) = [(0, 2), (1, 2), (1, 4)][rng.below(3)]
+  value_counts = List.filled_by(150_000, _ => choices[low + rng.below(high - low)])
+  rows = List.filled_by(5, _ => {
+    value_counts.map(count => if count == 0 { none } else { some(rng.below(count)) })
+  })
+
+  all = List.filled_by(value_counts.size, column => column)
+  var given = all.map(column => (column, rows[0][column]))
+  match rng.below(3) {
+    0 => given.reverse()
+    1 => rng.shuffle(edit given)
+    else => {}
+  }
+
+  Question { value_counts, rows, columns: all.filter(column => value_counts[column] == 0), given }
+}
+
 // The table's cells and its total.
 fn Question.direct(self) -> (List<Int>, Int) {
   var size = 1
@@ -84,5 +105,10 @@ fn main() {
   for seed in 0..30 {
     var rng = random.new(seed)
     large_table(edit rng).check("table {seed}", [100, 500][rng.below(2)])
+  }
+
+  for seed in 0..12 {
+    var rng = random.new(seed)
+    long_question(edit rng).check("question {seed}", 500)
   }
 }

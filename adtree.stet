@@ -11,8 +11,8 @@ import ./src/budget { choose, cube_allowance, least_bytes, tree_bytes }
 import ./src/builder
 import ./src/categories
 import ./src/conditions as questions {
-  are_valid, filters_count_the_same, meets, none_meets_the_impossible, to_distinct_filters,
-  to_filters,
+  are_valid, filters_count_the_same, in_tree_order, meets, none_meets_the_impossible,
+  to_distinct_filters, to_filters,
 }
 import ./src/cross_tab { are_columns, table_size, tabulate }
 import ./src/cube { Cube, bytes_per_column }
@@ -176,7 +176,7 @@ fn Tree.count_any(self, conditions: [Condition]) -> Int {
   }
 
   var on_heap = List.filled(conditions.size, blank_filter)
-  @count_using(conditions, edit on_heap)
+  @count_using(in_tree_order(conditions, @layout), edit on_heap)
 }
 
 inline fn Tree.count_using(self, conditions: [Condition], edit filters: [Filter]) -> Int {

@@ -261,6 +261,14 @@ test "a bad condition is refused wherever it is in a question" {
   expect tree.cross_tab([0], conditions) fails UnknownValue { column: 1, value: bad }
 }
 
+test "a refusal names the first bad condition, however long the question is" {
+  tree = Tree(Sample { value_counts: [2, 2, 3], rows: [[0, 1, 2]] }.records(), no_limit)
+  good: List<Condition> = List.filled_by(each(0, 1, 3, 20), at => (2 - at % 3, 0))
+  conditions = good + [(2, 3), (3, 0), (0, 2)]
+  expect tree.count(conditions) fails UnknownValue { column: 2, value: 3 }
+  expect tree.cross_tab([0], conditions) fails UnknownValue { column: 2, value: 3 }
+}
+
 fn expect_direct_table(tree: Tree, sample: Sample, columns: [Int], given: [Condition]) {
   var direct = Map<List<Int?>, Int>()
   for row in sample.rows {

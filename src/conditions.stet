@@ -63,8 +63,27 @@ pub spec fn is_impossible(conditions: [Condition], layout: Layout) -> Bool {
   }
 }
 
+// The same conditions, by rising position. Bad ones come first, in the caller's order, so a refusal
+// still names the earliest.
+pub fn in_tree_order(conditions: [Condition], layout: Layout) -> List<Condition> {
+  claim is_permutation(result, conditions)
+
+  conditions.sorted_by(condition => sort_key(condition, layout))
+}
+
+// It's -1 for a bad condition.
+fn sort_key(condition: Condition, layout: Layout) -> Int {
+  (number, value) = condition
+  position = layout.positions.get(number) else return -1
+  _ = category_of(number, value, layout.columns[position].value_count) catch _ { return -1 }
+  position
+}
+
 // Writes one filter for each column that's named, by rising position, and returns how many there
 // are. Returns none if no record can meet the conditions.
+//
+// Each filter is moved past those that belong after it, so more than a few conditions should be put
+// `in_tree_order` first.
 pub inline fn to_filters(conditions: [Condition], layout: Layout, edit filters: [Filter]) -> Size? {
   require filters.size >= conditions.size
   claim succeeds == are_valid(conditions, layout.values_per_column())

@@ -6,7 +6,8 @@ part proofs/cross_tab
 
 import ./categories { UnknownValue, ValueCount, category_of }
 import ./conditions {
-  Condition, are_in_order, are_valid, meets, none_meets_the_impossible, stand_for, to_filters,
+  Condition, are_in_order, are_valid, in_tree_order, meets, none_meets_the_impossible, stand_for,
+  to_filters,
 }
 import ./direct {
   are_axes, are_small, are_table, category_in, cell_count, cell_filters, direct_count, fit, having,
@@ -121,7 +122,8 @@ pub fn tabulate(
 
   var filters = List.filled(given.size, blank_filter)
   var axes = List.filled(2 * columns.size, blank_axis)
-  asked.tabulate(edit filters, edit axes)
+  ordered = in_tree_order(given, layout)
+  Asked { ..asked, given: ordered }.tabulate(edit filters, edit axes)
 }
 
 type Asked {
@@ -242,11 +244,13 @@ fn Asked.fill(self, filters: [Filter], edit wanted: [Axis], edit axes: [Axis], e
 
     axis = wanted[at]
     category_count = @layout.columns[axis.position].category_count
+    if category_count <= 1 { continue }  // Every record is in its first category.
+
     if filters.first_where(filter => filter.position == axis.position) is some(fixed) {
       first_cell += fixed.category * axis.stride
     } else if size > 0 and wanted[size - 1].position == axis.position {
       wanted[size - 1].stride += axis.stride  // A column against itself fills the diagonal.
-    } else if category_count > 1 {
+    } else {
       (wanted[size], axes[size]) = (axis, Axis { ..axis, stride: tally_size })
       size += 1
       tally_size *= category_count

@@ -51,13 +51,13 @@ If the rest wouldn't fit, the builder doubles `list_size` until one list holds e
 
 A budget with room for one list is always accepted. That's 56 bytes, 48 for each column, and for each record the bits that it takes to write each column's number of values, with the records rounded up to a multiple of 64.
 
-The builder uses all cores. Trying sizes can take most of its time, so pass an earlier tree's `list_size` when you rebuild from similar records.
+The builder uses all cores. Trying sizes can take most of its time, and a refusal tries them all (NOTES.md has some times). So pass an earlier tree's `list_size` when you rebuild from similar records.
 
 The budget doesn't cover what the builder holds while it works:
 - A few bit-packed copies of the records, and some more on each core.
 - The cube's counts before they're packed, at 4 bytes each, and as much again while they're added up.
 - A few copies of the root's slots, at 16 bytes for each value that some record has.
-- On each core, 8 bytes for each value of the column that it's counting. That only matters for columns with millions of values, where it can come to twice the budget.
+- On each core, 8 bytes for each value of the column that it's counting. That only matters for columns with millions of values, where it can come to twice the budget, or twice one list of the records if that's more.
 
 Every branch that covers such a column has 8 bytes for each value too, whether or not a record has it, so number only the values that occur. For 5,000 records with columns of 100,000,000, 3 and 2 values and a budget of 1,000 MB, the tree is 800 MB, and the peak is 800 MB too (bench/wide.stet).
 
@@ -86,6 +86,8 @@ To repeat a row, run `stet build bench/main.stet -o tmp/bench && tmp/bench coins
 
 A question that the cube can't answer walks the tree. The cube has no column with over 512 categories, and there's none for 1,024 records or fewer. In a walk, each commonest value in a question multiplies its work, so one that names dozens of them may read most of the tree.
 
+A cross-tabulation has 8 bytes for each cell, and takes about twice that while it's made. The default `max_cells` allows 1 GiB of cells.
+
 ## What's proved
 These hold for calls that return or fail. The package isn't proved free of panics, and most indexes and sums are checked as it runs.
 
@@ -101,7 +103,7 @@ The rest don't depend on `Tree.stores`.
 **The budget**
 - A tree's `bytes()` is never over its budget. `bytes()` is worked out from the array's length, and the number of columns in the tree and in its cube.
 - With the same records and `list_size`, a budget is accepted exactly if it's at least the size that a refusal names.
-- That size is never more than room for one list, as given above, so such a budget is always accepted. It isn't proved to be the least that any list size could take.
+- That size is never more than room for one list, as given above, so such a budget is always accepted. Another list size may take less. These claims would also hold of a builder that only ever made one list, so that it tries other sizes is only tested.
 
 **Refusals**
 - A record is accepted exactly when there's room, and it has a known or missing value for each column. A refusal changes nothing.
@@ -117,6 +119,7 @@ The claims that callers rely on are in adtree.stet, src/records.stet and src/cro
 ## What's only tested
 - The trees that `Tree.new` builds meet `Tree.stores`. That covers packing the records, selecting each child's, and counting and writing the cube. It's checked in full, by the definition that the proofs use, for over a hundred trees of up to about 1,200 records, with various columns, list sizes and budgets.
 - Answers are also compared with direct counts: on random records, list sizes and budgets, on every question about small tables, and in an optimized build. There it's 200,000 records of four kinds, and all 2.2 million questions of each of the benchmark's two searches on a million records (test/search.sh).
+- Some drawn tables of millions of cells, and questions of 150,000 conditions, take at most 20 times as long as a direct count, plus half a second (test/large_questions.sh). No claim is about time.
 - Each branch stores nothing for its commonest value, and the cube has no entry for a column's.
 - The cube takes at most half of the spare budget, and gives way to the lists when that's tight.
 - `bytes()` agrees with the runtime's own estimate of a tree's memory.

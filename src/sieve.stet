@@ -1,0 +1,115 @@
+// What a question about sets or groups does with one column.
+//
+// A sieve divides the column's categories into runs. A record in a run is either left out, or moved
+// along the table's cells by the run's offset. So a set and a list of groups take the same form,
+// whose size doesn't depend on how many values they cover.
+import ./layout { CategoryCount }
+
+// The categories from `first` to just before `end`. With no offset, their records are left out.
+pub data Run { first: CategoryCount, end: CategoryCount, offset: Size? }
+
+// Its runs are in order, and cover the categories that the tree stores at `position`.
+pub type Sieve {
+  pub readonly position: Size,
+  pub readonly runs: List<Run>,
+  pub readonly max_offset: Size,
+}
+
+// Two spans with different offsets have this category, and no two share a lower one.
+pub data Clash { category: Int }
+
+pub fn Sieve.new(position: Size, take runs: List<Run>) -> Sieve {
+  var max_offset: Size = 0
+  for run in runs { max_offset = max(max_offset, run.offset else 0) }
+  Sieve { position, runs, max_offset }
+}
+
+pub inline fn Sieve.offset_for(self, category: Int) -> Size? {
+  @runs[@runs.partition_point(run => run.end <= category)].offset
+}
+
+// Whether it keeps every record where it is.
+fn Sieve.does_nothing(self) -> Bool { @runs.all(run => run.offset == 0) }
+
+pub fn Sieve.keeps_nothing(self) -> Bool { @runs.all(run => run.offset is none) }
+
+// Runs for the categories below `count`. Those in a span get its offset, and the rest get `others`.
+// The spans may be empty, overlap or come in any order.
+pub fn to_runs(take spans: List<Run>, count: CategoryCount, others: Size?) -> List<Run>
+    fails Clash {
+  spans.sort_by_int(span => span.first)
+  var runs = List<Run>()
+  for span in spans {
+    if span.first >= span.end { continue }
+    if runs.last() is some(last) and span.first < last.end and span.offset != last.offset {
+      fail Clash { category: span.first }
+    }
+
+    extend(edit runs, span.first, others)
+    extend(edit runs, span.end, span.offset)
+  }
+
+  extend(edit runs, count, others)
+  runs
+}
+
+// Gives this offset to any categories before `end` that the runs don't reach yet.
+pub inline fn extend(edit runs: List<Run>, end: CategoryCount, offset: Size?) {
+  first = runs.last()?.end else 0
+  if end <= first { return }
+
+  if first > 0 and runs[runs.size - 1].offset == offset {
+    runs[runs.size - 1].end = end
+  } else {
+    runs.push(Run { first, end, offset })
+  }
+}
+
+// Sieves that do the same, with at most one for each column, by rising position.
+pub fn combined(take sieves: List<Sieve>) -> List<Sieve> {
+  sieves.sort_by_int(sieve => sieve.position)
+
+  // They're joined in pairs, since adding each to one growing sieve would take quadratic time.
+  while has_repeat(sieves) { sieves = joined_in_pairs(sieves) }
+
+  sieves.retain(sieve => not sieve.does_nothing())
+  sieves
+}
+
+fn has_repeat(sieves: [Sieve]) -> Bool {
+  for at in 1..sieves.size {
+    if sieves[at - 1].position == sieves[at].position { return true }
+  }
+
+  false
+}
+
+fn joined_in_pairs(sieves: [Sieve]) -> List<Sieve> {
+  var fewer = List<Sieve>(), at = 0
+  while at < sieves.size {
+    if at + 1 < sieves.size and sieves[at].position == sieves[at + 1].position {
+      fewer.push(joined(sieves[at], sieves[at + 1]))
+      at += 2
+    } else {
+      fewer.push(sieves[at])
+      at += 1
+    }
+  }
+
+  fewer
+}
+
+// A sieve that keeps what both of one column's do, and moves it by both of their offsets.
+fn joined(a: Sieve, b: Sieve) -> Sieve {
+  var runs = List<Run>(), in_a = 0, in_b = 0
+  while in_a < a.runs.size {
+    (one, other) = (a.runs[in_a], b.runs[in_b])
+    extend(edit runs, min(one.end, other.end), both_offsets(one.offset, other.offset))
+    if one.end <= other.end { in_a += 1 }
+    if other.end <= one.end { in_b += 1 }
+  }
+
+  Sieve(a.position, runs)
+}
+
+fn both_offsets(a: Size?, b: Size?) -> Size? { (try a) + (try b) }

@@ -132,6 +132,17 @@ pub inline fn RecordList.load_word(self, plane: Int, block: Int, lane: Int) -> u
   @words[(start >> 6) + block * lanes + lane] >> (start & 63)
 }
 
+// The number in one record's field.
+pub inline fn RecordList.load_number(self, record: Size, field: Field) -> Int {
+  var number = 0
+  for bit in 0..field.width {
+    word = @load_word(field.first_plane + bit, 0, record >> 6)
+    number += Int((word >> (record & 63)) & 1) << bit
+  }
+
+  number
+}
+
 // Those of `mask`'s records whose field holds `number`.
 pub inline fn RecordList.narrow(self, mask: Block, block: Int, field: Field, number: Int) -> Block {
   var kept = mask

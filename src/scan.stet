@@ -1,5 +1,5 @@
 // Counts and tallies the records of one list.
-part scan_tally, proofs/scan, proofs/scan_tally
+part scan_sift, scan_tally, proofs/scan, proofs/scan_tally
 
 import ./categories { Category }
 import ./conditions { is_stored }
@@ -7,8 +7,10 @@ import ./direct { are_axes, cell_count, cell_filters, direct_count, earlier_axes
 import ./layout { Column }
 import ./proofs/division { divides_as }
 import ./record_list { RecordList }
-import ./stripe { Stripe, is_long, long, prefetch_start, short }
-import ./tile { Block, blank_block, lanes }
+import ./sheet { Sheet, Target }
+import ./sieve { Sieve }
+import ./stripe { Stripe, is_long, long, one_word, prefetch_start, short }
+import ./tile { Block, blank_block, block_size, lanes }
 
 // Asks that the column at `position` has this category, which is one that the tree stores.
 pub data Filter { position: Size, category: Category }

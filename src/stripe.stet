@@ -10,6 +10,9 @@ import ./tile { lanes }
 pub const long = 4 * lanes
 pub const short = lanes
 
+// For a list of up to 64 records, where vectors would only cost time.
+pub const one_word = 1
+
 // The planes are too short for a processor to notice that they're read in order, so it's told to
 // fetch this many words ahead.
 pub const words_ahead = 2 * long
@@ -65,13 +68,15 @@ pub spec fn Stripe.is_from(self, first: Int) -> Bool {
 
 // A short stripe is a whole block, and a long one needs planes that start on a word.
 pub spec fn Stripe.is_aligned(self) -> Bool {
-  if n == short { @at % lanes == 0 } else { @list.size > 64 }
+  if n == short { @at % lanes == 0 } else { n == one_word or @list.size > 64 }
 }
 
 pub inline fn Stripe.load(self, plane: Int) -> [u64; n] {
   claim if @is_aligned() {
     every k in 0..n { result[k] == @list.plane_word(plane, @at + k) }
   }
+
+  if n == one_word { return [@list.load_word(plane, 0, @at); n] }
 
   var bits = [u64(0); n]
   if n == short {
@@ -130,6 +135,34 @@ pub spec fn Stripe.is_narrowed(
     }
   }
 }
+
+// Those of `mask`'s records whose field holds a number from `first` to `last`.
+pub inline fn Stripe.between(
+  self,
+  mask: [u64; n],
+  field: Field,
+  first: Int,
+  last: Int,
+) -> [u64; n] {
+  if first == last { return @narrow(mask, field, first) }
+
+  // These are for the bits so far. A higher bit overrules them, unless it's the same as the end's.
+  var at_least = [u64.max_value(); n], at_most = [u64.max_value(); n]
+  for bit in 0..field.width {
+    (first_zero, last_one) = (u64((first >> bit) & 1) -% 1, u64(0) -% u64((last >> bit) & 1))
+    bits = @load(field.first_plane + bit)
+    for k in 0..n {
+      at_least[k] = majority(at_least[k], bits[k], first_zero)
+      at_most[k] = majority(at_most[k], ~bits[k], last_one)
+    }
+  }
+
+  var kept = mask
+  for k in 0..n { kept[k] &= at_least[k] & at_most[k] }
+  kept
+}
+
+inline fn majority(a: u64, b: u64, c: u64) -> u64 { (a & b) | (c & (a | b)) }
 
 // Passes `use` each number below `count`, from last to first, with the bits of the records whose
 // field holds it. The three lowest planes are only loaded once.

@@ -24,12 +24,17 @@ import ./src/record_list { padding }
 import ./src/records { is_record }
 import ./src/root { Root }
 import ./src/scan { Filter, blank_filter }
+import ./src/sets { add_sieves }
+import ./src/sieve { Sieve, combined }
 
 pub type CellLimit = cross_tab.CellLimit
+pub type Choice = sets.Choice
 pub type Condition = questions.Condition
 pub type CrossTab = cross_tab.CrossTab
+pub type Member = sets.Member
 pub type Records = records.Records
 pub type RecordCount = records.RecordCount
+pub type SetCondition = sets.SetCondition
 pub type ValueCount = categories.ValueCount
 
 // What the package's calls can fail with.
@@ -194,6 +199,14 @@ inline fn Tree.count_using(self, conditions: [Condition], edit filters: [Filter]
   }
 
   @nodes().count(@root(), filters[..size])
+}
+
+// The same as `count`, but a condition may name a set, or all but a set.
+pub fn Tree.count_where(self, conditions: [SetCondition]) -> Int
+    fails UnknownColumn | UnknownValue {
+  var sieves = List<Sieve>()
+  add_sieves(conditions, @layout, edit sieves)
+  @nodes().sift(@root(), combined(sieves), 1)[0]
 }
 
 // Counts the records that meet the `given` conditions, by their values in `columns`.

@@ -2,7 +2,7 @@
 //
 // A commonest category is worked out from the question without its column, and the cube can often
 // answer that. So a walk remembers the filters that led to each node.
-part nodes_tally, proofs/nodes, proofs/nodes_tally
+part nodes_sift, nodes_tally, proofs/nodes, proofs/nodes_tally
 
 import ./conditions { are_in_order }
 import ./cube { Cube, Term, counts_directly, max_depth, one_more_term }
@@ -17,6 +17,8 @@ import ./records { RecordCount }
 import ./scan {
   Axis, Filter, blank_filter, cell_matches, count_matches, is_list_of, matches_are_direct,
 }
+import ./sheet { Sheet, Target }
+import ./sieve { Run, Sieve }
 import ./slot
 
 // `words` has the cube's entries, and then the nodes. `rows` are the records that they stand for.

@@ -1,0 +1,87 @@
+// Answers a question about sets or groups by walking the packed nodes.
+//
+// No node is reached twice, so a question reads the tree once at most, however many combinations of
+// values it covers.
+part of nodes
+
+// Counts the records that the sieves keep, in `size` cells. The sieves' positions rise.
+pub fn Nodes.sift(self, root: Node, sieves: [Sieve], size: Size) -> List<Int> {
+  var sheet = Sheet(size), trail = blank_trail
+  if not sieves.any(sieve => sieve.keeps_nothing()) {
+    @sift_under(root, sieves, Target { base: 0, weight: 1 }, edit trail, edit sheet)
+  }
+
+  sheet.first_cells
+}
+
+fn Nodes.sift_under(
+  self,
+  node: Node,
+  sieves: [Sieve],
+  target: Target,
+  edit trail: Trail,
+  edit sheet: Sheet,
+) {
+  claim terminates
+  decreases (sieves.size, 0)
+
+  for at, sieve in reverse sieves {
+    if node.size <= @list_size {
+      return scan.sift(@list(node), @columns, sieves[..at + 1], target, edit sheet)
+    }
+
+    // If the commonest category is kept, the next turn counts all of the branch's records as if
+    // they had it. So the children only have to make up the difference.
+    usual = @commonest_offset(node, sieve)
+    for run in sieve.runs {
+      if run.offset == usual { continue }
+
+      children = Children { branch: node, position: sieve.position, run }
+      own = if usual is none { target } else { target.opposite() }
+      @sift_children(children, sieves[..at], own, edit trail, edit sheet)
+    }
+
+    if usual is none { return }
+  }
+
+  sheet.add(target, node.size)
+}
+
+// The offset of the category that a branch omits. It doesn't read the slots that are left out.
+inline fn Nodes.commonest_offset(self, branch: Node, sieve: Sieve) -> Size? {
+  slots = @slots(branch, sieve.position)
+  for run in sieve.runs {
+    if run.offset is not none and slots[run.first..run.end].has(slot.omitted) { return run.offset }
+  }
+
+  none
+}
+
+// Those of a branch's children whose categories at `position` are in the run.
+type Children { branch: Node, position: Size, run: Run }
+
+fn Nodes.sift_children(
+  self,
+  children: Children,
+  sieves: [Sieve],
+  target: Target,
+  edit trail: Trail,
+  edit sheet: Sheet,
+) {
+  decreases (sieves.size, 1)
+
+  Children { branch, position, run } = children
+  slots = @slots(branch, position)
+  if sieves.is_empty() {
+    return sheet.add(target, slots[run.first..run.end].sum(word => slot.count_of(word)))
+  }
+
+  for category in run.first..run.end {
+    word = slots[category]
+    if slot.count_of(word) == 0 { continue }
+    child = @child(branch, Filter { position, category }, word, edit trail)
+
+    // allow(deep-input): a child has at most half of its parent's records.
+    @sift_under(child, sieves, target, edit trail, edit sheet)
+  }
+}

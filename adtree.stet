@@ -14,10 +14,11 @@ import ./src/conditions as questions {
   are_valid, filters_count_the_same, in_tree_order, meets, none_meets_the_impossible,
   to_distinct_filters, to_filters,
 }
-import ./src/cross_tab { are_columns, table_size, tabulate }
+import ./src/cross_tab { are_columns, table_size, tabulate, tabulate_groups }
 import ./src/cube { Cube, bytes_per_column }
 import ./src/cube_builder { CountedCube }
 import ./src/cube_shape { Shape }
+import ./src/headings
 import ./src/layout as layouts { Layout, record_bits }
 import ./src/nodes { Node, Nodes }
 import ./src/record_list { padding }
@@ -31,6 +32,9 @@ pub type CellLimit = cross_tab.CellLimit
 pub type Choice = sets.Choice
 pub type Condition = questions.Condition
 pub type CrossTab = cross_tab.CrossTab
+pub type Group = headings.Group
+pub type GroupMember = headings.GroupMember
+pub type Heading = headings.Heading
 pub type Member = sets.Member
 pub type Records = records.Records
 pub type RecordCount = records.RecordCount
@@ -39,6 +43,7 @@ pub type ValueCount = categories.ValueCount
 
 // What the package's calls can fail with.
 pub type BudgetTooSmall = budget.BudgetTooSmall
+pub type OverlappingGroups = headings.OverlappingGroups
 pub type TooManyCells = cross_tab.TooManyCells
 pub type TooManyRecords = records.TooManyRecords
 pub type UnknownColumn = layouts.UnknownColumn
@@ -230,6 +235,16 @@ pub fn Tree.cross_tab(
   claim if succeeds and @stores(@rows()) { result.is_direct(@rows(), given) }
 
   tabulate(@nodes(), @root(), @layout, @source_rows, columns, given, max_cells)
+}
+
+// The same as `cross_tab`, but a column may be grouped, and a condition may name a set.
+pub fn Tree.cross_tab_where(
+  self,
+  columns: [Heading],
+  given: [SetCondition] = [],
+  max_cells: CellLimit = default_max_cells,
+) -> CrossTab fails UnknownColumn | UnknownValue | OverlappingGroups | TooManyCells {
+  tabulate_groups(@nodes(), @root(), @layout, columns, given, max_cells)
 }
 
 fn Tree.nodes(self) -> Nodes {

@@ -2,7 +2,7 @@
 //
 // The tree fills in a table of its own, whose axes are in the tree's order and have only the
 // categories that it stores. Those counts are then moved to where the caller expects them.
-part proofs/cross_tab
+part cross_tab_groups, proofs/cross_tab
 
 import ./categories { UnknownValue, ValueCount, category_of }
 import ./conditions {
@@ -13,11 +13,14 @@ import ./direct {
   are_axes, are_small, are_table, category_in, cell_count, cell_filters, direct_count, fit, having,
   passes,
 }
+import ./headings { Heading, Places, column_of, spans_of }
 import ./layout { Column, Layout }
 import ./nodes { Node, Nodes, last_filter_selects }
 import ./proofs/division { divides_as }
 import ./records { WrongLength, is_record }
 import ./scan { Axis, Filter, blank_filter }
+import ./sets { SetCondition, add_sieves }
+import ./sieve { Sieve, combined }
 
 // Cells are numbered in 32 bits while they're tallied.
 pub type CellLimit = Int where 1 <= it <= 1 << 32
@@ -29,16 +32,17 @@ const blank_axis = Axis { position: 0, stride: 0 }
 
 pub type CrossTab {
   pub readonly columns: List<Int>,
-  value_counts: List<ValueCount>,
-  // The last column changes fastest. Each runs through its values, and then its missing category.
+  // How many places each column has, apart from missing. A plain column's places are its values.
+  pub readonly place_counts: List<ValueCount>,
+  // The last column changes fastest. Each runs through its places, and then its missing category.
   pub readonly cells: List<Int>,
   pub readonly total: Int,
 }
   claim @total == @cells.sum()
-  claim @value_counts.size == @columns.size
+  claim @place_counts.size == @columns.size
 
 // How many values each of the table's columns has.
-pub spec fn CrossTab.values_per_column(self) -> [ValueCount] { @value_counts }
+pub spec fn CrossTab.values_per_column(self) -> [ValueCount] { @place_counts }
 
 pub spec fn are_columns(columns: [Int], value_counts: [ValueCount]) -> Bool {
   every column in columns { 0 <= column < value_counts.size }
@@ -61,7 +65,7 @@ spec fn cell_number(values: [Int?], value_counts: [ValueCount]) -> Int {
 }
 
 pub spec fn CrossTab.cell_for(self, values: [Int?]) -> Int? {
-  @cells.get(cell_number(values, @value_counts))
+  @cells.get(cell_number(values, @place_counts))
 }
 
 pub spec fn values_in(record: [Int?], columns: [Int]) -> [Int?] {
@@ -71,7 +75,7 @@ pub spec fn values_in(record: [Int?], columns: [Int]) -> [Int?] {
 // Whether each cell, and the total, is a direct count of the records that meet the conditions.
 pub spec fn CrossTab.is_direct(self, records: [[Int?]], given: [Condition]) -> Bool {
   @total == records.count(record => meets(record, given)) and every values: List<Int?> {
-    if is_record(values, @value_counts) {
+    if is_record(values, @place_counts) {
       @cell_for(values)
         == records.count(record => meets(record, given) and values_in(record, @columns) == values)
     }
@@ -86,7 +90,7 @@ pub TooManyCells is Shown {
   }
 }
 
-// The cell for these values, one for each of the table's columns.
+// The cell for these values or places, one for each of the table's columns.
 pub fn CrossTab.count(self, values: [Int?]) -> Int fails WrongLength | UnknownValue {
   claim succeeds == is_record(values, @values_per_column())
   claim if succeeds { result == @cell_for(values) }
@@ -97,9 +101,9 @@ pub fn CrossTab.count(self, values: [Int?]) -> Int fails WrongLength | UnknownVa
 
   var cell = 0
   for at, value in values {
-    invariant cell == cell_number(values[..at], @value_counts[..at])
+    invariant cell == cell_number(values[..at], @place_counts[..at])
 
-    cell = cell * (@value_counts[at] + 1) + category_of(@columns[at], value, @value_counts[at])
+    cell = cell * (@place_counts[at] + 1) + category_of(@columns[at], value, @place_counts[at])
   }
 
   @cells[cell]
@@ -153,7 +157,7 @@ fn Asked.tabulate(self, edit filters: [Filter], edit axes: [Axis]) -> CrossTab {
   claim if fails TooManyCells(_) { is_valid }
   claim if succeeds {
     result.columns == @columns
-      and result.value_counts == @columns.map(column => known[column])
+      and result.place_counts == @columns.map(column => known[column])
       and result.cells.size == table_size(@columns, known)
   }
 
@@ -202,7 +206,7 @@ fn Asked.tabulate(self, edit filters: [Filter], edit axes: [Axis]) -> CrossTab {
     proof if @is_sound() { none_meets_the_impossible(@records, @layout, @given) }
   }
 
-  found = CrossTab { columns: @columns, value_counts, total: cells.sum(), cells }
+  found = CrossTab { columns: @columns, place_counts: value_counts, total: cells.sum(), cells }
   proof if @is_sound() {
     cells_make_the_table(found, @records, @columns, @given, known)
   }

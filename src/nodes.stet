@@ -17,7 +17,7 @@ import ./records { RecordCount }
 import ./scan {
   Axis, Filter, blank_filter, cell_matches, count_matches, is_list_of, matches_are_direct,
 }
-import ./sheet { Sheet, Target }
+import ./sheet { Sheet, Target, few_cells, first_cell }
 import ./sieve { Run, Sieve }
 import ./slot
 

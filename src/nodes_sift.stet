@@ -8,7 +8,7 @@ part of nodes
 pub fn Nodes.sift(self, root: Node, sieves: [Sieve], size: Size) -> List<Int> {
   var sheet = Sheet(size), trail = blank_trail
   if not sieves.any(sieve => sieve.keeps_nothing()) {
-    @sift_under(root, sieves, Target { base: 0, weight: 1 }, edit trail, edit sheet)
+    @sift_under(root, sieves, first_cell, edit trail, edit sheet)
   }
 
   sheet.first_cells
@@ -25,26 +25,53 @@ fn Nodes.sift_under(
   claim terminates
   decreases (sieves.size, 0)
 
+  var moved = target
   for at, sieve in reverse sieves {
     if node.size <= @list_size {
-      return scan.sift(@list(node), @columns, sieves[..at + 1], target, edit sheet)
+      return scan.sift(@list(node), @columns, sieves[..at + 1], moved, edit sheet)
     }
 
     // If the commonest category is kept, the next turn counts all of the branch's records as if
     // they had it. So the children only have to make up the difference.
     usual = @commonest_offset(node, sieve)
-    for run in sieve.runs {
-      if run.offset == usual { continue }
-
-      children = Children { branch: node, position: sieve.position, run }
-      own = if usual is none { target } else { target.opposite() }
-      @sift_children(children, sieves[..at], own, edit trail, edit sheet)
-    }
-
-    if usual is none { return }
+    @sift_column(node, sieves[..at + 1], usual, moved, edit trail, edit sheet)
+    moved = moved.moved(usual else return)
   }
 
-  sheet.add(target, node.size)
+  sheet.add(moved, node.size)
+}
+
+// For each run of the last sieve, counts its children at its own offset instead of the usual one.
+inline fn Nodes.sift_column(
+  self,
+  branch: Node,
+  sieves: [Sieve],
+  usual: Size?,
+  target: Target,
+  edit trail: Trail,
+  edit sheet: Sheet,
+) {
+  decreases (sieves.size - 1, 3)
+
+  (sieve, rest) = (sieves[sieves.size - 1], sieves[..sieves.size - 1])
+  for run in sieve.runs {
+    if run.offset == usual { continue }
+
+    children = Children { branch, position: sieve.position, run }
+    match (usual, run.offset) {
+      (none, none) => {}
+      (none, some(to)) => @sift_children(children, rest, target.moved(to), edit trail, edit sheet)
+      (some(from), none) =>
+        @sift_children(children, rest, target.moved(from).opposite(), edit trail, edit sheet)
+      (some(from), some(to)) => {
+        // They're only walked once. Twice for each column would soon be many readings of the tree.
+        var own = Sheet(min(1 + rest.sum(each => each.max_offset), few_cells))
+        @sift_children(children, rest, first_cell, edit trail, edit own)
+        sheet.add_sheet(target.moved(to), own)
+        sheet.add_sheet(target.moved(from).opposite(), own)
+      }
+    }
+  }
 }
 
 // The offset of the category that a branch omits. It doesn't read the slots that are left out.

@@ -5,10 +5,12 @@ pub const few_cells = 64
 
 // The first cells are in a list, and any others are only kept once they're used. So a few records
 // can be counted for a large table in a time that doesn't depend on its size.
-pub data Sheet { first_cells: List<Int>, other_cells: Map<Int, Int> }
+pub data Sheet { first_cells: List<Int>, other_cells: Map<Size, Int> }
 
 // Where a walk's counts go. Each record adds `weight` to the cell at `base` plus its offsets.
 pub data Target { base: Size, weight: Int }
+
+pub const first_cell = Target { base: 0, weight: 1 }
 
 pub inline fn Target.moved(self, offset: Size) -> Target { Target { ..self, base: @base + offset } }
 
@@ -29,4 +31,10 @@ pub inline fn Sheet.add(edit self, target: Target, count: Int) {
 
 fn Sheet.add_other(edit self, cell: Size, amount: Int) {
   @other_cells.get_or_insert(cell, 0) += amount
+}
+
+// Counts the records of another sheet, whose cells are their offsets.
+pub fn Sheet.add_sheet(edit self, target: Target, other: Sheet) {
+  for cell, count in other.first_cells { @add(target.moved(cell), count) }
+  for cell, count in other.other_cells { @add(target.moved(cell), count) }
 }

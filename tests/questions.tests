@@ -1,6 +1,6 @@
-// Random questions about sets, and direct counts that follow the ticket's words. They share no code
-// with the package.
-import adtree { Choice, Member, SetCondition, Tree }
+// Random questions about sets and groups, and direct counts that follow the ticket's words. They
+// share no code with the package.
+import adtree { Choice, Group, Heading, Member, SetCondition, Tree, ValueCount }
 import random
 import ../src/samples { Sample }
 
@@ -74,4 +74,69 @@ pub fn any_conditions(edit rng: random.Rng, sample: Sample, max_count: Int) -> L
 
     (column, choice)
   })
+}
+
+// Up to four groups, made of short runs of values in any order. Some values may be in none.
+pub fn any_heading(edit rng: random.Rng, sample: Sample) -> Heading {
+  column = rng.below(sample.value_counts.size)
+  if rng.chance(0.3) { return :plain(column) }
+
+  var groups = List.filled(rng.below(5), Group()), first = 0
+  (value_count, left_out) = (sample.value_counts[column], [0.0, 0.3][rng.below(2)])
+  while first < value_count and not groups.is_empty() {
+    last = min(first + rng.below(3), value_count - 1)
+    if not rng.chance(left_out) {
+      edit group = groups[rng.below(groups.size)]
+      group.push(:range(first, last))
+      if rng.chance(0.3) { group.push(:value(last)) }
+      if rng.chance(0.1) and first > 0 { group.push(:range(value_count - 1, 0)) }
+      rng.shuffle(edit group)
+    }
+
+    first = last + 1
+  }
+
+  :grouped(column, groups)
+}
+
+// The place of each of the column's values, and how many places there are.
+fn places_of(heading: Heading, value_counts: [ValueCount]) -> (List<Int>, Int) {
+  match heading {
+    :plain(column) => (List.filled_by(value_counts[column], value => value), value_counts[column])
+    :grouped(column, groups) => {
+      places = List.filled_by(value_counts[column], value => {
+        groups.find_where(group => group.any(member => match member {
+          :value(own) => own == value
+          :range(first, last) => first <= value <= last
+        })) else groups.size
+      })
+
+      (places, groups.size + Int(places.has(groups.size)))
+    }
+  }
+}
+
+pub fn expect_direct_table(tree: Tree, sample: Sample, headings: [Heading], given: [SetCondition]) {
+  columns = headings.map(heading => match heading {
+    :plain(column) | :grouped(column, _) => column
+  })
+
+  places = headings.map(heading => places_of(heading, sample.value_counts))
+  var size = 1
+  for (_, count) in places { size *= count + 1 }
+
+  var cells = List.filled(size, 0)
+  for row in sample.rows {
+    var cell = 0
+    for at, (by_value, count) in places {
+      cell = cell * (count + 1) + (row[columns[at]].map(value => by_value[value]) else count)
+    }
+
+    cells[cell] += Int(meets(row, given))
+  }
+
+  found = tree.cross_tab_where(headings, given)
+  expect found.columns == columns and found.place_counts == places.map(each => each.1)
+  expect found.cells == cells
+  expect found.total == cells.sum() and found.total == tree.count_where(given)
 }

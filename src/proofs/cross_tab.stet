@@ -224,7 +224,7 @@ proof fn cells_make_the_table(
 ) {
   require (every record in records { is_record(record, known) }), are_columns(columns, known)
   require table.columns == columns,
-    table.value_counts == counts_for(columns, known),
+    table.place_counts == counts_for(columns, known),
     table.cells.size == table_size(columns, known)
   require every cell, count in table.cells {
     count == cell_count_of(records, columns, given, known, cell)
@@ -232,19 +232,19 @@ proof fn cells_make_the_table(
 
   claim table.is_direct(records, given)
 
-  prove every record in records { is_record(values_in(record, columns), table.value_counts) }
+  prove every record in records { is_record(values_in(record, columns), table.place_counts) }
   prove every values: List<Int?> {
-    if is_record(values, table.value_counts) {
+    if is_record(values, table.place_counts) {
       table.cell_for(values)
         == records.count(record => meets(record, given) and values_in(record, columns) == values)
     }
   } by {
     cell_is_in_the_table(values, columns, known, columns.size)
     prove every record in records {
-      (record_cell(record, columns, known) == cell_number(values, table.value_counts))
+      (record_cell(record, columns, known) == cell_number(values, table.place_counts))
         == (values_in(record, columns) == values)
     } by {
-      each_combination_has_its_own_cell(values_in(record, columns), values, table.value_counts)
+      each_combination_has_its_own_cell(values_in(record, columns), values, table.place_counts)
     }
   }
 

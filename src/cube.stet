@@ -8,7 +8,7 @@
 //
 // Level k has the entries for k columns, ordered by the last of those. A column's part of it has,
 // for each entry of level k - 1 that only has earlier columns, one entry for each of its ranks.
-part cube_tally, proofs/cube, proofs/cube_tally
+part cube_sift, cube_tally, proofs/cube, proofs/cube_tally
 
 import ./categories { Category }
 import ./conditions { are_in_order }
@@ -16,6 +16,8 @@ import ./direct { category_in, direct_count, fit }
 import ./layout { Column }
 import ./proofs/division { divides_as, divides_twice }
 import ./scan { Filter }
+import ./sheet { Sheet, Target }
+import ./sieve { Sieve }
 
 pub const max_depth = 4
 
@@ -169,19 +171,33 @@ inline fn CubeColumn.place_after(self, place: Place, rank: Int) -> Place {
   }
 }
 
-// Counts the records that pass a filter, given how to finish a count from a place that includes it.
+// The categories from `first` to `last` of one column. Only the last may be its commonest, so their
+// ranks are neighbors too.
+pub data Range { position: Size, first: Category, last: Category }
+
+pub const blank_range = Range { position: 0, first: 0, last: 0 }
+
+pub inline fn range_for(filter: Filter) -> Range {
+  Range { position: filter.position, first: filter.category, last: filter.category }
+}
+
+// Counts the records in a range, given how to finish a count from a place that includes it.
 // The kind of rank is hard for a processor to guess, so it's applied by masks instead of branches.
-inline fn Cube.difference(self, filter: Filter, place: Place, finish: fn(Place) -> Int) -> Int {
-  column = @columns[filter.position]
-  rank = column.rank_of(filter.category)
-  (is_stored, has_lower) = (-Int(rank < column.rank_count), -Int(rank > 0))
-  index = column.place_after(place, rank).index
+inline fn Cube.difference(self, range: Range, place: Place, finish: fn(Place) -> Int) -> Int {
+  column = @columns[range.position]
+  (low, high) = (column.rank_of(range.first), column.rank_of(range.last))
+  (is_stored, has_lower) = (-Int(high < column.rank_count), -Int(low > 0))
+  index = column.place_after(place, high).index
   upper = Place {
     depth: place.depth - is_stored,
     index: place.index + ((index - place.index) & is_stored),
   }
 
-  lower = Place { depth: (place.depth + 1) & has_lower, index: (index - 1) & has_lower }
+  lower = Place {
+    depth: (place.depth + 1) & has_lower,
+    index: (index - (high - low) - 1) & has_lower,
+  }
+
   finish(upper) - (finish(lower) & has_lower)
 }
 
@@ -189,37 +205,33 @@ inline fn Cube.difference(self, filter: Filter, place: Place, finish: fn(Place) 
 pub inline fn Cube.count(self, words: [u64], filters: [Filter]) -> Int {
   claim result == @recovered(words, 0, 0, filters)
 
-  match filters {
-    [a] => @count_one(words, a, no_columns)
-    [a, b] => @count_pair(words, a, b, no_columns)
-    [a, b, c] => @count_three(words, a, b, c, no_columns)
-    [a, b, c, d] => @difference(a, no_columns, one => @count_three(words, b, c, d, one))
+  @count_in(words, filters.size, at => range_for(filters[at]))
+}
+
+// The same, for the records that are in each of `count` ranges.
+inline fn Cube.count_in(self, words: [u64], count: Size, range: fn(Int) -> Range) -> Int {
+  match count {
+    1 => @count_one(words, range(0), no_columns)
+    2 => @count_pair(words, range(0), range(1), no_columns)
+    3 => @count_three(words, range(0), range(1), range(2), no_columns)
+    4 => @difference(
+      range(0),
+      no_columns,
+      one => @count_three(words, range(1), range(2), range(3), one),
+    )
     else => panic("a cube is asked about one to four columns")
   }
 }
 
-inline fn Cube.count_three(
-  self,
-  words: [u64],
-  a: Filter,
-  b: Filter,
-  c: Filter,
-  place: Place,
-) -> Int {
-  claim result == @recovered(words, place.depth, place.index, [a, b, c])
-
+inline fn Cube.count_three(self, words: [u64], a: Range, b: Range, c: Range, place: Place) -> Int {
   @difference(a, place, one => @count_pair(words, b, c, one))
 }
 
-inline fn Cube.count_pair(self, words: [u64], a: Filter, b: Filter, place: Place) -> Int {
-  claim result == @recovered(words, place.depth, place.index, [a, b])
-
+inline fn Cube.count_pair(self, words: [u64], a: Range, b: Range, place: Place) -> Int {
   @difference(a, place, one => @count_one(words, b, one))
 }
 
-inline fn Cube.count_one(self, words: [u64], a: Filter, place: Place) -> Int {
-  claim result == @recovered(words, place.depth, place.index, [a])
-
+inline fn Cube.count_one(self, words: [u64], a: Range, place: Place) -> Int {
   @difference(a, place, one => @entry(words, one))
 }
 

@@ -5,7 +5,7 @@
 part nodes_sift, nodes_tally, proofs/nodes, proofs/nodes_tally
 
 import ./conditions { are_in_order }
-import ./cube { Cube, Term, counts_directly, max_depth, one_more_term }
+import ./cube { Cube, Term, blank_range, counts_directly, max_depth, one_more_term, range_for }
 import ./direct {
   are_axes, are_table, category_in, cell_count, cell_filters, cell_filters_are_stored, direct_count,
   earlier_axes, fit, having, passes,

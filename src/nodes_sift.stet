@@ -27,6 +27,10 @@ fn Nodes.sift_under(
 
   var moved = target
   for at, sieve in reverse sieves {
+    if at + node.depth < max_depth and @is_in_cube(node, trail) {
+      if @sift_from_cube(node, sieves[..at + 1], trail[..node.depth], moved, edit sheet) { return }
+    }
+
     if node.size <= @list_size {
       return scan.sift(@list(node), @columns, sieves[..at + 1], moved, edit sheet)
     }
@@ -111,4 +115,27 @@ fn Nodes.sift_children(
     // allow(deep-input): a child has at most half of its parent's records.
     @sift_under(child, sieves, target, edit trail, edit sheet)
   }
+}
+
+// Returns false, and adds nothing, if the cube can't answer, or would be slower than the node.
+inline fn Nodes.sift_from_cube(
+  self,
+  node: Node,
+  sieves: [Sieve],
+  trail: [Filter],
+  target: Target,
+  edit sheet: Sheet,
+) -> Bool {
+  var ranges = [blank_range; max_depth]
+  size = sieves.size + trail.size
+  for at, sieve in sieves { ranges[at].position = sieve.position }
+  for at, filter in trail { ranges[size - 1 - at] = range_for(filter) }
+  if not @cube.can_answer(@words, size, at => ranges[at].position) { return false }
+
+  var combinations = 1
+  for sieve in sieves { combinations *= sieve.runs.size }
+  if combinations > node.size { return false }
+
+  @cube.sift(@words, sieves, edit ranges[..size], target, edit sheet)
+  true
 }

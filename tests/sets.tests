@@ -83,6 +83,34 @@ test "a set and all but that set split any question's records" (seed: u32) {
   }
 }
 
+// A range that has the commonest value inside it is read from the cube in two parts.
+test "every pair of ranges is a direct count with a cube, whichever value is the commonest" {
+  var rng = random.new(each(0..6))
+  sample = Sample.random(edit rng, [4, 3, each(2, 600)], 1100)
+  tree = Tree(sample.records(), Int.max_value(), each(8, 2000))
+  ranges: List<Member> = List.filled_by(9, at => :range(at / 3, at % 3))
+  for first in ranges + [:range(1, 3)] {
+    for second in ranges {
+      conditions: List<SetCondition> = [
+        (0, :any_of([first])),
+        (1, :all_but([second])),
+        (2, :all_but([:value(1)])),
+      ]
+      expect tree.count_where(conditions) == sample.rows.count(row => meets(row, conditions))
+    }
+  }
+}
+
+test "sets are right for many columns that are seldom 1, whose cube has a level too few" {
+  var rng = random.new(1)
+  sample = Sample.of_baskets(edit rng, 70, 0.04, 1500)
+  tree = Tree(sample.records(), Int.max_value(), each(4, 512))
+  for _ in 0..200 {
+    conditions = any_conditions(edit rng, sample, 6)
+    expect tree.count_where(conditions) == sample.rows.count(row => meets(row, conditions))
+  }
+}
+
 test "sets are right for a column with billions of values" {
   rows: List<List<Int?>> = [[0, 0], [0xffff_fffe, 1], [none, 1], [0x8000_0000, none]]
   tree = Tree(Sample { value_counts: [0xffff_ffff, 2], rows }.records(), 1_000_000)

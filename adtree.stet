@@ -25,7 +25,7 @@ import ./src/record_list { padding }
 import ./src/records { is_record }
 import ./src/root { Root }
 import ./src/scan { Filter, blank_filter }
-import ./src/sets { add_sieves }
+import ./src/sets { add_sieves, count_from_cube }
 import ./src/sieve { Sieve, combined }
 
 pub type CellLimit = cross_tab.CellLimit
@@ -207,8 +207,20 @@ inline fn Tree.count_using(self, conditions: [Condition], edit filters: [Filter]
 }
 
 // The same as `count`, but a condition may name a set, or all but a set.
-pub fn Tree.count_where(self, conditions: [SetCondition]) -> Int
+pub simd fn Tree.count_where(self, conditions: [SetCondition]) -> Int
     fails UnknownColumn | UnknownValue {
+  usual: Int? = match conditions.size {
+    1 => count_from_cube<1>(conditions, @layout, @cube, @words)
+    2 => count_from_cube<2>(conditions, @layout, @cube, @words)
+    3 => count_from_cube<3>(conditions, @layout, @cube, @words)
+    4 => count_from_cube<4>(conditions, @layout, @cube, @words)
+    else => none
+  }
+
+  usual else @count_sifted(conditions)
+}
+
+fn Tree.count_sifted(self, conditions: [SetCondition]) -> Int {
   var sieves = List<Sieve>()
   add_sieves(conditions, @layout, edit sieves)
   @nodes().sift(@root(), combined(sieves), 1)[0]

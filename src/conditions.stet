@@ -188,7 +188,7 @@ inline fn from_key(key: u64) -> Filter {
   Filter { position: Int(key >> 32), category: Int(key & 0xffff_ffff) }
 }
 
-inline fn sort_keys<n>(edit keys: [u64; n]) {
+pub inline fn sort_keys<n>(edit keys: [u64; n]) {
   claim every j in 0..n {
     every i in 0..j { keys[i] <= keys[j] }
   }

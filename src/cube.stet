@@ -8,10 +8,10 @@
 //
 // Level k has the entries for k columns, ordered by the last of those. A column's part of it has,
 // for each entry of level k - 1 that only has earlier columns, one entry for each of its ranks.
-part cube_sift, cube_tally, proofs/cube, proofs/cube_tally
+part cube_sets, cube_sift, cube_tally, proofs/cube, proofs/cube_tally
 
 import ./categories { Category }
-import ./conditions { are_in_order }
+import ./conditions { are_in_order, sort_keys }
 import ./direct { category_in, direct_count, fit }
 import ./layout { Column }
 import ./proofs/division { divides_as, divides_twice }
@@ -177,6 +177,11 @@ pub data Range { position: Size, first: Category, last: Category }
 
 pub const blank_range = Range { position: 0, first: 0, last: 0 }
 
+// The last category of the longest range that begins at `first` and stops before `end`.
+inline fn CubeColumn.last_in_range(self, first: Int, end: Int) -> Int {
+  if first <= @commonest < end { @commonest } else { end - 1 }
+}
+
 pub inline fn range_for(filter: Filter) -> Range {
   Range { position: filter.position, first: filter.category, last: filter.category }
 }
@@ -214,13 +219,13 @@ inline fn Cube.count_in(self, words: [u64], count: Size, range: fn(Int) -> Range
     1 => @count_one(words, range(0), no_columns)
     2 => @count_pair(words, range(0), range(1), no_columns)
     3 => @count_three(words, range(0), range(1), range(2), no_columns)
-    4 => @difference(
-      range(0),
-      no_columns,
-      one => @count_three(words, range(1), range(2), range(3), one),
-    )
+    4 => @count_four(words, range(0), range(1), range(2), range(3))
     else => panic("a cube is asked about one to four columns")
   }
+}
+
+inline fn Cube.count_four(self, words: [u64], a: Range, b: Range, c: Range, d: Range) -> Int {
+  @difference(a, no_columns, one => @count_three(words, b, c, d, one))
 }
 
 inline fn Cube.count_three(self, words: [u64], a: Range, b: Range, c: Range, place: Place) -> Int {

@@ -17,14 +17,14 @@ pub simd fn Cube.sift(
 
   sieve =
     sieves.last() else return sheet.add(target, @count_in(words, ranges.size, at => ranges[at]))
-  (at, commonest) = (sieves.size - 1, Int(@columns[sieve.position].commonest))
+  (at, column) = (sieves.size - 1, @columns[sieve.position])
   for run in sieve.runs {
     offset = run.offset else continue
     var first = run.first
     while first < run.end {
       decreases run.end - first
 
-      last = if first <= commonest < run.end { commonest } else { run.end - 1 }
+      last = column.last_in_range(first, run.end)
       ranges[at] = Range { position: sieve.position, first, last }
 
       // allow(deep-input): a cube has at most four columns.

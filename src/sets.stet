@@ -1,5 +1,6 @@
 // Checks conditions that may name sets, and turns each into a sieve.
 import ./categories { ValueCount, category_of }
+import ./cube { Cube, bits_between, blank_set }
 import ./layout { Layout }
 import ./sieve { Run, Sieve, to_runs }
 
@@ -66,4 +67,52 @@ pub inline fn span_of(
     end: category_of(column, last, value_count) + 1,
     offset,
   }
+}
+
+// Counts the usual question, which has a few conditions that the cube can answer. Returns none for
+// any other, and for one that has to be refused.
+pub inline fn count_from_cube<n>(
+  conditions: [SetCondition],
+  layout: Layout,
+  cube: Cube,
+  words: [u64],
+) -> Int? {
+  require conditions.size == n
+
+  var sets = [blank_set; n]
+  for at in 0..n {
+    position = try layout.positions.get(conditions[at].0)
+    if position >= cube.columns.size { return none }
+
+    sets[at].position = position
+    column = layout.columns[position]
+    for word in 0..((column.category_count - 1) >> 6) + 1 {
+      sets[at].words[word] = bits_for(conditions[at], column.value_count, word) catch _ {
+        return none
+      }
+    }
+  }
+
+  cube.count_sets(words, edit sets)
+}
+
+// One word of the condition's CategorySet.
+inline fn bits_for(condition: SetCondition, value_count: ValueCount, word: Int) -> u64 {
+  (number, choice) = condition
+  var bits: u64 = 0
+  match choice {
+    :only(value) => {
+      span = span_of(number, value, value, value_count, 0)
+      bits = bits_between(span.first - 64 * word, span.end - 64 * word)
+    }
+    :any_of(members) | :all_but(members) => {
+      for member in members {
+        (first, last) = member.ends()
+        span = span_of(number, first, last, value_count, 0)
+        bits |= bits_between(span.first - 64 * word, span.end - 64 * word)
+      }
+    }
+  }
+
+  if choice is :all_but(_) { ~bits } else { bits }
 }

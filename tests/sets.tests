@@ -53,8 +53,14 @@ test "an unknown value is refused anywhere in a set, even beside a condition tha
   expect tree.count_where([nobody, (bad, :all_but([]))]) fails UnknownColumn { column: bad }
 }
 
-test "a refusal names the first bad condition" {
-  tree = ten_people(512)
+test "a refusal names the first bad condition, with a cube or without" {
+  rows = List.filled(each(1, 1100), [some(0), 0, 0].list())
+  tree = Tree(Sample { value_counts: [2, 6, 3], rows }.records(), 1_000_000)
+  expect tree.count_where([(age, :any_of([:range(6, 2)])), (smokes, :only(2))]) fails UnknownValue {
+    column: age,
+    value: 6,
+  }
+
   expect tree.count_where([(age, :only(9)), (3, :only(0)), (smokes, :only(2))]) fails UnknownValue {
     column: age,
     value: 9,
@@ -98,6 +104,17 @@ test "every pair of ranges is a direct count with a cube, whichever value is the
       ]
       expect tree.count_where(conditions) == sample.rows.count(row => meets(row, conditions))
     }
+  }
+}
+
+// A short question has a bit for each category, in words of 64.
+test "short questions are right for columns on both sides of a word's size" {
+  var rng = random.new(each(0..3))
+  sample = Sample.random(edit rng, [each(63, 64, 65, 200, 511), 3], 1100)
+  tree = Tree(sample.records(), Int.max_value())
+  for _ in 0..100 {
+    conditions = any_conditions(edit rng, sample, 4)
+    expect tree.count_where(conditions) == sample.rows.count(row => meets(row, conditions))
   }
 }
 

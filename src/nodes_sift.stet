@@ -4,6 +4,9 @@
 // values it covers.
 part of nodes
 
+// Up to this many sieves that each keep one category are asked as filters.
+const few_filters = 8
+
 // Counts the records that the sieves keep, in `size` cells. The sieves' positions rise.
 pub fn Nodes.sift(self, root: Node, sieves: [Sieve], size: Size) -> List<Int> {
   var sheet = Sheet(size), trail = blank_trail
@@ -107,14 +110,33 @@ fn Nodes.sift_children(
     return sheet.add(target, slots[run.first..run.end].sum(word => slot.count_of(word)))
   }
 
+  // A column with thousands of values has many short lists, which filters scan nearly twice as
+  // fast.
+  var filters = [blank_filter; few_filters]
+  are_filters = write_filters(sieves, edit filters)
   for category in run.first..run.end {
     word = slots[category]
     if slot.count_of(word) == 0 { continue }
     child = @child(branch, Filter { position, category }, word, edit trail)
-
-    // allow(deep-input): a child has at most half of its parent's records.
-    @sift_under(child, sieves, target, edit trail, edit sheet)
+    if are_filters {
+      sheet.add(target, @count_under(child, filters[..sieves.size], edit trail))
+    } else {
+      // allow(deep-input): a child has at most half of its parent's records.
+      @sift_under(child, sieves, target, edit trail, edit sheet)
+    }
   }
+}
+
+// Writes a filter that means the same as each sieve, or returns false.
+inline fn write_filters(sieves: [Sieve], edit filters: [Filter]) -> Bool {
+  if sieves.size > filters.size { return false }
+
+  for at, sieve in sieves {
+    category = sieve.only_category() else return false
+    filters[at] = Filter { position: sieve.position, category }
+  }
+
+  true
 }
 
 // Returns false, and adds nothing, if the cube can't answer, or would be slower than the node.

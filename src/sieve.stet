@@ -3,6 +3,7 @@
 // A sieve divides the column's categories into runs. A record in a run is either left out, or moved
 // along the table's cells by the run's offset. So a set and a list of groups take the same form,
 // whose size doesn't depend on how many values they cover.
+import ./categories { Category }
 import ./layout { CategoryCount }
 
 // The categories from `first` to just before `end`. With no offset, their records are left out.
@@ -32,6 +33,14 @@ pub inline fn Sieve.offset_for(self, category: Int) -> Size? {
 fn Sieve.does_nothing(self) -> Bool { @runs.all(run => run.offset == 0) }
 
 pub fn Sieve.keeps_nothing(self) -> Bool { @runs.all(run => run.offset is none) }
+
+// The one category that it keeps, if that's all that it does.
+pub inline fn Sieve.only_category(self) -> Category? {
+  if @runs.size > 3 or @runs.count(run => run.offset is not none) != 1 { return none }
+
+  run = try @runs.first_where(run => run.offset == 0)
+  if run.end == run.first + 1 { Category(run.first) } else { none }
+}
 
 // Runs for the categories below `count`. Those in a span get its offset, and the rest get `others`.
 // The spans may be empty, overlap or come in any order.

@@ -61,10 +61,20 @@ inline fn Nodes.sift_column(
   decreases (sieves.size - 1, 3)
 
   (sieve, rest) = (sieves[sieves.size - 1], sieves[..sieves.size - 1])
+  own_size = if sieve.max_offset > 0 {
+    min(1 + rest.sum(each => each.max_offset), few_cells)
+  } else {
+    0
+  }
+
+  slots = @slots(branch, sieve.position)
   for run in sieve.runs {
     if run.offset == usual { continue }
 
-    children = Children { branch, position: sieve.position, run }
+    size = slots[run.first..run.end].sum(word => slot.count_of(word))
+    if size == 0 { continue }
+
+    children = Children { branch, position: sieve.position, run, size }
     match (usual, run.offset) {
       (none, none) => {}
       (none, some(to)) => @sift_children(children, rest, target.moved(to), edit trail, edit sheet)
@@ -72,7 +82,7 @@ inline fn Nodes.sift_column(
         @sift_children(children, rest, target.moved(from).opposite(), edit trail, edit sheet)
       (some(from), some(to)) => {
         // They're only walked once. Twice for each column would soon be many readings of the tree.
-        var own = Sheet(min(1 + rest.sum(each => each.max_offset), few_cells))
+        var own = Sheet(own_size)
         @sift_children(children, rest, first_cell, edit trail, edit own)
         sheet.add_sheet(target.moved(to), own)
         sheet.add_sheet(target.moved(from).opposite(), own)
@@ -91,8 +101,9 @@ inline fn Nodes.commonest_offset(self, branch: Node, sieve: Sieve) -> Size? {
   none
 }
 
-// Those of a branch's children whose categories at `position` are in the run.
-type Children { branch: Node, position: Size, run: Run }
+// Those of a branch's children whose categories at `position` are in the run. They have `size`
+// records between them.
+type Children { branch: Node, position: Size, run: Run, size: Int }
 
 fn Nodes.sift_children(
   self,
@@ -104,16 +115,14 @@ fn Nodes.sift_children(
 ) {
   decreases (sieves.size, 1)
 
-  Children { branch, position, run } = children
-  slots = @slots(branch, position)
-  if sieves.is_empty() {
-    return sheet.add(target, slots[run.first..run.end].sum(word => slot.count_of(word)))
-  }
+  Children { branch, position, run, size } = children
+  if sieves.is_empty() { return sheet.add(target, size) }
 
   // A column with thousands of values has many short lists, which filters scan nearly twice as
   // fast.
   var filters = [blank_filter; few_filters]
   are_filters = write_filters(sieves, edit filters)
+  slots = @slots(branch, position)
   for category in run.first..run.end {
     word = slots[category]
     if slot.count_of(word) == 0 { continue }

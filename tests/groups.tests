@@ -134,3 +134,13 @@ test "a table of plain columns and single values is the same by either call" (se
   )
   expect found.cells == tree.cross_tab(columns, given).cells
 }
+
+// The work for each of the wide column's values mustn't grow with the number of conditions.
+test "a wide column is quick to tabulate, given very many conditions" {
+  size = 50_000
+  var source = Records.new(List.filled(size, 2) + [4 * size])
+  for value in [0, 1, 1] { source.add(List.filled(size, some(1)) + [value]) }
+  given: List<SetCondition> = List.filled_by(size, column => (column, :all_but([:value(0)])))
+  found = Tree(source, Int.max_value(), 2).cross_tab_where([:plain(size)], given)
+  expect found.total == 3 and found.count([1]) == 2
+}

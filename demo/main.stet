@@ -1,5 +1,5 @@
 // A program that uses the package. It asks which traits go together in a made-up health survey.
-import adtree { BudgetTooSmall, CrossTab, Records, Tree, ValueCount }
+import adtree { BudgetTooSmall, Choice, CrossTab, Heading, Records, Tree, ValueCount }
 import random
 
 data Trait { name: Text, labels: List<Text> }
@@ -29,7 +29,7 @@ fn survey() -> Records {
 
 // Pearson's statistic for a table of two columns. It's large if they go together.
 fn chi_squared(pairs: CrossTab) -> F64 {
-  rows = pairs.cells.chunks(traits[pairs.columns[1]].labels.size + 1).list()
+  rows = pairs.cells.chunks(pairs.place_counts[1] + 1).list()
   var statistic = 0.0
   for row in rows {
     for at, found in row {
@@ -41,9 +41,8 @@ fn chi_squared(pairs: CrossTab) -> F64 {
   statistic
 }
 
-fn print_table(pairs: CrossTab) {
-  down = traits[pairs.columns[0]].labels + ["missing"]
-  across = traits[pairs.columns[1]].labels + ["missing"]
+fn print_table(pairs: CrossTab, row_labels: [Text], column_labels: [Text]) {
+  (down, across) = (row_labels + ["missing"], column_labels + ["missing"])
   print_row("", across)
   for at, label in down {
     print_row(label, pairs.cells.chunk(at, across.size).map(count => "{count}"))
@@ -65,8 +64,12 @@ fn main() {
   Console.print("{tree.count([(smokes, 1), (cough, 2)])} smokers cough daily")
   Console.print("{tree.count([(smokes, none)])} people didn't say whether they smoke")
 
+  coughing = tree.count_where([(smokes, :only(1)), (cough, :any_of([:range(1, 2)]))])
+  Console.print("{coughing} smokers cough sometimes or daily")
+
   Console.print("\nSmoking by cough, in the north:")
-  print_table(tree.cross_tab([smokes, cough], given: [(region, 0)]))
+  in_north = tree.cross_tab([smokes, cough], given: [(region, 0)])
+  print_table(in_north, traits[smokes].labels, traits[cough].labels)
 
   Console.print("\nChi-squared:")
   for first in 0..traits.size {
@@ -75,4 +78,14 @@ fn main() {
       Console.print("{traits[first].name} and {traits[second].name}: {statistic.to_fixed(1)}")
     }
   }
+
+  answered: Choice = :all_but([:missing])
+  ever_coughs: Heading = :grouped(cough, [[:value(0)], [:range(1, 2)]])
+  grouped = tree.cross_tab_where([:plain(smokes), ever_coughs], given: [
+    (smokes, answered),
+    (cough, answered),
+  ])
+  Console.print("\nSmoking by any cough, among the {grouped.total} who answered both:")
+  print_table(grouped, traits[smokes].labels, ["never", "ever"])
+  Console.print("Chi-squared: {chi_squared(grouped).to_fixed(1)}")
 }

@@ -9,6 +9,7 @@ test "smoking goes with coughing, and neither goes with region" {
     100000 records are counted in 616 bytes
     5763 smokers cough daily
     4962 people didn't say whether they smoke
+    11470 smokers cough sometimes or daily
 
     Smoking by cough, in the north:
                never    some   daily missing
@@ -20,6 +21,13 @@ test "smoking goes with coughing, and neither goes with region" {
     smokes and cough: 24037.0
     smokes and region: 5.8
     cough and region: 5.6
+
+    Smoking by any cough, among the 95038 who answered both:
+               never    ever missing
+    no         68437    7595       0
+    yes         7536   11470       0
+    missing        0       0       0
+    Chi-squared: 24047.1
 
     """
 }

@@ -281,8 +281,19 @@ fn time_wide(value_counts: [ValueCount], budget_mb: Int, list_size: Size) {
   }
 }
 
+// No record is unusual in two columns, so the cube answers for more combinations than it stores.
+fn time_rare() {
+  var rng = random.new(1)
+  plain =
+    Plain(List.filled(4, 150), (row, column) => if row % 4 == column { rng.below(150) } else { 0 })
+  even: List<Member> = List.filled_by(75, at => :value(2 * at))
+  given: List<SetCondition> = List.filled_by(4, column => (column, :any_of(even)))
+  _ = plain.time_long(plain.tree(256), "every other value in 4 columns", [], given)
+}
+
 fn main() {
   time_survey()
+  time_rare()
   time_wide([1000, 1000, 1000], 256, adtree.default_list_size)
   time_wide([1000, 1000, 1000], 4, record_count)
   time_wide([100, 200, 200], 1000, 0)

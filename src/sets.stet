@@ -4,6 +4,10 @@ import ./cube { Cube, bits_between, blank_set }
 import ./layout { Layout }
 import ./sieve { Run, Sieve, to_runs }
 
+// The cube is asked about each combination of the sets' members, which it may not store. So larger
+// sets are left to the walk, which weighs that against reading the records.
+const few_members = 8
+
 // A range has its first and its last value, and is empty if the first is above the last.
 pub type Member = value(Int) | range(Int, Int) | missing
 
@@ -82,7 +86,7 @@ pub inline fn count_from_cube<n>(
   var sets = [blank_set; n]
   for at in 0..n {
     position = try layout.positions.get(conditions[at].0)
-    if position >= cube.columns.size { return none }
+    if position >= cube.columns.size or is_large(conditions[at].1) { return none }
 
     sets[at].position = position
     column = layout.columns[position]
@@ -94,6 +98,13 @@ pub inline fn count_from_cube<n>(
   }
 
   cube.count_sets(words, edit sets)
+}
+
+inline fn is_large(choice: Choice) -> Bool {
+  match choice {
+    :only(_) => false
+    :any_of(members) | :all_but(members) => members.size > few_members
+  }
 }
 
 // One word of the condition's CategorySet.

@@ -189,6 +189,7 @@ inline fn from_key(key: u64) -> Filter {
 }
 
 pub inline fn sort_keys<n>(edit keys: [u64; n]) {
+  require n <= 4
   claim every j in 0..n {
     every i in 0..j { keys[i] <= keys[j] }
   }

@@ -12,7 +12,7 @@ part cube_sets, cube_sift, cube_tally, proofs/cube, proofs/cube_tally
 
 import ./categories { Category }
 import ./conditions { are_in_order, sort_keys }
-import ./direct { category_in, direct_count, fit }
+import ./direct { category_in, direct_count, fit, passes }
 import ./layout { Column }
 import ./proofs/division { divides_as, divides_twice }
 import ./scan { Filter }
@@ -210,11 +210,14 @@ inline fn Cube.difference(self, range: Range, place: Place, finish: fn(Place) ->
 pub inline fn Cube.count(self, words: [u64], filters: [Filter]) -> Int {
   claim result == @recovered(words, 0, 0, filters)
 
+  proof filters_are_ranges(self, words, 0, 0, filters)
   @count_in(words, filters.size, at => range_for(filters[at]))
 }
 
 // The same, for the records that are in each of `count` ranges.
 inline fn Cube.count_in(self, words: [u64], count: Size, range: fn(Int) -> Range) -> Int {
+  claim result == @recovered_in(words, 0, 0, List.filled_by(count, range))
+
   match count {
     1 => @count_one(words, range(0), no_columns)
     2 => @count_pair(words, range(0), range(1), no_columns)
@@ -225,18 +228,26 @@ inline fn Cube.count_in(self, words: [u64], count: Size, range: fn(Int) -> Range
 }
 
 inline fn Cube.count_four(self, words: [u64], a: Range, b: Range, c: Range, d: Range) -> Int {
+  claim result == @recovered_in(words, 0, 0, [a, b, c, d])
+
   @difference(a, no_columns, one => @count_three(words, b, c, d, one))
 }
 
 inline fn Cube.count_three(self, words: [u64], a: Range, b: Range, c: Range, place: Place) -> Int {
+  claim result == @recovered_in(words, place.depth, place.index, [a, b, c])
+
   @difference(a, place, one => @count_pair(words, b, c, one))
 }
 
 inline fn Cube.count_pair(self, words: [u64], a: Range, b: Range, place: Place) -> Int {
+  claim result == @recovered_in(words, place.depth, place.index, [a, b])
+
   @difference(a, place, one => @count_one(words, b, one))
 }
 
 inline fn Cube.count_one(self, words: [u64], a: Range, place: Place) -> Int {
+  claim result == @recovered_in(words, place.depth, place.index, [a])
+
   @difference(a, place, one => @entry(words, one))
 }
 

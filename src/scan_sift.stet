@@ -79,6 +79,7 @@ simd fn Sifter.split<n>(
   edit sheet: Sheet,
 ) {
   claim terminates
+  decreases sieves.size
 
   count = ones_in(mask)
   if count == 0 { return }

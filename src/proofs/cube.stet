@@ -21,6 +21,81 @@ pub spec fn Cube.recovered(self, words: [u64], depth: Int, index: Int, filters: 
   upper - lower
 }
 
+// The same, for ranges.
+pub spec fn Cube.recovered_in(self, words: [u64], depth: Int, index: Int, ranges: [Range]) -> Int {
+  range = ranges.first() else return @entry_at(words, depth, index)
+  column = @columns.get(range.position) else return 0
+  (low, high) = (column.rank(range.first), column.rank(range.last))
+  upper = if high < column.rank_count {
+    @recovered_in(words, depth + 1, column.index_after(depth, index, high), ranges[1..])
+  } else {
+    @recovered_in(words, depth, index, ranges[1..])
+  }
+
+  lower = if low > 0 {
+    @recovered_in(words, depth + 1, column.index_after(depth, index, low - 1), ranges[1..])
+  } else {
+    0
+  }
+
+  upper - lower
+}
+
+proof fn filters_are_ranges(cube: Cube, words: [u64], depth: Int, index: Int, filters: [Filter]) {
+  claim cube.recovered(words, depth, index, filters)
+    == cube.recovered_in(words, depth, index, filters.map(filter => range_for(filter)))
+  decreases filters.size
+
+  if filters.first() is some(filter) and cube.columns.get(filter.position) is some(column) {
+    rank = column.rank(filter.category)
+    filters_are_ranges(cube, words, depth, index, filters[1..])
+    filters_are_ranges(cube, words, depth + 1, column.index_after(depth, index, rank), filters[1..])
+    filters_are_ranges(
+      cube,
+      words,
+      depth + 1,
+      column.index_after(depth, index, rank - 1),
+      filters[1..],
+    )
+  }
+}
+
+pub spec fn is_within(row: [Int], ranges: [Range]) -> Bool {
+  every range in ranges {
+    range.first <= category_in(row, range.position) <= range.last
+  }
+}
+
+pub spec fn count_within(rows: [[Int]], ranges: [Range]) -> Int {
+  rows.count(row => is_within(row, ranges))
+}
+
+pub spec fn Cube.is_range(self, range: Range) -> Bool {
+  @columns.get(range.position) is some(column)
+    and range.first <= range.last <= column.rank_count
+    and not (range.first <= column.commonest < range.last)
+}
+
+pub spec fn are_rising(positions: [Size]) -> Bool {
+  every j in 0..positions.size {
+    every i in 0..j { positions[i] < positions[j] }
+  }
+}
+
+// Whether it holds what it should for the rows, and can answer about these columns.
+pub spec fn Cube.can_count(
+  self,
+  words: [u64],
+  columns: [Column],
+  rows: [[Int]],
+  positions: [Size],
+) -> Bool {
+  @stores(words, columns, rows)
+    and fit(rows, columns)
+    and are_rising(positions)
+    and @covers(words, positions)
+}
+
 // What `Cube.can_answer` makes sure of.
 pub spec fn Cube.covers(self, words: [u64], positions: [Size]) -> Bool {
   last = positions.last() else return false
@@ -46,24 +121,45 @@ pub proof fn counts_directly(
 
   claim cube.recovered(words, 0, 0, filters) == direct_count(rows, filters)
 
-  prove cube.suffices(0, rows, filters) by {
-    if positions[filters.size - 1] >= cube.levels[filters.size].column_count {
-      prove every left_out in 0..filters.size {
+  ranges = filters.map(filter => range_for(filter))
+  filters_are_ranges(cube, words, 0, 0, filters)
+  prove ranges.map(range => range.position) == positions
+  counts_ranges_directly(cube, words, columns, rows, ranges)
+  prove every row in rows { is_within(row, ranges) == passes(row, filters) }
+}
+
+proof fn counts_ranges_directly(
+  cube: Cube,
+  words: [u64],
+  columns: [Column],
+  rows: [[Int]],
+  ranges: [Range],
+) {
+  spec positions = ranges.map(range => range.position)
+
+  require cube.can_count(words, columns, rows, positions),
+    every range in ranges { cube.is_range(range) }
+
+  claim cube.recovered_in(words, 0, 0, ranges) == count_within(rows, ranges)
+
+  prove cube.suffices(0, rows, ranges) by {
+    if positions[ranges.size - 1] >= cube.levels[ranges.size].column_count {
+      prove every left_out in 0..ranges.size {
         if cube.has_none_uncommon(words, positions.without(left_out)) {
-          every row in rows { not cube.is_uncommon(row, filters) }
+          every row in rows { not cube.is_uncommon(row, ranges) }
         }
       } by {
         others = positions.without(left_out)
         last_entry_counts_the_uncommon(cube, words, columns, rows, others)
         prove cube.uncommon_rows(rows, others).size == 0
         prove every row in rows {
-          if cube.is_uncommon(row, filters) { cube.is_uncommon_at(row, others) }
+          if cube.is_uncommon(row, ranges) { cube.is_uncommon_at(row, others) }
         }
       }
     }
   }
 
-  recovers_a_direct_count(cube, words, columns, 0, 0, rows, 0, filters)
+  recovers_a_direct_count(cube, words, columns, 0, 0, rows, 0, ranges)
 }
 
 spec fn Cube.has_none_uncommon(self, words: [u64], positions: [Size]) -> Bool {
@@ -131,39 +227,39 @@ proof fn last_entry_counts_the_uncommon(
   }
 }
 
-// Whether the row has one of the ranks that the cube stores, in each of the filters' columns.
-spec fn Cube.is_uncommon(self, row: [Int], filters: [Filter]) -> Bool {
-  every filter in filters {
-    @columns.get(filter.position) is some(column)
-      and category_in(row, filter.position) != column.commonest
+// Whether the row has one of the ranks that the cube stores, in each of the ranges' columns.
+spec fn Cube.is_uncommon(self, row: [Int], ranges: [Range]) -> Bool {
+  every range in ranges {
+    @columns.get(range.position) is some(column)
+      and category_in(row, range.position) != column.commonest
   }
 }
 
 // Whether the cube has the entries that add these columns to `depth` others, or lacks only some
 // that would be 0.
-spec fn Cube.suffices(self, depth: Int, rows: [[Int]], filters: [Filter]) -> Bool {
-  last = filters.last() else return true
-  total = depth + filters.size
+spec fn Cube.suffices(self, depth: Int, rows: [[Int]], ranges: [Range]) -> Bool {
+  last = ranges.last() else return true
+  total = depth + ranges.size
   1 <= total <= max_depth
     and (last.position < @levels[total].column_count
       or @levels[total].width == 0
         and last.position < @levels[total - 1].column_count
-        and every row in rows { not @is_uncommon(row, filters) })
+        and every row in rows { not @is_uncommon(row, ranges) })
 }
 
-// The rows up to a category's rank are those that have it, and those up to the rank before.
-proof fn ranks_differ_by_a_category(column: CubeColumn, rows: [[Int]], filters: [Filter]) {
-  require filters.size > 0
+// The rows up to a range's last rank are those in it, and those below its first.
+proof fn ranks_differ_by_a_range(column: CubeColumn, rows: [[Int]], ranges: [Range]) {
+  require ranges.size > 0
 
-  spec filter = filters[0]
-  spec rank = column.rank(filter.category)
+  spec range = ranges[0]
 
-  require column.commonest <= column.rank_count, filter.category <= column.rank_count
-  require every row in rows { 0 <= category_in(row, filter.position) <= column.rank_count }
+  require column.commonest <= column.rank_count, range.first <= range.last <= column.rank_count
+  require not (range.first <= column.commonest < range.last)
+  require every row in rows { 0 <= category_in(row, range.position) <= column.rank_count }
 
-  claim direct_count(rows, filters)
-    == direct_count(column.up_to(rows, filter.position, rank), filters[1..])
-      - direct_count(column.up_to(rows, filter.position, rank - 1), filters[1..])
+  claim count_within(rows, ranges)
+    == count_within(column.up_to(rows, range.position, column.rank(range.last)), ranges[1..])
+      - count_within(column.up_to(rows, range.position, column.rank(range.first) - 1), ranges[1..])
 }
 
 proof fn recovers_a_direct_count(
@@ -174,24 +270,24 @@ proof fn recovers_a_direct_count(
   index: Int,
   rows: [[Int]],
   first: Int,
-  filters: [Filter],
+  ranges: [Range],
 ) {
   require cube.suits(columns), fit(rows, columns), 0 <= depth <= max_depth
   require cube.has_entries(words, depth, index, rows, first)
-  require are_in_order(filters, columns), every filter in filters { filter.position >= first }
-  require cube.suffices(depth, rows, filters)
-  claim cube.recovered(words, depth, index, filters) == direct_count(rows, filters)
-  decreases filters.size
+  require are_rising(ranges.map(range => range.position))
+  require every range in ranges { cube.is_range(range) and range.position >= first }
+  require cube.suffices(depth, rows, ranges)
+  claim cube.recovered_in(words, depth, index, ranges) == count_within(rows, ranges)
+  decreases ranges.size
 
-  if filters.first() is some(filter) {
-    (position, rest) = (filter.position, filters[1..])
+  if ranges.first() is some(range) {
+    (position, rest) = (range.position, ranges[1..])
     column = cube.columns[position]
-    rank = column.rank(filter.category)
-    ranks_differ_by_a_category(column, rows, filters)
+    ranks_differ_by_a_range(column, rows, ranges)
     recovers_a_direct_count(cube, words, columns, depth, index, rows, first, rest)
     prove every stored in 0..Int(column.rank_count) {
-      cube.recovered(words, depth + 1, column.index_after(depth, index, stored), rest)
-        == direct_count(column.up_to(rows, position, stored), rest)
+      cube.recovered_in(words, depth + 1, column.index_after(depth, index, stored), rest)
+        == count_within(column.up_to(rows, position, stored), rest)
     } by {
       some_rows = column.up_to(rows, position, stored)
       next = column.index_after(depth, index, stored)

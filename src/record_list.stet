@@ -134,8 +134,12 @@ pub inline fn RecordList.load_word(self, plane: Int, block: Int, lane: Int) -> u
 
 // The number in one record's field.
 pub inline fn RecordList.load_number(self, record: Size, field: Field) -> Int {
+  claim result == @number(record, field.first_plane, field.width)
+
   var number = 0
   for bit in 0..field.width {
+    invariant number == @number(record, field.first_plane, bit)
+
     word = @load_word(field.first_plane + bit, 0, record >> 6)
     number += Int((word >> (record & 63)) & 1) << bit
   }

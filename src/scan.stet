@@ -1,15 +1,20 @@
 // Counts and tallies the records of one list.
-part scan_sift, scan_tally, proofs/scan, proofs/scan_tally
+part scan_sift, scan_tally, proofs/scan, proofs/scan_sift, proofs/scan_tally
 
 import ./categories { Category }
 import ./conditions { is_stored }
-import ./direct { are_axes, cell_count, cell_filters, direct_count, earlier_axes, fit, passes }
+import ./direct {
+  are_axes, category_in, cell_count, cell_filters, direct_count, earlier_axes, fit, passes,
+}
 import ./layout { Column }
 import ./proofs/division { divides_as }
 import ./record_list { RecordList }
 import ./sheet { Sheet, Target }
-import ./sieve { Sieve }
-import ./stripe { Stripe, is_long, long, one_word, prefetch_start, short }
+import ./sieve {
+  Run, Sieve, are_for, end_of, lands, last_sieve_moves, offset_at, offset_is_at_most_the_greatest,
+  runs_give_their_offsets, sifted,
+}
+import ./stripe { Stripe, bits_are_a_number, is_long, long, one_word, prefetch_start, short }
 import ./tile { Block, blank_block, block_size, lanes }
 
 // Asks that the column at `position` has this category, which is one that the tree stores.

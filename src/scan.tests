@@ -2,7 +2,7 @@ import random
 import ./layout { Layout }
 import ./record_list { join_planes }
 import ./samples { Sample }
-import ./sieve { Run, extend }
+import ./sieve { extend }
 
 fn value_of(category: Int, column: Column) -> Int? {
   if category == column.value_count { none } else { category }

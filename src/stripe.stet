@@ -4,6 +4,7 @@
 // blocks at a time. A short one is read by single blocks, which never go past its padding.
 part proofs/stripe
 
+import ./categories { Category }
 import ./record_list { Field, RecordList, padding }
 import ./tile { lanes }
 
@@ -144,22 +145,86 @@ pub inline fn Stripe.between(
   first: Int,
   last: Int,
 ) -> [u64; n] {
-  if first == last { return @narrow(mask, field, first) }
+  spec is_sound = @is_aligned() and 0 <= first <= last and field.can_hold(last + 1)
+
+  claim if is_sound {
+    every k in 0..n {
+      every j in 0..64 {
+        has_bit(result[k], j)
+          == (has_bit(mask[k], j)
+            and first <= @number(k, j, field.first_plane, field.width) <= last)
+      }
+    }
+  }
+
+  if first == last {
+    proof if is_sound { equal_bits_are_equal_numbers(self, field, first) }
+    return @narrow(mask, field, first)
+  }
 
   // These are for the bits so far. A higher bit overrules them, unless it's the same as the end's.
   var at_least = [u64.max_value(); n], at_most = [u64.max_value(); n]
   for bit in 0..field.width {
+    invariant if is_sound {
+      @are_compared(at_least, at_most, field.first_plane, bit, first, last)
+    }
+
     (first_zero, last_one) = (u64((first >> bit) & 1) -% 1, u64(0) -% u64((last >> bit) & 1))
     bits = @load(field.first_plane + bit)
+    spec least_before = at_least
+    spec most_before = at_most
     for k in 0..n {
+      invariant every i in 0..n {
+        at_least[i]
+            == (if i < k {
+              majority(least_before[i], bits[i], first_zero)
+            } else {
+              least_before[i]
+            })
+          and at_most[i]
+            == if i < k { majority(most_before[i], ~bits[i], last_one) } else { most_before[i] }
+      }
+
       at_least[k] = majority(at_least[k], bits[k], first_zero)
       at_most[k] = majority(at_most[k], ~bits[k], last_one)
+    }
+
+    proof if is_sound {
+      prove @are_compared(at_least, at_most, field.first_plane, bit + 1, first, last) by {
+        one_more_bit(first, bit)
+        one_more_bit(last, bit)
+        prove every k in 0..n {
+          every j in 0..64 {
+            has_bit(at_least[k], j)
+                == (@number(k, j, field.first_plane, bit + 1) >= first % (1 << (bit + 1)))
+              and has_bit(at_most[k], j)
+                == (@number(k, j, field.first_plane, bit + 1) <= last % (1 << (bit + 1)))
+          }
+        } by {
+          majority_of_bits(least_before[k], most_before[k], bits[k], first_zero, last_one, j)
+          prove @number(k, j, field.first_plane, bit + 1)
+            == @number(k, j, field.first_plane, bit)
+              + if has_bit(bits[k], j) { 1 << bit } else { 0 }
+        }
+      }
     }
   }
 
   var kept = mask
-  for k in 0..n { kept[k] &= at_least[k] & at_most[k] }
+  for k in 0..n {
+    invariant every i in 0..n {
+      kept[i] == if i < k { mask[i] & at_least[i] & at_most[i] } else { mask[i] }
+    }
+
+    kept[k] &= at_least[k] & at_most[k]
+  }
+
   kept
+}
+
+// The number that the record for bit j of word k has in `width` planes, from `first` on.
+pub spec fn Stripe.number(self, k: Int, j: Int, first: Int, width: Int) -> Int {
+  @list.number(64 * (@at + k) + j, first, width)
 }
 
 inline fn majority(a: u64, b: u64, c: u64) -> u64 { (a & b) | (c & (a | b)) }

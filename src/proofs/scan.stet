@@ -83,25 +83,6 @@ proof fn categories_are_numbers(
   }
 }
 
-proof fn bits_are_a_number(
-  list: RecordList,
-  record: Int,
-  first: Int,
-  width: Int,
-  number: Category,
-) {
-  require 0 <= width <= 32
-  claim list.has_bits(record, first, width, number)
-    == (list.number(record, first, width) == number % (1 << width))
-
-  if width > 0 {
-    bits_are_a_number(list, record, first, width - 1, number)
-    prove number % (1 << width)
-      == number % (1 << (width - 1))
-        + if ((number >> (width - 1)) & 1) == 1 { 1 << (width - 1) } else { 0 }
-  }
-}
-
 proof fn none_is_past_the_end(list: RecordList, columns: [Column], filters: [Filter], end: Int) {
   require end >= list.size
   claim matches_before(list, columns, filters, end)

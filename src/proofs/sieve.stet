@@ -14,6 +14,8 @@ pub spec fn Run.has(self, category: Int) -> Bool { @first <= category < @end }
 
 // It's none for a category that's left out, or in no run.
 pub spec fn offset_at(runs: [Run], category: Int) -> Size? {
+  claim if are_runs(runs) and result is not none { 0 <= category < end_of(runs) }
+
   last = runs.last() else return none
   if last.has(category) { last.offset } else { offset_at(runs[..runs.size - 1], category) }
 }
@@ -28,10 +30,6 @@ pub proof fn runs_give_their_offsets(runs: [Run]) {
 
   claim every category in 0..end_of(runs) {
     any run in runs { run.has(category) }
-  }
-
-  claim every category: Int {
-    0 <= category < end_of(runs) or offset_at(runs, category) is none
   }
 
   if runs.size > 0 { runs_give_their_offsets(runs[..runs.size - 1]) }
@@ -143,4 +141,10 @@ proof fn idle_sieves_can_go(sieves: [Sieve]) {
   } by {
     runs_give_their_offsets(sieve.runs)
   }
+}
+
+pub proof fn offset_is_at_most_the_greatest(sieve: Sieve, row: [Int]) {
+  claim (sieve.offset_of(row) else 0) <= sieve.max_offset
+
+  runs_give_their_offsets(sieve.runs)
 }

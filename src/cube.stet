@@ -8,7 +8,7 @@
 //
 // Level k has the entries for k columns, ordered by the last of those. A column's part of it has,
 // for each entry of level k - 1 that only has earlier columns, one entry for each of its ranks.
-part cube_sets, cube_sift, cube_tally, proofs/cube, proofs/cube_tally
+part cube_sets, cube_sift, cube_tally, proofs/cube, proofs/cube_sift, proofs/cube_tally
 
 import ./categories { Category }
 import ./conditions { are_in_order, sort_keys }
@@ -17,7 +17,7 @@ import ./layout { Column }
 import ./proofs/division { divides_as, divides_twice }
 import ./scan { Filter }
 import ./sheet { Sheet, Target }
-import ./sieve { Sieve }
+import ./sieve { Run, Sieve, are_for, end_of, lands, last_sieve_moves, runs_give_their_offsets }
 
 pub const max_depth = 4
 

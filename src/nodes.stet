@@ -2,10 +2,13 @@
 //
 // A commonest category is worked out from the question without its column, and the cube can often
 // answer that. So a walk remembers the filters that led to each node.
-part nodes_sift, nodes_tally, proofs/nodes, proofs/nodes_tally
+part nodes_sift, nodes_tally, proofs/nodes, proofs/nodes_sift, proofs/nodes_tally
 
 import ./conditions { are_in_order }
-import ./cube { Cube, Term, blank_range, counts_directly, max_depth, one_more_term, range_for }
+import ./cube {
+  Cube, Range, Term, blank_range, counts_directly, max_depth, covered_columns_are_in_the_cube,
+  is_within, one_more_term, range_for, sifted_within,
+}
 import ./direct {
   are_axes, are_table, category_in, cell_count, cell_filters, cell_filters_are_stored, direct_count,
   earlier_axes, fit, having, passes,
@@ -18,7 +21,10 @@ import ./scan {
   Axis, Filter, blank_filter, cell_matches, count_matches, is_list_of, matches_are_direct,
 }
 import ./sheet { Sheet, Target, few_cells, first_cell }
-import ./sieve { Run, Sieve }
+import ./sieve {
+  Run, Sieve, are_by_position, are_for, end_of, lands, last_sieve_moves, offset_at,
+  runs_give_their_offsets, sifted,
+}
 import ./slot
 
 // `words` has the cube's entries, and then the nodes. `rows` are the records that they stand for.

@@ -47,11 +47,7 @@ pub fn Sieve.keeps_nothing(self) -> Bool { @runs.all(run => run.offset is none) 
 
 // The one category that it keeps, if that's all that it does.
 pub inline fn Sieve.only_category(self) -> Category? {
-  claim if result is some(only) {
-    only < end_of(@runs) and every category: Int {
-      offset_at(@runs, category) == if category == only { some(0) } else { none }
-    }
-  }
+  claim if result is some(only) { @keeps_only(only) }
 
   proof runs_give_their_offsets(@runs)
   if @runs.size > 3 or @runs.count(run => run.offset is not none) != 1 { return none }

@@ -39,6 +39,12 @@ pub spec fn Sieve.offset_of(self, row: [Int]) -> Size? {
   offset_at(@runs, category_in(row, @position))
 }
 
+pub spec fn Sieve.keeps_only(self, only: Int) -> Bool {
+  0 <= only < end_of(@runs) and every category in 0..end_of(@runs) {
+    offset_at(@runs, category) == if category == only { some(0) } else { none }
+  }
+}
+
 pub spec fn are_kept(row: [Int], sieves: [Sieve]) -> Bool {
   every sieve in sieves { sieve.offset_of(row) is not none }
 }

@@ -25,8 +25,10 @@ import ./src/record_list { padding }
 import ./src/records { is_record }
 import ./src/root { Root }
 import ./src/scan { Filter, blank_filter }
-import ./src/sets { add_sieves, count_from_cube }
-import ./src/sieve { Sieve, combined }
+import ./src/sets {
+  are_valid_sets, count_from_cube, meets_sets, sieves_keep_those_that_meet, to_sieves,
+}
+import ./src/sieve { lands }
 
 pub type CellLimit = cross_tab.CellLimit
 pub type Choice = sets.Choice
@@ -209,11 +211,16 @@ inline fn Tree.count_using(self, conditions: [Condition], edit filters: [Filter]
 // The same as `count`, but a condition may name a set, or all but a set.
 pub simd fn Tree.count_where(self, conditions: [SetCondition]) -> Int
     fails UnknownColumn | UnknownValue {
+  claim succeeds == are_valid_sets(conditions, @values_per_column())
+  claim if succeeds and @stores(@rows()) {
+    result == @rows().count(record => meets_sets(record, conditions))
+  }
+
   usual: Int? = match conditions.size {
-    1 => count_from_cube<1>(conditions, @layout, @cube, @words)
-    2 => count_from_cube<2>(conditions, @layout, @cube, @words)
-    3 => count_from_cube<3>(conditions, @layout, @cube, @words)
-    4 => count_from_cube<4>(conditions, @layout, @cube, @words)
+    1 => count_from_cube<1>(conditions, @layout, @cube, @words, @source_rows)
+    2 => count_from_cube<2>(conditions, @layout, @cube, @words, @source_rows)
+    3 => count_from_cube<3>(conditions, @layout, @cube, @words, @source_rows)
+    4 => count_from_cube<4>(conditions, @layout, @cube, @words, @source_rows)
     else => none
   }
 
@@ -221,9 +228,21 @@ pub simd fn Tree.count_where(self, conditions: [SetCondition]) -> Int
 }
 
 fn Tree.count_sifted(self, conditions: [SetCondition]) -> Int {
-  var sieves = List<Sieve>()
-  add_sieves(conditions, @layout, edit sieves)
-  @nodes().sift(@root(), combined(sieves), 1)[0]
+  claim succeeds == are_valid_sets(conditions, @values_per_column())
+  claim if succeeds and @stores(@rows()) {
+    result == @rows().count(record => meets_sets(record, conditions))
+  }
+
+  sieves = to_sieves(conditions, @layout)
+  proof if @stores(@rows()) {
+    prove every record in @rows() {
+      lands(@layout.row_of(record), sieves, 0) == meets_sets(record, conditions)
+    } by {
+      sieves_keep_those_that_meet(record, sieves, conditions, @layout)
+    }
+  }
+
+  @nodes().sift(@root(), sieves, 1)[0]
 }
 
 // Counts the records that meet the `given` conditions, by their values in `columns`.

@@ -19,8 +19,7 @@ import ./nodes { Node, Nodes, last_filter_selects }
 import ./proofs/division { divides_as }
 import ./records { WrongLength, is_record }
 import ./scan { Axis, Filter, blank_filter }
-import ./sets { SetCondition, add_sieves }
-import ./sieve { Sieve, combined }
+import ./sets { SetCondition, to_sieves }
 
 // Cells are numbered in 32 bits while they're tallied.
 pub type CellLimit = Int where 1 <= it <= 1 << 32

@@ -13,8 +13,7 @@ pub fn tabulate_groups(
 ) -> CrossTab {
   // An unknown column or value is refused before any other fault is.
   spans = headings.map(heading => spans_of(heading, layout))
-  var sieves = List<Sieve>()
-  add_sieves(given, layout, edit sieves)
+  var sieves = to_sieves(given, layout)
   places = List.filled_by(headings.size, at => Places(headings[at], spans[at], layout))
 
   var size = 1
@@ -29,7 +28,7 @@ pub fn tabulate_groups(
     stride *= each.count + 1
   }
 
-  cells = nodes.sift(root, combined(sieves), size)
+  cells = nodes.sift(root, sieves, size)
   CrossTab {
     columns: headings.map(heading => column_of(heading)),
     place_counts: places.map(each => ValueCount(each.count)),

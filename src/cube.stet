@@ -8,7 +8,13 @@
 //
 // Level k has the entries for k columns, ordered by the last of those. A column's part of it has,
 // for each entry of level k - 1 that only has earlier columns, one entry for each of its ranks.
-part cube_sets, cube_sift, cube_tally, proofs/cube, proofs/cube_sift, proofs/cube_tally
+part cube_sets
+part cube_sift
+part cube_tally
+part proofs/cube
+part proofs/cube_sets
+part proofs/cube_sift
+part proofs/cube_tally
 
 import ./categories { Category }
 import ./conditions { are_in_order, sort_keys }

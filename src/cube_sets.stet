@@ -12,25 +12,72 @@ pub data CategorySet { position: Size, words: [u64; set_words] }
 pub const blank_set = CategorySet { position: 0, words: [0; set_words] }
 
 // A word's bits from `first` to just before `end`. Either may lie outside the word.
-pub inline fn bits_between(first: Int, end: Int) -> u64 { bits_before(end) & ~bits_before(first) }
+pub inline fn bits_between(first: Int, end: Int) -> u64 {
+  claim every j in 0..64 { has_bit(result, j) == (first <= j < end) }
+
+  bits_before(end) & ~bits_before(first)
+}
 
 inline fn bits_before(end: Int) -> u64 {
+  claim every j in 0..64 { has_bit(result, j) == (j < end) }
+
   if end >= 64 { u64.max_value() } else { (u64(1) << max(end, 0)) - 1 }
 }
 
 // Counts the records that are in each of up to four sets, or returns none if it can't answer. Sets
 // for one column are joined in place.
-pub inline fn Cube.count_sets<n>(self, words: [u64], edit sets: [CategorySet; n]) -> Int? {
+pub inline fn Cube.count_sets<n>(
+  self,
+  words: [u64],
+  edit sets: [CategorySet; n],
+  columns: [Column],
+  rows: ProofOnly<[[Int]]>,
+) -> Int? {
+  spec given = old sets
+
+  require n <= max_depth
+  claim if @stores(words, columns, rows) and fit(rows, columns) and result is some(count) {
+    count == rows.count(row => every set in given { set.has_row(row) })
+  }
+
   // A key is a position above a set's number. Moving the sets themselves would take longer.
   var keys = [u64(0); n]
-  for at in 0..n { keys[at] = (u64(sets[at].position) << 2) | u64(at) }
+  for at in 0..n {
+    invariant every i in 0..at { keys[i] == 4 * sets[i].position + i }
+
+    keys[at] = 4 * u64(sets[at].position) + u64(at)
+  }
+
   sort_keys(edit keys)
+  prove every key in keys { key % 4 < n and given[key % 4].position == key / 4 }
 
   var order = [Size(0); n], size = 0
-  for key in keys {
-    own = Int(key & 3)
+  for done, key in keys {
+    invariant 0 <= size <= done and (size == 0) == (done == 0)
+    invariant every i in 0..n { sets[i].position == given[i].position }
+    invariant every i in 0..size {
+      order[i] < n and sets[order[i]].position <= keys[done - 1] / 4
+    }
+
+    invariant every j in 0..size {
+      every i in 0..j { sets[order[i]].position < sets[order[j]].position }
+    }
+
+    invariant every row in rows {
+      (every i in 0..n {
+        if sets[i].has_row(row) { given[i].has_row(row) }
+      })
+        and (if every set in given { set.has_row(row) } {
+          every i in 0..n { sets[i].has_row(row) }
+        })
+        and if is_in_picked(row, sets, order[..size]) {
+          every i in 0..done { given[keys[i] % 4].has_row(row) }
+        }
+    }
+
+    own = Int(key % 4)
     if size > 0 and sets[order[size - 1]].position == sets[own].position {
-      for word in 0..set_words { sets[order[size - 1]].words[word] &= sets[own].words[word] }
+      sets[order[size - 1]] = sets[order[size - 1]].shared_with(sets[own])
     } else {
       order[size] = own
       size += 1
@@ -38,41 +85,147 @@ pub inline fn Cube.count_sets<n>(self, words: [u64], edit sets: [CategorySet; n]
   }
 
   if not @can_answer(words, size, at => sets[order[at]].position) { return none }
-  @count_ordered(words, sets, order[..size])
+
+  picked = Picked { cube: self, words, sets, order: order[..size], columns, rows }
+  prove picked.positions() == List.filled_by(size, at => sets[order[at]].position)
+  prove every i in 0..n { keys.has(4 * u64(given[i].position) + u64(i)) }
+  prove every row in rows {
+    is_in_picked(row, sets, order[..size]) == every set in given { set.has_row(row) }
+  }
+
+  picked.count()
 }
 
-// The same, for the sets that `order` picks, whose positions rise. A recursion would be slower than
-// these nested loops.
-inline fn Cube.count_ordered(self, words: [u64], sets: [CategorySet], order: [Size]) -> Int {
-  match order {
-    [a] => @sum_over(sets[a], w => @count_one(words, w, no_columns))
-    [a, b] => @sum_over(sets[a], w => @sum_over(sets[b], x => @count_pair(words, w, x, no_columns)))
-    [a, b, c] => @sum_over(sets[a], w => {
-      @sum_over(sets[b], x => @sum_over(sets[c], y => @count_three(words, w, x, y, no_columns)))
-    })
-    [a, b, c, d] => @sum_over(sets[a], w => {
-      @sum_over(sets[b], x => {
-        @sum_over(sets[c], y => @sum_over(sets[d], z => @count_four(words, w, x, y, z)))
-      })
-    })
+inline fn CategorySet.shared_with(self, other: CategorySet) -> CategorySet {
+  claim result.position == @position and every category in 0..max_categories {
+    result.has(category) == (@has(category) and other.has(category))
+  }
+
+  var words = @words
+  for at in 0..set_words { words[at] &= other.words[at] }
+  CategorySet { position: @position, words }
+}
+
+// The sets that `order` picks, whose positions rise.
+type Picked {
+  cube: read Cube,
+  words: [u64],
+  sets: [CategorySet],
+  order: [Size],
+  columns: [Column],
+  rows: ProofOnly<[[Int]]>,
+}
+
+// Adds up the counts for each combination of the sets' ranges. There's a loop for each set, since a
+// recursion would be slower.
+inline fn Picked.count(self) -> Int {
+  claim if @cube.can_count(@words, @columns, @rows, @positions()) {
+    result == @rows.count(row => is_in_picked(row, @sets, @order))
+  }
+
+  match @order.size {
+    1 => @over_one([blank_range; 1])
+    2 => @over_two([blank_range; 2])
+    3 => @over_three([blank_range; 3])
+    4 => @sum_over<4, 4>([blank_range; 4], (picked, own) => picked.over_three(own))
     else => panic("a cube is asked about one to four columns")
   }
 }
 
-// Divides a set into ranges, and adds up their counts.
-inline fn Cube.sum_over(self, set: CategorySet, count: fn(Range) -> Int) -> Int {
-  column = @columns[set.position]
+inline fn Picked.over_three<n>(self, ranges: [Range; n]) -> Int {
+  claim if @is_sound(ranges, 3) { result == @direct(ranges, 3) }
+
+  @sum_over<n, 3>(ranges, (picked, own) => picked.over_two(own))
+}
+
+inline fn Picked.over_two<n>(self, ranges: [Range; n]) -> Int {
+  claim if @is_sound(ranges, 2) { result == @direct(ranges, 2) }
+
+  @sum_over<n, 2>(ranges, (picked, own) => picked.over_one(own))
+}
+
+inline fn Picked.over_one<n>(self, ranges: [Range; n]) -> Int {
+  claim if @is_sound(ranges, 1) { result == @direct(ranges, 1) }
+
+  @sum_over<n, 1>(ranges, (picked, own) => picked.within(own))
+}
+
+inline fn Picked.within<n>(self, ranges: [Range; n]) -> Int {
+  claim if @is_sound(ranges, 0) { result == @direct(ranges, 0) }
+
+  proof if @is_sound(ranges, 0) {
+    prove ranges.map(range => range.position) == @positions()
+    counts_ranges_directly(@cube, @words, @columns, @rows, ranges)
+    prove List.filled_by(n, at => ranges[at]) == ranges[..]
+  }
+
+  @cube.count_in(@words, n, at => ranges[at])
+}
+
+// Counts the records that are in the first `count` sets, and in the later ones' ranges, given how
+// to do that for one set fewer.
+inline fn Picked.sum_over<n, count>(
+  self,
+  ranges: [Range; n],
+  finish: fn(Picked, [Range; n]) -> Int,
+) -> Int {
+  spec is_sound = @is_sound(ranges, count)
+
+  claim if is_sound { result == @direct(ranges, count) }
+
+  set = @sets[@order[count - 1]]
+  column = @cube.columns[set.position]
+  proof if is_sound {
+    covered_columns_are_in_the_cube(@cube, @words, @columns, @rows, @positions())
+    prove @positions()[count - 1] == set.position
+    prove every row in @rows { 0 <= category_in(row, set.position) <= column.rank_count }
+  }
+
   var total = 0
   for word in 0..(Int(column.rank_count) >> 6) + 1 {
+    invariant if is_sound {
+      total == @direct_before(ranges, count, set.position, 64 * word)
+    }
+
     var left = set.words[word] & bits_before(Int(column.rank_count) + 1 - 64 * word)
+    spec var done = 64 * word
     while left != 0 {
-      decreases left
+      invariant 64 * word <= done <= min(64 * word + 64, column.rank_count + 1)
+        and every j in 0..64 {
+          has_bit(left, j)
+            == (done <= 64 * word + j <= column.rank_count and has_bit(set.words[word], j))
+        }
+
+      invariant if is_sound { total == @direct_before(ranges, count, set.position, done) }
+      decreases 64 * word + 64 - done
 
       skipped = left.trailing_zeros()
       first = 64 * word + skipped
+      proof ones_begin_a_run(left)
       last = column.last_in_range(first, first + (~(left >> skipped)).trailing_zeros())
-      total += count(Range { position: set.position, first, last })
-      left &= ~u64(1) <<% (last & 63)
+      var own = ranges
+      own[count - 1] = Range { position: set.position, first, last }
+      prove has_bit(left, last - 64 * word) and last <= column.rank_count
+      proof if is_sound {
+        prove every category in done..last + 1 {
+          set.has(category) == has_bit(left, category - 64 * word)
+        }
+
+        none_is_skipped(self, ranges, count, set, done, first)
+        one_more_range_of_a_set(self, ranges, own, count, set)
+        prove @is_sound(own, count - 1)
+      }
+
+      total += finish(self, own)
+      proof lower_bits_are_cleared(left, last - 64 * word)
+      left &= ~u64(1) <<% (last - 64 * word)
+      spec done = last + 1
+    }
+
+    proof if is_sound {
+      spec end = min(64 * word + 64, column.rank_count + 1)
+      prove every category in done..end { set.has(category) == has_bit(left, category - 64 * word) }
+      none_is_skipped(self, ranges, count, set, done, end)
     }
   }
 

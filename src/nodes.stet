@@ -22,8 +22,8 @@ import ./scan {
 }
 import ./sheet { Sheet, Target, few_cells, first_cell }
 import ./sieve {
-  Run, Sieve, are_by_position, are_for, end_of, lands, last_sieve_moves, offset_at,
-  runs_give_their_offsets, sifted,
+  Run, Sieve, are_by_position, are_for, combined, combined_sift_the_same, end_of, lands,
+  last_sieve_moves, offset_at, runs_give_their_offsets, sifted,
 }
 import ./slot
 

@@ -7,16 +7,21 @@ part of nodes
 // Up to this many sieves that each keep one category are asked as filters.
 const few_filters = 8
 
-// Counts the records that the sieves keep, in `size` cells. The sieves' positions rise.
-pub fn Nodes.sift(self, root: Node, sieves: [Sieve], size: Size) -> List<Int> {
+// Counts the records that the sieves keep, in `size` cells.
+pub fn Nodes.sift(self, root: Node, take given: List<Sieve>, size: Size) -> List<Int> {
+  spec asked = old given
+  spec is_sound = @stores(@rows)
+    and @is_root(root)
+    and are_for(asked, @columns)
+    and every row in @rows { row.size == @columns.size }
+
   claim result.size == size
-  claim if @stores(@rows)
-      and @is_root(root)
-      and are_for(sieves, @columns)
-      and are_by_position(sieves) {
-    every cell, count in result { count == sifted(@rows, sieves, cell) }
+  claim if is_sound {
+    every cell, count in result { count == sifted(@rows, asked, cell) }
   }
 
+  sieves = combined(given)
+  proof if is_sound { combined_sift_the_same(@rows, @columns, sieves, asked) }
   var sheet = Sheet(size), trail = blank_trail
   if not sieves.any(sieve => sieve.keeps_nothing()) {
     @sift_under(root, sieves, first_cell, edit trail, edit sheet)

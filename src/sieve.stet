@@ -6,7 +6,7 @@
 part proofs/sieve
 
 import ./categories { Category }
-import ./direct { category_in }
+import ./direct { are_small, category_in, fit }
 import ./layout { CategoryCount, Column }
 
 // The categories from `first` to just before `end`. With no offset, their records are left out.

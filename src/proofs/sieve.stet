@@ -154,3 +154,17 @@ pub proof fn offset_is_at_most_the_greatest(sieve: Sieve, row: [Int]) {
 
   runs_give_their_offsets(sieve.runs)
 }
+
+pub proof fn combined_sift_the_same(
+  rows: [[Int]],
+  columns: [Column],
+  sieves: [Sieve],
+  given: [Sieve],
+) {
+  require stand_for(sieves, given), are_for(given, columns), fit(rows, columns), are_small(rows)
+  require every row in rows { row.size == columns.size }
+  claim are_for(sieves, columns)
+  claim every cell: Int { sifted(rows, sieves, cell) == sifted(rows, given, cell) }
+
+  prove every row in rows { is_covered(row, given) and do_the_same(row, sieves, given) }
+}

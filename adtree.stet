@@ -14,11 +14,11 @@ import ./src/conditions as questions {
   are_valid, filters_count_the_same, in_tree_order, meets, none_meets_the_impossible,
   to_distinct_filters, to_filters,
 }
-import ./src/cross_tab { are_columns, table_size, tabulate, tabulate_groups }
+import ./src/cross_tab { are_columns, grouped_size, table_size, tabulate, tabulate_groups }
 import ./src/cube { Cube, bytes_per_column }
 import ./src/cube_builder { CountedCube }
 import ./src/cube_shape { Shape }
-import ./src/headings
+import ./src/headings { column_of, has_overlap, is_known_heading, is_overlap_in, place_count }
 import ./src/layout as layouts { Layout, record_bits }
 import ./src/nodes { Node, Nodes }
 import ./src/record_list { padding }
@@ -275,7 +275,26 @@ pub fn Tree.cross_tab_where(
   given: [SetCondition] = [],
   max_cells: CellLimit = default_max_cells,
 ) -> CrossTab fails UnknownColumn | UnknownValue | OverlappingGroups | TooManyCells {
-  tabulate_groups(@nodes(), @root(), @layout, columns, given, max_cells)
+  spec known = @values_per_column()
+  spec is_valid =
+    (every heading in columns { is_known_heading(heading, known) }) and are_valid_sets(given, known)
+  spec overlaps = any heading in columns { has_overlap(heading, known) }
+
+  claim succeeds == (is_valid and not overlaps and grouped_size(columns, known) <= max_cells)
+  claim if fails OverlappingGroups(refusal) {
+    is_valid and any heading in columns { is_overlap_in(refusal, heading) }
+  }
+
+  claim if fails TooManyCells(_) { is_valid and not overlaps }
+  claim if succeeds {
+    result.columns == columns.map(heading => column_of(heading))
+      and result.place_counts == columns.map(heading => place_count(heading, known))
+      and result.cells.size == grouped_size(columns, known)
+  }
+
+  claim if succeeds and @stores(@rows()) { result.is_direct_by(@rows(), columns, given) }
+
+  tabulate_groups(@nodes(), @root(), @layout, @source_rows, columns, given, max_cells)
 }
 
 fn Tree.nodes(self) -> Nodes {

@@ -2,7 +2,7 @@
 //
 // The tree fills in a table of its own, whose axes are in the tree's order and have only the
 // categories that it stores. Those counts are then moved to where the caller expects them.
-part cross_tab_groups, proofs/cross_tab
+part cross_tab_groups, proofs/cross_tab, proofs/cross_tab_groups
 
 import ./categories { UnknownValue, ValueCount, category_of }
 import ./conditions {
@@ -13,13 +13,21 @@ import ./direct {
   are_axes, are_small, are_table, category_in, cell_count, cell_filters, direct_count, fit, having,
   passes,
 }
-import ./headings { Heading, Places, column_of, spans_of }
+import ./headings {
+  Heading, OverlappingGroups, Places, are_spans_of, column_of, groups_of, has_overlap,
+  is_known_heading, is_overlap_in, place_count, place_in, place_is_known, place_number,
+  sieve_moves_to_the_place, spans_of,
+}
 import ./layout { Column, Layout }
 import ./nodes { Node, Nodes, last_filter_selects }
 import ./proofs/division { divides_as }
 import ./records { WrongLength, is_record }
 import ./scan { Axis, Filter, blank_filter }
-import ./sets { SetCondition, to_sieves }
+import ./sets {
+  SetCondition, are_valid_sets, is_stored_record, meets_sets, sieves_keep_those_that_meet,
+  to_sieves,
+}
+import ./sieve { Sieve, are_for, are_kept, lands, total_offset }
 
 // Cells are numbered in 32 bits while they're tallied.
 pub type CellLimit = Int where 1 <= it <= 1 << 32

@@ -23,6 +23,7 @@ pub type Layout { pub readonly columns: List<Column>, pub readonly positions: Li
   claim @positions.size == @columns.size
   claim every position in @positions { position < @columns.size }
   claim @positions.all_distinct(position => position)
+  claim every column in @columns { column.value_count <= column.category_count }
 
 // How many values each of the caller's columns has.
 pub spec fn Layout.values_per_column(self) -> [ValueCount] {

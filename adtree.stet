@@ -18,7 +18,9 @@ import ./src/cross_tab { are_columns, grouped_size, table_size, tabulate, tabula
 import ./src/cube { Cube, bytes_per_column }
 import ./src/cube_builder { CountedCube }
 import ./src/cube_shape { Shape }
-import ./src/headings { column_of, has_overlap, is_known_heading, is_overlap_in, place_count }
+import ./src/headings {
+  column_of, has_overlap, is_known_heading, is_overlap_in, place_count, place_in,
+}
 import ./src/layout as layouts { Layout, record_bits }
 import ./src/nodes { Node, Nodes }
 import ./src/record_list { padding }
@@ -295,6 +297,46 @@ pub fn Tree.cross_tab_where(
   claim if succeeds and @stores(@rows()) { result.is_direct_by(@rows(), columns, given) }
 
   tabulate_groups(@nodes(), @root(), @layout, @source_rows, columns, given, max_cells)
+}
+
+// A set and all but that set split any question's records between them.
+pub proof fn a_set_and_the_rest_split_the_records(
+  tree: Tree,
+  others: [SetCondition],
+  inside: [SetCondition],
+  outside: [SetCondition],
+  column: Int,
+  members: List<Member>,
+) {
+  require tree.stores(tree.rows()), are_valid_sets(inside, tree.values_per_column())
+  require inside == others + [(column, :any_of(members))],
+    outside == others + [(column, :all_but(members))]
+  claim if tree.count_where(inside) returns a
+      and tree.count_where(outside) returns b
+      and tree.count_where(others) returns both {
+    a + b == both
+  }
+
+  prove inside[others.size].0 == column and outside[others.size].0 == column
+  prove every record in tree.rows() {
+    Int(meets_sets(record, inside)) + Int(meets_sets(record, outside))
+      == Int(meets_sets(record, others))
+  }
+}
+
+// However its columns are grouped, a table's cells add up to the count of what it was given.
+pub proof fn grouping_keeps_the_total(tree: Tree, columns: [Heading], given: [SetCondition]) {
+  require tree.stores(tree.rows())
+  claim if tree.cross_tab_where(columns, given) returns found
+      and tree.count_where(given) returns count {
+    found.cells.sum() == count
+  }
+}
+
+// However a column is grouped, its missing place has just the records that lack a value.
+pub proof fn missing_is_never_grouped(record: [Int?], heading: Heading) {
+  require 0 <= column_of(heading) < record.size
+  claim (place_in(record, heading) is none) == (record[column_of(heading)] is none)
 }
 
 fn Tree.nodes(self) -> Nodes {

@@ -317,7 +317,6 @@ pub proof fn a_set_and_the_rest_split_the_records(
     a + b == both
   }
 
-  prove inside[others.size].0 == column and outside[others.size].0 == column
   prove every record in tree.rows() {
     Int(meets_sets(record, inside)) + Int(meets_sets(record, outside))
       == Int(meets_sets(record, others))

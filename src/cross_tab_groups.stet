@@ -68,6 +68,8 @@ pub fn tabulate_groups(
   spans = headings.map(heading => spans_of(heading, layout))
   var sieves = to_sieves(given, layout)
   places = List.filled_by(headings.size, at => Places(headings[at], spans[at], layout))
+
+  // From here on, only the table's size can have it refused.
   prove every at, own in places {
     own.are_for(headings[at], layout) and not has_overlap(headings[at], known)
   }
@@ -75,7 +77,6 @@ pub fn tabulate_groups(
   var size = 1
   for at, own in reverse places {
     invariant size == grouped_size(headings[at..], known) and size <= max_cells
-    invariant every later in places[at..] { later.count < size }
 
     if i128(size) * (own.count + 1) > max_cells {
       proof more_headings_make_more_cells(headings, known, at)
@@ -86,12 +87,9 @@ pub fn tabulate_groups(
   }
 
   proof if is_sound {
-    prove every record in _records { is_stored_record(record, layout) }
     prove every record in _records {
       are_kept(layout.row_of(record), sieves) == meets_sets(record, given)
         and total_offset(layout.row_of(record), sieves) == 0
-    } by {
-      sieves_keep_those_that_meet(record, sieves, given, layout)
     }
   }
 

@@ -207,13 +207,8 @@ inline fn Picked.sum_over<n, count>(
       own[count - 1] = Range { position: set.position, first, last }
       prove has_bit(left, last - 64 * word) and last <= column.rank_count
       proof if is_sound {
-        prove every category in done..last + 1 {
-          set.has(category) == has_bit(left, category - 64 * word)
-        }
-
         none_is_skipped(self, ranges, count, set, done, first)
         one_more_range_of_a_set(self, ranges, own, count, set)
-        prove @is_sound(own, count - 1)
       }
 
       total += finish(self, own)
@@ -224,7 +219,6 @@ inline fn Picked.sum_over<n, count>(
 
     proof if is_sound {
       spec end = min(64 * word + 64, column.rank_count + 1)
-      prove every category in done..end { set.has(category) == has_bit(left, category - 64 * word) }
       none_is_skipped(self, ranges, count, set, done, end)
     }
   }

@@ -139,10 +139,7 @@ inline fn add_spans(
   claim succeeds == is_known_group(group, value_count)
   claim if succeeds { has_added_spans(spans, old spans, group, value_count, place) }
 
-  for at, member in group {
-    invariant is_known_group(group[..at], value_count)
-      and has_added_spans(spans, old spans, group[..at], value_count, place)
-
+  for member in group {
     (first, last) = member.ends()
     spans.push(span_of(column, first, last, value_count, place))
   }
@@ -171,7 +168,6 @@ pub fn Places.new(heading: Heading, spans: [Run], layout: Layout) -> Places {
   position = layout.positions[column_of(heading)]
   value_count = layout.columns[position].value_count
   :grouped(column, groups) = heading else return Places { position, count: value_count, runs: none }
-  proof if is_sound { clashes_are_shared_values(spans, groups, value_count) }
   runs = to_runs(spans, value_count, groups.size) catch clash {
     fail OverlappingGroups { column, value: clash.category }
   }

@@ -29,7 +29,6 @@ pub fn Nodes.sift(self, root: Node, take given: List<Sieve>, size: Size) -> List
     proof nothing_lands(@rows, sieves)
   }
 
-  prove every cell, count in sheet.first_cells { count == sheet.at(cell) }
   sheet.first_cells
 }
 
@@ -295,8 +294,6 @@ inline fn write_filters(sieves: [Sieve], edit filters: [Filter]) -> Bool {
   if sieves.size > filters.size { return false }
 
   for at, sieve in sieves {
-    invariant every earlier in 0..at { is_filter_for(filters[earlier], sieves[earlier]) }
-
     category = sieve.only_category() else return false
     filters[at] = Filter { position: sieve.position, category }
   }
@@ -325,14 +322,7 @@ inline fn Nodes.sift_from_cube(
   var ranges = [blank_range; max_depth]
   size = sieves.size + trail.size
   for at, filter in trail { ranges[size - 1 - at] = range_for(filter) }
-  spec with_trail = ranges
-  for at, sieve in sieves {
-    invariant every i in 0..max_depth {
-      if i < at { ranges[i].position == sieves[i].position } else { ranges[i] == with_trail[i] }
-    }
-
-    ranges[at].position = sieve.position
-  }
+  for at, sieve in sieves { ranges[at].position = sieve.position }
 
   if not @cube.can_answer(@words, size, at => ranges[at].position) { return false }
 
@@ -345,13 +335,8 @@ inline fn Nodes.sift_from_cube(
     positions = sieves.map(sieve => sieve.position) + later.map(range => range.position)
     prove ranges[..size][sieves.size..] == later
     prove every at in 0..size { ranges[at].position == positions[at] }
-    prove List.filled_by(size, at => ranges[at].position) == positions
     covered_columns_are_in_the_cube(@cube, @words, @columns, @rows, positions)
-    prove every at, range in later {
-      positions[sieves.size + at] == range.position and @cube.is_range(range)
-    }
 
-    prove @cube.can_sift(@words, @columns, @rows, sieves, later)
     prove every cell: Int {
       sifted(@rows_at(node.path), sieves, cell) == sifted_within(@rows, sieves, later, cell)
     } by {

@@ -203,7 +203,6 @@ simd fn Sifter.split<n>(
   proof runs_give_their_offsets(sieve.runs)
   proof runs_have_every_record(self, mask, stripe.at, sieves[..at + 1])
   for done, run in sieve.runs {
-    invariant sheet.first_cells.size == (old sheet).first_cells.size
     invariant if is_sound {
       every cell: Size {
         sheet.at(cell)
@@ -247,13 +246,9 @@ fn Sifter.sift_records(
   claim @has_split(sheet, old sheet, masks, first, sieves, target, 64 * masks.size)
 
   for k, mask in masks {
-    invariant sheet.first_cells.size == (old sheet).first_cells.size
-    invariant @has_split(sheet, old sheet, masks, first, sieves, target, 64 * k)
-
     var left = mask
     spec var done = 0
     while left != 0 {
-      invariant sheet.first_cells.size == (old sheet).first_cells.size
       invariant 0 <= done <= 64
         and every j in 0..64 { has_bit(left, j) == (j >= done and has_bit(mask, j)) }
       invariant @has_split(sheet, old sheet, masks, first, sieves, target, 64 * k + done)

@@ -75,12 +75,7 @@ pub fn to_sieves(conditions: [SetCondition], layout: Layout) -> List<Sieve> {
   claim if succeeds { are_sieves_for(result, conditions, layout) }
 
   var sieves = List<Sieve>()
-  for at, condition in conditions {
-    invariant are_valid_sets(conditions[..at], layout.values_per_column())
-      and are_sieves_for(sieves, conditions[..at], layout)
-
-    sieves.push(to_sieve(condition, layout))
-  }
+  for condition in conditions { sieves.push(to_sieve(condition, layout)) }
 
   sieves
 }
@@ -226,9 +221,6 @@ inline fn write_set(
   for word in 0..(max(column.category_count - 1, 0) >> 6) + 1 {
     invariant set.position == position
       and (word == 0 or is_known_choice(condition.1, column.value_count))
-    invariant every category in 0..min(64 * word, column.value_count + 1) {
-      set.has(category) == allows(condition.1, value_for(category, column.value_count))
-    }
 
     set.words[word] = bits_for(condition, column.value_count, word)
   }
@@ -260,7 +252,6 @@ inline fn bits_for(condition: SetCondition, value_count: ValueCount, word: Size)
     }
     :any_of(members) | :all_but(members) => {
       for at, member in members {
-        invariant every earlier in members[..at] { is_known_member(earlier, value_count) }
         invariant every j in 0..64 {
           if 64 * word + j <= value_count {
             has_bit(bits, j) == any earlier in members[..at] {

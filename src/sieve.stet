@@ -161,12 +161,6 @@ fn joined_in_pairs(sieves: [Sieve]) -> List<Sieve> {
 
   var fewer = List<Sieve>(), at = 0
   while at < sieves.size {
-    invariant 0 <= at <= sieves.size
-    invariant if are_sorted(sieves) {
-      are_sorted(fewer)
-        and every sieve in fewer { at > 0 and sieve.position <= sieves[at - 1].position }
-    }
-
     invariant stand_for(fewer, sieves[..at])
 
     if at + 1 < sieves.size and sieves[at].position == sieves[at + 1].position {
@@ -190,7 +184,6 @@ fn joined(a: Sieve, b: Sieve) -> Sieve {
   proof runs_give_their_offsets(b.runs)
   var runs = List<Run>(), in_a = 0, in_b = 0
   while in_a < a.runs.size {
-    invariant are_runs(runs) and 0 <= in_a <= a.runs.size and 0 <= in_b <= b.runs.size
     invariant if in_a < a.runs.size {
       a.runs[in_a].has(end_of(runs))
     } else {

@@ -174,17 +174,6 @@ pub inline fn Stripe.between(
     spec least_before = at_least
     spec most_before = at_most
     for k in 0..n {
-      invariant every i in 0..n {
-        at_least[i]
-            == (if i < k {
-              majority(least_before[i], bits[i], first_zero)
-            } else {
-              least_before[i]
-            })
-          and at_most[i]
-            == if i < k { majority(most_before[i], ~bits[i], last_one) } else { most_before[i] }
-      }
-
       at_least[k] = majority(at_least[k], bits[k], first_zero)
       at_most[k] = majority(at_most[k], ~bits[k], last_one)
     }

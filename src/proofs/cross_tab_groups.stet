@@ -73,14 +73,6 @@ proof fn grouped_cell_is_the_cell_number(
 
   if count > 0 {
     grouped_cell_is_the_cell_number(record, counts, headings, known, count - 1)
-    own = place_number(record, headings[count - 1], known)
-    prove cell_number(places[..count], counts[..count])
-      == cell_number(places[..count - 1], counts[..count - 1]) * (counts[count - 1] + 1) + own
-    prove grouped_size(headings[count - 1..], known)
-      == (counts[count - 1] + 1) * grouped_size(headings[count..], known)
-    prove grouped_cell(record, headings[count - 1..], known)
-      == own * grouped_size(headings[count..], known)
-        + grouped_cell(record, headings[count..], known)
   }
 }
 

@@ -123,9 +123,7 @@ pub proof fn counts_directly(
 
   ranges = filters.map(filter => range_for(filter))
   filters_are_ranges(cube, words, 0, 0, filters)
-  prove ranges.map(range => range.position) == positions
   counts_ranges_directly(cube, words, columns, rows, ranges)
-  prove every row in rows { is_within(row, ranges) == passes(row, filters) }
 }
 
 proof fn counts_ranges_directly(
@@ -151,7 +149,6 @@ proof fn counts_ranges_directly(
       } by {
         others = positions.without(left_out)
         last_entry_counts_the_uncommon(cube, words, columns, rows, others)
-        prove cube.uncommon_rows(rows, others).size == 0
         prove every row in rows {
           if cube.is_uncommon(row, ranges) { cube.is_uncommon_at(row, others) }
         }

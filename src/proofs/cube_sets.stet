@@ -52,10 +52,6 @@ proof fn none_is_skipped(
   require first <= end, every category in first..end { not set.has(category) }
   claim picked.direct_before(ranges, count, set.position, end)
     == picked.direct_before(ranges, count, set.position, first)
-
-  prove every row in picked.rows {
-    if picked.is_counted(row, ranges, count) { set.has_row(row) }
-  }
 }
 
 proof fn one_more_range_of_a_set(
@@ -77,12 +73,6 @@ proof fn one_more_range_of_a_set(
   claim picked.direct_before(ranges, count, set.position, range.last + 1)
     == picked.direct_before(ranges, count, set.position, range.first)
       + picked.direct(own, count - 1)
-
-  prove every row in picked.rows {
-    picked.is_counted(row, own, count - 1)
-      == (range.first <= category_in(row, set.position) <= range.last
-        and picked.is_counted(row, ranges, count))
-  }
 }
 
 // The lowest run of ones in a word.

@@ -60,8 +60,6 @@ pub proof fn covered_columns_are_in_the_cube(
     position < cube.columns.size
       and cube.columns[position].rank_count + 1 == columns[position].category_count
   }
-
-  prove positions[positions.size - 1] < cube.columns.size
 }
 
 proof fn sieves_keep_only_their_runs(rows: [[Int]], sieves: [Sieve], ranges: [Range]) {
@@ -107,8 +105,6 @@ proof fn one_more_range(rows: [[Int]], sieves: [Sieve], ranges: [Range], run: Ru
         == (range.first <= category_in(row, sieve.position) <= range.last
           and is_within(row, ranges)
           and lands(row, sieves, cell))
-    } by {
-      last_sieve_moves(row, sieves, cell)
     }
   }
 }

@@ -22,11 +22,6 @@ pub spec fn groups_of(heading: Heading) -> [Group] {
   if heading is :grouped(_, groups) { groups } else { [] }
 }
 
-proof fn clashes_are_shared_values(spans: [Run], groups: [Group], value_count: ValueCount) {
-  require are_spans_of(spans, groups, value_count)
-  claim every value in 0..value_count { is_clash(spans, value) == is_shared(value, groups) }
-}
-
 proof fn runs_give_the_places(runs: [Run], spans: [Run], groups: [Group], value_count: ValueCount) {
   require groups.size <= 1 << 56, are_runs(runs), end_of(runs) == value_count
   require are_spans_of(spans, groups, value_count), follow(runs, spans, groups.size)
@@ -130,7 +125,5 @@ pub proof fn sieve_moves_to_the_place(
   claim every record in records {
     sieve.offset_of(layout.row_of(record))
       == place_number(record, heading, layout.values_per_column()) * stride
-  } by {
-    category_is_the_value(record, layout, column_of(heading))
   }
 }

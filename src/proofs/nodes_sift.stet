@@ -139,9 +139,6 @@ proof fn slots_count_their_rows(slots: [u64], rows: [[Int]], position: Int, firs
 
   if first < end {
     slots_count_their_rows(slots, rows, position, first, end - 1)
-    prove stored_rows(slots, rows, position, first, end).size
-      == stored_rows(slots, rows, position, first, end - 1).size
-        + if slots[end - 1] == slot.omitted { 0 } else { having(rows, position, end - 1).size }
   }
 }
 
@@ -179,7 +176,6 @@ proof fn one_more_child(
           sifted(having(rows, position, category), sieves, cell)
         }
   } by {
-    stored_rows_add_up(slots, rows, position, sieves, first, category, category + 1, cell)
     prove sifted(stored_rows(slots, rows, position, category, category + 1), sieves, cell)
       == if slots[category] == slot.omitted {
         0
@@ -193,13 +189,6 @@ proof fn one_more_child(
 proof fn one_offset_moves_them_all(rows: [[Int]], sieves: [Sieve], offset: Size?, cell: Int) {
   require sieves.size > 0, every row in rows { sieves[sieves.size - 1].offset_of(row) == offset }
   claim gain(rows, sieves, offset, cell) == 0
-
-  prove every row in rows {
-    lands(row, sieves, cell)
-      == (offset is some(own) and lands(row, sieves[..sieves.size - 1], cell - own))
-  } by {
-    last_sieve_moves(row, sieves, cell)
-  }
 }
 
 proof fn one_more_run_gains(slots: [u64], rows: [[Int]], sieves: [Sieve], usual: Size?, run: Run) {
@@ -275,11 +264,6 @@ proof fn filters_do_as_sieves(rows: [[Int]], filters: [Filter], sieves: [Sieve])
   } by {
     prove every row in rows {
       lands(row, sieves, cell) == (cell == 0 and passes(row, filters))
-    } by {
-      prove every at, sieve in sieves {
-        sieve.offset_of(row)
-          == if category_in(row, sieve.position) == filters[at].category { some(0) } else { none }
-      }
     }
   }
 }
@@ -297,8 +281,6 @@ proof fn path_is_more_ranges(
 
   if path.first() is some(latest) {
     path_is_more_ranges(nodes, sieves, ranges + [range_for(latest)], path[1..], cell)
-    prove ranges + [range_for(latest)] + path[1..].map(filter => range_for(filter))
-      == ranges + path.map(filter => range_for(filter))
   }
 }
 
@@ -307,7 +289,6 @@ proof fn nothing_lands(rows: [[Int]], sieves: [Sieve]) {
   claim every cell: Int { sifted(rows, sieves, cell) == 0 }
 
   if sieves.first_where(sieve => sieve.keeps_nothing()) is some(sieve) {
-    runs_give_their_offsets(sieve.runs)
     prove every row in rows { sieve.offset_of(row) is none }
   }
 }

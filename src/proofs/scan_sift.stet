@@ -90,8 +90,6 @@ proof fn masks_and_splits_make_the_sieves(sifter: Sifter, record: Int, sieves: [
 
   if sieves.last() is some(sieve) {
     offset = sieve.offset_of(sifter.row(record)) else 0
-    offset_is_at_most_the_greatest(sieve, sifter.row(record))
-    last_sieve_moves(sifter.row(record), sieves, cell)
     masks_and_splits_make_the_sieves(sifter, record, sieves[..sieves.size - 1], cell - offset)
   }
 }

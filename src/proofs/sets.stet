@@ -67,12 +67,6 @@ proof fn sets_have_those_that_meet(
   require is_stored_record(record, layout), sets.size == conditions.size
   require every at, set in sets { is_set_for(set, conditions[at], layout) }
   claim (every set in sets { set.has_row(layout.row_of(record)) }) == meets_sets(record, conditions)
-
-  prove every at, set in sets {
-    set.has_row(layout.row_of(record)) == allows(conditions[at].1, record[conditions[at].0])
-  } by {
-    category_is_the_value(record, layout, conditions[at].0)
-  }
 }
 
 pub proof fn sieves_keep_those_that_meet(
@@ -88,7 +82,5 @@ pub proof fn sieves_keep_those_that_meet(
   prove every at, sieve in sieves {
     sieve.offset_of(layout.row_of(record))
       == if allows(conditions[at].1, record[conditions[at].0]) { some(0) } else { none }
-  } by {
-    category_is_the_value(record, layout, conditions[at].0)
   }
 }

@@ -151,8 +151,6 @@ proof fn idle_sieves_can_go(sieves: [Sieve]) {
 
 pub proof fn offset_is_at_most_the_greatest(sieve: Sieve, row: [Int]) {
   claim (sieve.offset_of(row) else 0) <= sieve.max_offset
-
-  runs_give_their_offsets(sieve.runs)
 }
 
 pub proof fn combined_sift_the_same(

@@ -37,6 +37,9 @@ pub inline fn Sieve.offset_for(self, category: Int) -> Size? {
   claim if category >= 0 { result == offset_at(@runs, category) }
 
   proof runs_give_their_offsets(@runs)
+
+  // A table's plain column has a run for each category, so it needs no search.
+  if @runs.get(category) is some(run) and run.first == category { return run.offset }
   @runs[@runs.partition_point(run => run.end <= category)].offset
 }
 

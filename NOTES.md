@@ -1,6 +1,6 @@
 # Notes
 ## Open questions
-None.
+- **Is a small fixed cost acceptable for the very shortest questions about sets?** The ticket wants a short question to be no slower than adding up its single counts. Reading the sets takes about 0.02 µs where the cube can answer a count, and a few tenths of a µs otherwise. So a question that stands for only one or two counts from the cube is up to that much slower, and so is a table that stands for fewer than about 25. README.md has the times. The alternative is a call that prepares a question's sets once, which only helps callers who reuse them.
 
 ## Rules that must always hold
 1. Every count equals a direct count of the records, with sets too, whatever the budget and the list size.

@@ -39,19 +39,50 @@ demo/main.stet goes on to test which traits go together. Run it with `stet build
 | `Tree.new(records, budget_bytes, list_size = 512)` | Builds a tree, or fails with `BudgetTooSmall { budget, needed }`. The records can then be dropped. |
 | `tree.count(conditions)` | Counts the records that have every `(column, value)`. `none` asks for a missing value. To allow any value, leave the column out. |
 | `tree.cross_tab(columns, given = [], max_cells = 1 << 27)` | Counts the records that meet `given`, for each combination of the columns' values. |
-| `table.count(values)`, `.cells`, `.total` | Read a cross-tabulation. In `cells` the last column changes fastest, and each column ends with its missing category. |
+| `tree.count_where(conditions)`, `tree.cross_tab_where(columns, given = [], max_cells = 1 << 27)` | The same, with sets and groups of values, as below. |
+| `table.count(values)`, `.cells`, `.total`, `.place_counts` | Read a cross-tabulation. In `cells` the last column changes fastest, and each column ends with its missing category. `place_counts` says how many places each column has before that. |
 | `tree.bytes()`, `.list_size`, `.record_count` | Say what was built. |
 
-Bad input fails with `UnknownColumn`, `UnknownValue`, `WrongLength`, `TooManyCells` or `TooManyRecords`. The format allows 2^32 - 1 records, as many values in a column, and 32 GiB for a tree that has branches.
+Bad input fails with `UnknownColumn`, `UnknownValue`, `WrongLength`, `OverlappingGroups`, `TooManyCells` or `TooManyRecords`. The format allows 2^32 - 1 records, as many values in a column, and 32 GiB for a tree that has branches.
+
+## Sets and groups
+With the tree above:
+
+```stet
+any_cough = tree.count_where([(smokes, :only(1)), (cough, :any_of([:range(1, 2)]))])  // 2
+
+found = tree.cross_tab_where(
+  [:plain(smokes), :grouped(cough, [[:value(0)], [:range(1, 2)]])],
+  given: [(smokes, :all_but([:missing]))],
+)
+Console.print("{found.cells} of {found.total}")  // [1, 0, 0, 0, 2, 0, 0, 0, 0] of 3
+Console.print("{found.count([1, 1])} of {any_cough}")  // 2 of 2
+```
+
+A condition is a column and one of these. A record has to meet every condition, also when several name one column.
+
+| Choice | What it matches |
+|-|-|
+| `:only(value)` | That value, or a missing one for `none`. |
+| `:any_of(set)` | Any of a list of `:value(n)`, `:range(first, last)` and `:missing`. Their order, repeats and overlaps change nothing. |
+| `:all_but(set)` | Just the records that `:any_of(set)` doesn't, so it includes missing unless the set names it. |
+
+A range includes both ends, is empty if the first is above the last, and never includes missing. Both ends have to be values of the column, even if it's empty.
+
+A table's column is `:plain(column)` or `:grouped(column, groups)`, where a group is a list of values and ranges. A grouped column has a place for each group, in order. Then comes one for the other values, only if the column has a value that's in no group, and then missing. `table.count` takes each place's number, from 0, or `none` for missing. A column may be named twice, and `max_cells` applies to the grouped table. Two groups of one list that share a value are refused with `OverlappingGroups { column, value }`, which names the least one.
 
 ## The budget
 The budget covers the finished tree, with its cube and its lists, but not the allocator's rounding of its four allocations. The cube takes at most half of what the budget has beyond one list of all the records, so it never causes a refusal. With less room, it covers fewer columns or shorter combinations.
 
 If the rest wouldn't fit, the builder doubles `list_size` until one list holds every record, then tries halving it, and takes the first size that fits. With the default size, it begins at the first double that looks as if it will fit, or be no larger than one list, and leaves the shorter ones for last. If none fits, `needed` is the least budget that the same call accepts. That tree is often just one list, which every question has to scan, so give it more if you can.
 
+`needed` isn't always the least that any list size could meet, since the sizes between those aren't tried. For 40 of 400 random sets of records, another size met a refused budget. At worst the refusal asked for 30,168 bytes where `list_size: 602` takes 25,288.
+
+A refusal can be slow, since it measures about 20 trees to name its size exactly. That takes up to 2 s for the benchmarks' million records. If many columns have only a few distinct records, the time grows nearly with the square of their number: 64 records of 300 columns take 4 s when they're repeated to 250,000, and 45 s at a million. A budget that's accepted can be as slow, if many sizes are tried first.
+
 A budget with room for one list is always accepted. That's 56 bytes, 48 for each column, and for each record the bits that it takes to write each column's number of values, with the records rounded up to a multiple of 64.
 
-The builder uses all cores. Trying sizes can take most of its time, and a refusal tries them all (NOTES.md has some times). So pass an earlier tree's `list_size` when you rebuild from similar records.
+The builder uses all cores. Trying sizes can take most of its time, so pass an earlier tree's `list_size` when you rebuild from similar records.
 
 The budget doesn't cover what the builder holds while it works:
 - A few bit-packed copies of the records, and some more on each core.
@@ -88,6 +119,36 @@ A question that the cube can't answer walks the tree. The cube has no column wit
 
 A cross-tabulation has 8 bytes for each cell, and takes about twice that while it's made. The default `max_cells` allows 1 GiB of cells.
 
+### Sets and groups
+A question reaches each node of the tree at most once, however many values it covers, and reads a range from the cube as it does a single value. These times are from bench/sets.stet, for a million records. To repeat them, run `sh test/sets.sh`.
+
+| Records | Question | Tree | Time | As one list |
+|-|-|-:|-:|-:|
+| 30 columns of 5 values | All but missing in all 30 | 143 MB | 0.2 ms | 0.5 ms |
+| | 0 to 3 in all 30 | | 1.6 ms | 0.5 ms |
+| | A table of 3 columns in 2 groups each, among those who answered all 30 | | 0.2 ms | 0.6 ms |
+| | A table of 10 columns in 2 groups each | | 23 ms | 32 ms |
+| 3 columns of 1,000 values | A table in 4 groups each | 28 MB | 20 ms | 2 ms |
+| | A table in 100 groups each | | 75 ms | 70 ms |
+| | Every other value in all 3 | | 13 ms | 12 ms |
+
+For the 30 columns, those are budgets of 256 MB and 16 MB. Short questions of the larger tree take:
+
+| Question | Single counts | At once (µs) | Adding up single counts (µs) |
+|-|-:|-:|-:|
+| A set of 1, and a value | 1 | 0.032 | 0.017 |
+| A range of 2, and a value | 2 | 0.035 | 0.034 |
+| 2 separate values, and a value | 2 | 0.051 | 0.035 |
+| A range of 3, and a value | 3 | 0.040 | 0.051 |
+| 3 ranges of 3 | 27 | 0.11 | 0.76 |
+| 4 sets of 2 separate values, beyond the cube | 16 | 17 | 60 |
+| A range of 2 and 4 values, beyond the cube | 2 | 27 | 35 |
+| A table of 2 grouped columns | 36 | 0.46 | 0.60 |
+
+So the very smallest questions are slower than their single counts. Reading a question's sets takes about 0.02 µs for a count of up to four conditions that the cube can answer, and a few tenths of a µs for any other count or a table. Use `count` and `cross_tab` where there are only single values and plain columns.
+
+A question's memory follows its own length and its table's cells. A plain column of `cross_tab_where` takes 25 bytes more for each of its values, so one that fills the default `max_cells` peaks at 4.3 GB. A set of thousands of separate ranges is searched for each record of a list, which slows down once it outgrows the cache: 5 million ranges take 14 s for 10 million records.
+
 ## What's proved
 These hold for calls that return or fail. The package isn't proved free of panics, and most indexes and sums are checked as it runs.
 
@@ -95,8 +156,11 @@ These hold for calls that return or fail. The package isn't proved free of panic
 - Every count equals a direct count of the records that were added.
 - So does a cross-tabulation's total, and the cell that `table.count` gives for any values. The cells are in the order described above.
 - A missing value only matches a missing value.
+- The same holds with sets and groups: each count, total and cell is a direct count, by the rules above.
+- The counts for a set and for all but that set add up to the count without either.
+- However its columns are grouped, a table's cells add up to the count of what it was given, and a column's missing place has just the records that lack a value there.
 
-Those proofs cover checking and sorting the conditions, finding the cube's entries, recovering the commonest value by subtraction, walking the tree and scanning its lists.
+Those proofs cover checking, sorting and joining the conditions and groups, finding the cube's entries, recovering the commonest value by subtraction, walking the tree and scanning its lists.
 
 The rest don't depend on `Tree.stores`.
 
@@ -108,18 +172,20 @@ The rest don't depend on `Tree.stores`.
 **Refusals**
 - A record is accepted exactly when there's room, and it has a known or missing value for each column. A refusal changes nothing.
 - A count is refused exactly if it names an unknown column or value. So is a cross-tabulation, which is also refused if it has over `max_cells` cells. `table.count` is refused exactly if it isn't given a known or missing value for each column. Which column or value a refusal names is only tested.
+- The same goes for sets and groups, wherever in them the unknown value is. A grouped table is also refused if two groups of one list share a value, and `OverlappingGroups` names such a column and its least shared value. The limit is on the grouped table's cells.
 
 **The rest**
-- A cross-tabulation's total is the sum of its cells.
+- A cross-tabulation's total is the sum of its cells, and a grouped one has the numbers of places described above.
 - Given a column's counts, a branch omits just one value, which is a commonest one, and the cube ranks all but one, which is too. That they're given the right counts, and store nothing for that value, is only tested.
-- The recursive walks that build and read the tree end, and the one that counts doesn't allocate.
+- The recursive walks that build and read the tree end, and the one that counts single values doesn't allocate.
 
-The claims that callers rely on are in adtree.stet, src/records.stet and src/cross_tab.stet. The lemmas are in src/proofs/.
+The claims that callers rely on are in adtree.stet, src/records.stet and src/cross_tab.stet. src/sets.stet, src/headings.stet and src/cross_tab_groups.stet define what sets and groups mean. The lemmas are in src/proofs/.
 
 ## What's only tested
 - The trees that `Tree.new` builds meet `Tree.stores`. That covers packing the records, selecting each child's, and counting and writing the cube. It's checked in full, by the definition that the proofs use, for over a hundred trees of up to about 1,200 records, with various columns, list sizes and budgets.
 - Answers are also compared with direct counts: on random records, list sizes and budgets, on every question about small tables, and in an optimized build. There it's 200,000 records of four kinds, and all 2.2 million questions of each of the benchmark's two searches on a million records (test/search.sh).
 - Some drawn tables of millions of cells, and questions of 150,000 conditions, take at most 20 times as long as a direct count, plus half a second (test/large_questions.sh). No claim is about time.
+- Sets and groups are compared with direct counts on random questions, list sizes and budgets (tests/), and on a million records in an optimized build (test/sets.sh). There a long question may take 5 times as long as a direct count, plus 0.2 s. The short questions' times and a question's memory were only measured.
 - Each branch stores nothing for its commonest value, and the cube has no entry for a column's.
 - The cube takes at most half of the spare budget, and gives way to the lists when that's tight.
 - `bytes()` agrees with the runtime's own estimate of a tree's memory.

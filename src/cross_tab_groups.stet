@@ -79,6 +79,8 @@ pub fn tabulate_groups(
     invariant size == grouped_size(headings[at..], known) and size <= max_cells
 
     if i128(size) * (own.count + 1) > max_cells {
+      // These columns are already too many, and the earlier ones can only add cells.
+      prove grouped_size(headings[at..], known) == (own.count + 1) * size
       proof more_headings_make_more_cells(headings, known, at)
       fail TooManyCells { max_cells }
     }

@@ -145,7 +145,7 @@ For the 30 columns, those are budgets of 256 MB and 16 MB. Short questions of th
 | A range of 2 and 4 values, beyond the cube | 2 | 27 | 35 |
 | A table of 2 grouped columns | 36 | 0.46 | 0.60 |
 
-So the very smallest questions are slower than their single counts. Reading a question's sets takes about 0.02 µs for a count of up to four conditions that the cube can answer, and a few tenths of a µs for any other count or a table. Use `count` and `cross_tab` where there are only single values and plain columns.
+So the very smallest questions are slower than their single counts. Reading a question's sets takes about 0.02 µs for a count that the cube can answer, with up to four conditions of up to eight members, and a few tenths of a µs for any other count or a table. Use `count` and `cross_tab` where there are only single values and plain columns.
 
 A question's memory follows its own length and its table's cells. A plain column of `cross_tab_where` takes 25 bytes more for each of its values, so one that fills the default `max_cells` peaks at 4.3 GB. A set of thousands of separate ranges is searched for each record of a list, which slows down once it outgrows the cache: 5 million ranges take 14 s for 10 million records.
 

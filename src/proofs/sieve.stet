@@ -160,7 +160,9 @@ pub proof fn combined_sift_the_same(
   given: [Sieve],
 ) {
   require stand_for(sieves, given), are_for(given, columns), fit(rows, columns), are_small(rows)
-  require every row in rows { row.size == columns.size }
+
+  // `stand_for` is about lists that code can hold.
+  require every row in rows { row.size <= 1 << 48 }
   claim are_for(sieves, columns)
   claim every cell: Int { sifted(rows, sieves, cell) == sifted(rows, given, cell) }
 

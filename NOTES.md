@@ -1,17 +1,19 @@
 # Notes
 ## Open questions
-- **Is a small fixed cost acceptable for the very shortest questions about sets?** The ticket wants a short question to be no slower than adding up its single counts. Reading the sets takes about 0.02 µs where the cube can answer a count, and a few tenths of a µs otherwise. So a question that stands for only one or two counts from the cube is up to that much slower, and so is a table that stands for fewer than about 25. README.md has the times. The alternative is a call that prepares a question's sets once, which only helps callers who reuse them.
+- **Should names count toward the budget?** The ticket doesn't say. They do, since a tree keeps them and rule 4 would otherwise be false. So the same records need a larger budget with names than without, and one budget may give them a smaller cube or longer lists. The alternative is to leave names out of `bytes()` and the budget, which lets a tree take more memory than its caller allowed.
 
 ## Rules that must always hold
 1. Every count equals a direct count of the records, with sets too, whatever the budget and the list size.
 2. A cross-tabulation's cells add up to its total, and each cell is a direct count too. Grouping never changes the total.
 3. A missing value is its own category. It's never dropped, never counted as a value, and never in a range or a group.
-4. A finished tree never takes more memory than its budget.
+4. A finished tree, with any names that it keeps, never takes more memory than its budget.
 5. A budget that's too small is refused with the size needed: the same call accepts that size, and not a byte less.
 6. The tree stores no count and no subtree for a branch's commonest value, and the cube has no entry for a column's.
 7. A record or a question with an unknown column or value is refused, and changes nothing. That includes either end of a range, even an empty one.
 8. A set and all but that set split any question's records between them, with none lost or counted twice.
 9. A question takes at worst about one reading of the tree, however many values it covers. Its memory follows its own length and its table's cells, never the ungrouped table's.
+10. A name and its number always lead back to each other.
+11. Names change no count or cell.
 
 ## Other rules
 - Repeating a condition changes nothing. Two values for one column match no record, so they count 0.
@@ -25,5 +27,9 @@
 - A column's number of places doesn't count missing, which has no number. A plain column's places are its values.
 - A place that a table doesn't have is refused as an `UnknownValue` of that column.
 - Columns with about 2^32 values between them can't have a branch, so their tree is one list, whatever the budget.
+- The very shortest questions about sets may be slower than adding up their single counts, by the small fixed cost of reading the sets. The owner has accepted that.
+- If several columns repeat a value's name, the refusal is for the first of those columns.
+- A lookup checks its column's number first, and then the value's number or name. That holds for a tree without names too.
+- A missing value has no name, so a value that's named "missing" or "" is an ordinary one.
 - A budget of 0 or less is refused like any other that's too small.
 - A `value_counts` entry, `list_size` or `max_cells` outside its type's range is the caller's bug, and panics. Test a number from outside first, as with `ValueCount.of`.

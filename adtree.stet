@@ -22,6 +22,7 @@ import ./src/headings {
   column_of, has_overlap, is_known_heading, is_overlap_in, place_count, place_in,
 }
 import ./src/layout as layouts { Layout, record_bits }
+import ./src/names
 import ./src/nodes { Node, Nodes }
 import ./src/record_list { padding }
 import ./src/records { is_record }
@@ -40,6 +41,7 @@ pub type Group = headings.Group
 pub type GroupMember = headings.GroupMember
 pub type Heading = headings.Heading
 pub type Member = sets.Member
+pub type NamedColumn = names.NamedColumn
 pub type Records = records.Records
 pub type RecordCount = records.RecordCount
 pub type SetCondition = sets.SetCondition
@@ -48,6 +50,8 @@ pub type ValueCount = categories.ValueCount
 // What the package's calls can fail with.
 pub type BudgetTooSmall = budget.BudgetTooSmall
 pub type OverlappingGroups = headings.OverlappingGroups
+pub type RepeatedColumnName = names.RepeatedColumnName
+pub type RepeatedValueName = names.RepeatedValueName
 pub type TooManyCells = cross_tab.TooManyCells
 pub type TooManyRecords = records.TooManyRecords
 pub type UnknownColumn = layouts.UnknownColumn

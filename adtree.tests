@@ -402,6 +402,8 @@ test "each refusal says what was wrong" {
   expect "{WrongLength { expected: 2, found: 1 }}" == "got 1 values for 2 columns"
   expect "{TooManyRecords {}}" == "a tree can count at most 4294967295 records"
   expect "{TooManyCells { max_cells: 9 }}" == "the table would have more than max_cells, which is 9"
+  expect "{RepeatedColumnName { name: "a" }}" == `two columns are named "a"`
+  expect "{RepeatedValueName { column: 1, name: "" }}" == `column 1 has two values named ""`
 }
 
 fn zeros(count: Int) -> List<u8> { List.filled(count, u8(0)) }

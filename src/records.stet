@@ -3,6 +3,7 @@ import ./band {
   Band, BandPlanes, PackedColumn, Pending, add_block, bands_for, columns_before, divides, is_known,
 }
 import ./categories { UnknownValue, ValueCount, category_of }
+import ./names { NamedColumn, Names, RepeatedColumnName, RepeatedValueName }
 import ./tile { block_size }
 
 // A tree keeps each count in 32 bits.
@@ -12,6 +13,7 @@ pub type RecordCount = Int where 0 <= it <= max_records
 
 pub type Records {
   value_counts: List<ValueCount>,
+  names: Names,
   bands: List<Band>,
   // For each record since the last whole block, a word for each band.
   pending: List<u64>,
@@ -45,11 +47,20 @@ pub fn Records.new(value_counts: [ValueCount]) -> Records {
   bands = bands_for(value_counts)
   Records {
     value_counts,
+    names: Names.empty(),
     pending: [],
     planes: bands.map(band => band.blank_planes()),
     bands,
     size: 0,
   }
+}
+
+// The same as `new`, but a tree that's built from them keeps these names. Each column has as many
+// values as it has names for.
+pub fn Records.named(columns: [NamedColumn]) -> Records
+    fails RepeatedColumnName | RepeatedValueName {
+  names = Names(columns)
+  Records { ..Records(columns.map(column => ValueCount(column.values.size))), names }
 }
 
 // Adds a record, which has a value for each column, or none where that's missing.

@@ -13,9 +13,9 @@ fn stored_category(column: PackedColumn, row: Int) -> Int {
 
 // A type that has a field for proofs has no `==`.
 fn is_same(a: Records, b: Records) -> Bool {
-  Records { value_counts, bands, pending, planes, size, added: _ } = a
-  (value_counts, bands, pending, planes, size)
-    == (b.value_counts, b.bands, b.pending, b.planes, b.size)
+  Records { value_counts, names, bands, pending, planes, size, added: _ } = a
+  (value_counts, names, bands, pending, planes, size)
+    == (b.value_counts, b.names, b.bands, b.pending, b.planes, b.size)
 }
 
 fn expect_stored(sample: Sample) {
@@ -105,6 +105,7 @@ test "a bad record is refused, and none of it is kept" {
 test "a record is refused if its count wouldn't fit in a tree" {
   var records = Records {
     value_counts: [],
+    names: Names.empty(),
     bands: [],
     pending: [],
     planes: [],

@@ -22,10 +22,10 @@ import ./src/headings {
   column_of, has_overlap, is_known_heading, is_overlap_in, place_count, place_in,
 }
 import ./src/layout as layouts { Layout, record_bits }
-import ./src/names
+import ./src/names { Names }
 import ./src/nodes { Node, Nodes }
 import ./src/record_list { padding }
-import ./src/records { is_record }
+import ./src/records { is_record, names_of }
 import ./src/root { Root }
 import ./src/scan { Filter, blank_filter }
 import ./src/sets {
@@ -72,6 +72,7 @@ pub type Tree {
   cube: Cube,
   // The cube's entries, and then the nodes.
   words: List<u64>,
+  names: Names,
   pub readonly record_count: RecordCount,
   // The most records that a list may hold, as the builder chose it.
   pub readonly list_size: Size,
@@ -96,9 +97,10 @@ spec fn Tree.is_direct(self, count: Int, conditions: [Condition]) -> Bool {
   if @stores(@rows()) { count == @rows().count(record => meets(record, conditions)) }
 }
 
-// Builds a tree of at most `budget_bytes`. If it wouldn't fit with lists of `list_size` records,
-// the builder tries longer lists and then shorter ones, and takes the first size that fits. With
-// the default size, it begins with longer lists if shorter ones look too large.
+// Builds a tree of at most `budget_bytes`, with any names. If it wouldn't fit with lists of
+// `list_size` records, the builder tries longer lists and then shorter ones, and takes the first
+// size that fits. With the default size, it begins with longer lists if shorter ones look too
+// large.
 pub fn Tree.new(source: Records, budget_bytes: Int, list_size: Size = default_list_size) -> Tree
     fails BudgetTooSmall {
   claim if succeeds { result.bytes() <= budget_bytes }
@@ -117,9 +119,10 @@ pub fn Tree.new(source: Records, budget_bytes: Int, list_size: Size = default_li
 
   layout = Layout(source)
   root = Root(layout, source)
-  counted =
-    CountedCube(root, Shape(layout.columns, source.size, cube_allowance(root, budget_bytes)))
-  plan = choose(root, list_size, budget_bytes, counted.cube.bytes())
+  name_bytes = names_of(source).bytes()
+  allowance = cube_allowance(root, budget_bytes, name_bytes)
+  counted = CountedCube(root, Shape(layout.columns, source.size, allowance))
+  plan = choose(root, list_size, budget_bytes, counted.cube.bytes() + name_bytes)
 
   nodes_start = counted.cube.word_count
   var words = List.filled(nodes_start + plan.word_count + padding, u64(0))
@@ -129,32 +132,39 @@ pub fn Tree.new(source: Records, budget_bytes: Int, list_size: Size = default_li
     layout,
     cube,
     words,
+    names: names_of(source),
     record_count: source.size,
     list_size: plan.list_size,
     source_rows: proof_only(source.rows()),
   }
 }
 
-// Room for all the records as one list. It's worked out apart from the builder, so that a builder
-// that asked for too much wouldn't be proved.
+// Room for all the records as one list, and for their names. It's worked out apart from the
+// builder, so that a builder that asked for too much wouldn't be proved.
 pub spec fn plain_bytes(source: Records) -> Int {
   value_counts = source.values_per_column()
-  8 * source.size.ceil_div(64) * record_bits(value_counts) + 48 * value_counts.size + 56
+  8 * source.size.ceil_div(64) * record_bits(value_counts)
+    + 48 * value_counts.size
+    + 56
+    + names_of(source).bytes()
 }
 
 // The smallest tree that the builder finds. It doesn't depend on the budget, so the size that a
 // refusal names is accepted, and a byte less isn't.
 pub spec fn least_budget(source: Records, list_size: Size) -> Int {
   layout = Layout(source)
-  least_bytes(Root(layout, source), list_size)
+  least_bytes(Root(layout, source), list_size) + names_of(source).bytes()
 }
 
-// The memory that the tree holds: its array, and its descriptions of the columns.
+// The memory that the tree holds: its array, its descriptions of the columns, and its names.
 pub fn Tree.bytes(self) -> Int {
   // The builder uses `tree_bytes` too, so a slip there would otherwise leave its claims true.
-  claim result == 8 * @words.size + 48 * @layout.columns.size + 20 * @cube.columns.size
+  claim result
+    == 8 * @words.size + 48 * @layout.columns.size + 20 * @cube.columns.size + @names.bytes()
 
-  tree_bytes(@words.size - padding, @layout.columns.size) + bytes_per_column * @cube.columns.size
+  tree_bytes(@words.size - padding, @layout.columns.size)
+    + bytes_per_column * @cube.columns.size
+    + @names.bytes()
 }
 
 // The number of records that meet every condition.

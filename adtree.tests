@@ -417,6 +417,16 @@ test "a tree's bytes are the memory that it holds" {
   (columns, positions, ranks) = (100 * 40, 100 * 8, if source.size == 200 { 0 } else { 100 * 20 })
   array = tree.bytes() - columns - positions - ranks
   numbers = (tree.cube.levels, 0, 0, 0)
-  stand_in = (zeros(columns), zeros(positions), zeros(ranks), zeros(array), numbers)
+  stand_in = (zeros(columns), zeros(positions), zeros(ranks), zeros(array), numbers, Names.empty())
   expect (try bytes.memory_size(tree)) == (try bytes.memory_size(stand_in))
+}
+
+test "the bytes that names add to a tree are the memory that they hold" {
+  sample = Sample { value_counts: List.filled(100, 20), rows: [] }
+  (plain, named) = (Tree(sample.records(), no_limit), Tree(sample.named_records(), no_limit))
+  (name_ends, sorted, list_ends) = (2100 * 8, 2100 * 8, 101 * 8)
+  text = named.bytes() - plain.bytes() - name_ends - sorted - list_ends
+  stand_in = (zeros(text), zeros(name_ends), zeros(sorted), zeros(list_ends))
+  expect text == 290 + 100 * 50
+  expect (try bytes.memory_size(named.names)) == (try bytes.memory_size(stand_in))
 }

@@ -29,31 +29,32 @@ pub fn tree_bytes(word_count: Int, column_count: Int) -> Int {
 // The words of a tree that's one list of all the records, which is always possible.
 pub fn one_list_words(root: Root) -> Size { list_words(root.size, plane_count(root.columns)) }
 
-// The cube may have half of what's left once one list has every record. So it never causes a
-// refusal.
-pub fn cube_allowance(root: Root, budget: Int) -> Int {
-  one_list = tree_bytes(one_list_words(root), root.columns.size)
+// The cube may have half of what's left once the names are kept and one list has every record. So
+// it never causes a refusal.
+pub fn cube_allowance(root: Root, budget: Int, name_bytes: Size) -> Int {
+  one_list = name_bytes + tree_bytes(one_list_words(root), root.columns.size)
   if budget > one_list { (budget - one_list) / 2 } else { 0 }
 }
 
-// Plans the first of `sizes_to_try` whose tree fits in `budget` bytes, along with a cube.
+// Plans the first of `sizes_to_try` whose tree fits in `budget` bytes, along with the
+// `other_bytes` of its cube and its names.
 //
 // If there's no room for one list, the budget only decides where the search stops. That's why the
 // size that a refusal names is sure to be accepted.
-pub fn choose(root: Root, preferred: Size, budget: Int, cube_bytes: Size) -> Plan {
+pub fn choose(root: Root, preferred: Size, budget: Int, other_bytes: Size) -> Plan {
   spec has_room_for_one_list =
-    cube_bytes + tree_bytes(one_list_words(root), root.columns.size) <= budget
-  spec least = cube_bytes + least_bytes(root, preferred)
+    other_bytes + tree_bytes(one_list_words(root), root.columns.size) <= budget
+  spec least = other_bytes + least_bytes(root, preferred)
 
   claim if succeeds {
-    cube_bytes + tree_bytes(result.word_count, root.columns.size) <= budget
+    other_bytes + tree_bytes(result.word_count, root.columns.size) <= budget
   }
 
   claim succeeds == (least <= budget)
   claim if has_room_for_one_list { succeeds }
   claim if fails BudgetTooSmall(refusal) { refusal.budget == budget and refusal.needed == least }
 
-  room = (max(budget, 0) - cube_bytes - tree_bytes(0, root.columns.size)).floor_div(8)
+  room = (max(budget, 0) - other_bytes - tree_bytes(0, root.columns.size)).floor_div(8)
   one_list = one_list_words(root)
   var fewest = one_list
   sizes = sizes_to_try(root, preferred, max(room, one_list))
@@ -73,10 +74,10 @@ pub fn choose(root: Root, preferred: Size, budget: Int, cube_bytes: Size) -> Pla
     fewest = min(fewest, plan.word_count)
   }
 
-  fail BudgetTooSmall { budget, needed: cube_bytes + tree_bytes(fewest, root.columns.size) }
+  fail BudgetTooSmall { budget, needed: other_bytes + tree_bytes(fewest, root.columns.size) }
 }
 
-// The smallest tree that `choose` finds, if it has no cube.
+// The smallest tree that `choose` finds, if it has no cube and no names.
 pub spec fn least_bytes(root: Root, preferred: Size) -> Int {
   sizes = sizes_to_try(root, preferred, one_list_words(root))
   8 * fewest_words(root, sizes, one_list_words(root)) + tree_bytes(0, root.columns.size)

@@ -18,7 +18,7 @@ pub fn NameLists.new() -> NameLists { NameLists {} }
 
 pub fn NameLists.is_empty(self) -> Bool { @list_ends.is_empty() }
 
-pub fn NameLists.bytes(self) -> Int {
+pub fn NameLists.bytes(self) -> Size {
   @text.size + 8 * (@name_ends.size + @sorted.size + @list_ends.size)
 }
 

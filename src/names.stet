@@ -38,6 +38,8 @@ pub fn Names.new(columns: [NamedColumn]) -> Names fails RepeatedColumnName | Rep
   Names { lists }
 }
 
+pub fn Names.bytes(self) -> Size { @lists.bytes() }
+
 // The place of the first name that repeats an earlier one.
 fn first_repeat(names: [Text]) -> Int? {
   var seen = Set<Text>()

@@ -109,7 +109,9 @@ pub fn Records.add(edit self, record: [Int?]) fails WrongLength | UnknownValue |
   }
 }
 
-// This isn't a method, so that the package's callers can't reach it.
+// These two aren't methods, so that the package's callers can't reach them.
+pub fn names_of(records: Records) -> read Names { records.names }
+
 pub fn packed_columns(records: Records) -> List<PackedColumn> {
   claim result.map(column => column.value_count) == records.values_per_column()
 

@@ -1,6 +1,7 @@
 // Random records for tests, and the direct count that every answer is compared with.
 import random
 import ./categories { ValueCount }
+import ./names { NamedColumn }
 import ./records { Records }
 
 pub data Sample { value_counts: List<ValueCount>, rows: List<List<Int?>> }
@@ -54,6 +55,17 @@ pub fn Sample.of_baskets(
 
 pub fn Sample.records(self) -> Records {
   var records = Records.new(@value_counts)
+  for row in @rows { records.add(row) }
+  records
+}
+
+// The same records, where column 1 is named "c1" and its value 2 is "v2".
+pub fn Sample.named_records(self) -> Records {
+  var records = Records.named(List.filled_by(@value_counts.size, column => NamedColumn {
+    name: "c{column}",
+    values: List.filled_by(@value_counts[column], value => "v{value}"),
+  }))
+
   for row in @rows { records.add(row) }
   records
 }

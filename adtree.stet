@@ -9,7 +9,7 @@ pub module
 
 import ./src/budget { choose, cube_allowance, least_bytes, tree_bytes }
 import ./src/builder
-import ./src/categories
+import ./src/categories { category_of }
 import ./src/conditions as questions {
   are_valid, filters_count_the_same, in_tree_order, meets, none_meets_the_impossible,
   to_distinct_filters, to_filters,
@@ -55,6 +55,7 @@ pub type RepeatedValueName = names.RepeatedValueName
 pub type TooManyCells = cross_tab.TooManyCells
 pub type TooManyRecords = records.TooManyRecords
 pub type UnknownColumn = layouts.UnknownColumn
+pub type UnknownName = names.UnknownName
 pub type UnknownValue = categories.UnknownValue
 pub type WrongLength = records.WrongLength
 
@@ -165,6 +166,27 @@ pub fn Tree.bytes(self) -> Int {
   tree_bytes(@words.size - padding, @layout.columns.size)
     + bytes_per_column * @cube.columns.size
     + @names.bytes()
+}
+
+// A column's name, or none if the records were started without names.
+pub fn Tree.column_name(self, column: Int) -> Str? fails UnknownColumn {
+  _ = @layout.position(column)
+  @names.column_name(column)
+}
+
+// The column that has exactly this name.
+pub fn Tree.column_number(self, name: Str) -> Int fails UnknownName { @names.column_number(name) }
+
+// A value's name, or none if the records were started without names.
+pub fn Tree.value_name(self, column: Int, value: Int) -> Str? fails UnknownColumn | UnknownValue {
+  _ = category_of(column, value, @layout.columns[@layout.position(column)].value_count)
+  @names.value_name(column, value)
+}
+
+// The column's value that has exactly this name.
+pub fn Tree.value_number(self, column: Int, name: Str) -> Int fails UnknownColumn | UnknownName {
+  _ = @layout.position(column)
+  @names.value_number(column, name)
 }
 
 // The number of records that meet every condition.

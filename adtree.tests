@@ -404,6 +404,7 @@ test "each refusal says what was wrong" {
   expect "{TooManyCells { max_cells: 9 }}" == "the table would have more than max_cells, which is 9"
   expect "{RepeatedColumnName { name: "a" }}" == `two columns are named "a"`
   expect "{RepeatedValueName { column: 1, name: "" }}" == `column 1 has two values named ""`
+  expect "{UnknownName { name: "cough " }}" == `the name "cough " is unknown`
 }
 
 fn zeros(count: Int) -> List<u8> { List.filled(count, u8(0)) }

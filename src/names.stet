@@ -10,6 +10,7 @@ pub type Names { lists: NameLists }
 
 pub data RepeatedColumnName { name: Text }
 pub data RepeatedValueName { column: Int, name: Text }
+pub data UnknownName { name: Text }
 
 pub RepeatedColumnName is Shown {
   fn text(self) -> Text { "two columns are named \"{@name}\"" }
@@ -17,6 +18,10 @@ pub RepeatedColumnName is Shown {
 
 pub RepeatedValueName is Shown {
   fn text(self) -> Text { "column {@column} has two values named \"{@name}\"" }
+}
+
+pub UnknownName is Shown {
+  fn text(self) -> Text { "the name \"{@name}\" is unknown" }
 }
 
 pub fn Names.empty() -> Names { Names { lists: NameLists() } }
@@ -39,6 +44,21 @@ pub fn Names.new(columns: [NamedColumn]) -> Names fails RepeatedColumnName | Rep
 }
 
 pub fn Names.bytes(self) -> Size { @lists.bytes() }
+
+// These four leave it to the tree to refuse an unknown number, since it has to without names too.
+pub fn Names.column_name(self, column: Int) -> Str? { @name_in(0, column) }
+pub fn Names.column_number(self, name: Str) -> Int { @number_in(0, name) }
+pub fn Names.value_name(self, column: Int, value: Int) -> Str? { @name_in(1 + column, value) }
+pub fn Names.value_number(self, column: Int, name: Str) -> Int { @number_in(1 + column, name) }
+
+fn Names.name_in(self, list: Int, number: Int) -> Str? {
+  if @lists.is_empty() { none } else { @lists.name(list, number) }
+}
+
+fn Names.number_in(self, list: Int, name: Str) -> Int {
+  if @lists.is_empty() { fail UnknownName { name } }
+  @lists.number(list, name) else fail UnknownName { name }
+}
 
 // The place of the first name that repeats an earlier one.
 fn first_repeat(names: [Text]) -> Int? {

@@ -1,22 +1,15 @@
 // A program that uses the package. It asks which traits go together in a made-up health survey.
-import adtree { BudgetTooSmall, Choice, CrossTab, Heading, Records, Tree, ValueCount }
+import adtree { BudgetTooSmall, Choice, CrossTab, Heading, NamedColumn, Records, Tree }
 import random
 
-data Trait { name: Text, labels: List<Text> }
-
-// The package knows columns and values by their numbers, which are their places in these lists.
-const traits: List<Trait> = [
-  Trait { name: "smokes", labels: ["no", "yes"] },
-  Trait { name: "cough", labels: ["never", "some", "daily"] },
-  Trait { name: "region", labels: ["north", "south", "east", "west"] },
-]
-
-const smokes = 0
-const cough = 1
-const region = 2
-
 fn survey() -> Records {
-  var records = Records.new(traits.map(each => ValueCount(each.labels.size))), rng = random.new(7)
+  var records = Records.named([
+    NamedColumn { name: "smokes", values: ["no", "yes"] },
+    NamedColumn { name: "cough", values: ["never", "some", "daily"] },
+    NamedColumn { name: "region", values: ["north", "south", "east", "west"] },
+  ])
+
+  var rng = random.new(7)
   for _ in 0..100_000 {
     is_smoker = rng.chance(0.2)
     coughing = if rng.chance(if is_smoker { 0.6 } else { 0.1 }) { 1 + rng.below(2) } else { 0 }
@@ -41,6 +34,17 @@ fn chi_squared(pairs: CrossTab) -> F64 {
   statistic
 }
 
+fn column_label(tree: Tree, column: Int) -> Text {
+  tree.column_name(column) else panic("the survey has names")
+}
+
+// The names of the values along one side of a table. Its column has to be a plain one.
+fn value_labels(tree: Tree, pairs: CrossTab, side: Int) -> List<Text> {
+  List.filled_by(pairs.place_counts[side], value => {
+    Text(tree.value_name(pairs.columns[side], value) else panic("the survey has names"))
+  })
+}
+
 fn print_table(pairs: CrossTab, row_labels: [Text], column_labels: [Text]) {
   (down, across) = (row_labels + ["missing"], column_labels + ["missing"])
   print_row("", across)
@@ -60,32 +64,41 @@ fn main() {
     Tree.new(records, budget_bytes: refusal.needed)
   }
 
+  smokes = tree.column_number("smokes")
+  cough = tree.column_number("cough")
+  region = tree.column_number("region")
+  yes = tree.value_number(smokes, "yes")
+  never_coughs = tree.value_number(cough, "never")
+  (sometimes, daily) = (tree.value_number(cough, "some"), tree.value_number(cough, "daily"))
+
   Console.print("{tree.record_count} records are counted in {tree.bytes()} bytes")
-  Console.print("{tree.count([(smokes, 1), (cough, 2)])} smokers cough daily")
+  Console.print("{tree.count([(smokes, yes), (cough, daily)])} smokers cough daily")
   Console.print("{tree.count([(smokes, none)])} people didn't say whether they smoke")
 
-  coughing = tree.count_where([(smokes, :only(1)), (cough, :any_of([:range(1, 2)]))])
+  coughing = tree.count_where([(smokes, :only(yes)), (cough, :any_of([:range(sometimes, daily)]))])
   Console.print("{coughing} smokers cough sometimes or daily")
 
   Console.print("\nSmoking by cough, in the north:")
-  in_north = tree.cross_tab([smokes, cough], given: [(region, 0)])
-  print_table(in_north, traits[smokes].labels, traits[cough].labels)
+  in_north = tree.cross_tab([smokes, cough], given: [(region, tree.value_number(region, "north"))])
+  print_table(in_north, value_labels(tree, in_north, 0), value_labels(tree, in_north, 1))
 
   Console.print("\nChi-squared:")
-  for first in 0..traits.size {
-    for second in first + 1..traits.size {
+  traits = [smokes, cough, region]
+  for at, first in traits {
+    for second in traits[at + 1..] {
       statistic = chi_squared(tree.cross_tab([first, second]))
-      Console.print("{traits[first].name} and {traits[second].name}: {statistic.to_fixed(1)}")
+      pair = "{column_label(tree, first)} and {column_label(tree, second)}"
+      Console.print("{pair}: {statistic.to_fixed(1)}")
     }
   }
 
   answered: Choice = :all_but([:missing])
-  ever_coughs: Heading = :grouped(cough, [[:value(0)], [:range(1, 2)]])
+  ever_coughs: Heading = :grouped(cough, [[:value(never_coughs)], [:range(sometimes, daily)]])
   grouped = tree.cross_tab_where([:plain(smokes), ever_coughs], given: [
     (smokes, answered),
     (cough, answered),
   ])
   Console.print("\nSmoking by any cough, among the {grouped.total} who answered both:")
-  print_table(grouped, traits[smokes].labels, ["never", "ever"])
+  print_table(grouped, value_labels(tree, grouped, 0), ["never", "ever"])
   Console.print("Chi-squared: {chi_squared(grouped).to_fixed(1)}")
 }

@@ -5,8 +5,8 @@ test "smoking goes with coughing, and neither goes with region" {
   code = with Console = edit stdout, Log = FakeLog.new() { main() }
   expect code == 0
   expect stdout.out.utf8_lossy() == """
-    Refused: the tree needs 616 bytes, but its budget is 100
-    100000 records are counted in 616 bytes
+    Refused: the tree needs 894 bytes, but its budget is 100
+    100000 records are counted in 894 bytes
     5763 smokers cough daily
     4962 people didn't say whether they smoke
     11470 smokers cough sometimes or daily

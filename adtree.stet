@@ -22,7 +22,7 @@ import ./src/headings {
   column_of, has_overlap, is_known_heading, is_overlap_in, place_count, place_in,
 }
 import ./src/layout as layouts { Layout, record_bits }
-import ./src/names { Names }
+import ./src/names { Names, column_names }
 import ./src/nodes { Node, Nodes }
 import ./src/record_list { padding }
 import ./src/records { is_record, names_of }
@@ -79,9 +79,13 @@ pub type Tree {
   pub readonly list_size: Size,
   source_rows: ProofOnly<[[Int?]]>,
 }
+  claim @names.fits(@layout.values_per_column())
 
 // How many values each column has.
 pub spec fn Tree.values_per_column(self) -> [ValueCount] { @layout.values_per_column() }
+
+// The names that its records were started with, which is no columns at all if they had none.
+pub spec fn Tree.named_columns(self) -> [NamedColumn] { @names.columns() }
 
 // The records that it was built from.
 pub spec fn Tree.rows(self) -> [[Int?]] { @source_rows }
@@ -114,6 +118,7 @@ pub fn Tree.new(source: Records, budget_bytes: Int, list_size: Size = default_li
 
   claim if succeeds {
     result.values_per_column() == source.values_per_column()
+      and result.named_columns() == source.named_columns()
       and result.rows() == source.rows()
       and result.record_count == source.size
   }
@@ -170,21 +175,48 @@ pub fn Tree.bytes(self) -> Int {
 
 // A column's name, or none if the records were started without names.
 pub fn Tree.column_name(self, column: Int) -> Str? fails UnknownColumn {
+  claim succeeds == (0 <= column < @values_per_column().size)
+  claim if succeeds { (result is none) == @named_columns().is_empty() }
+  claim if succeeds and result is some(name) { name == @named_columns()[column].name }
+
   _ = @layout.position(column)
   @names.column_name(column)
 }
 
 // The column that has exactly this name.
-pub fn Tree.column_number(self, name: Str) -> Int fails UnknownName { @names.column_number(name) }
+pub fn Tree.column_number(self, name: Str) -> Int fails UnknownName {
+  claim succeeds == any column in @named_columns() { column.name == name }
+  claim if succeeds {
+    0 <= result < @named_columns().size and @named_columns()[result].name == name
+  }
+
+  claim if fails UnknownName(refusal) { refusal.name == name }
+
+  @names.column_number(name)
+}
 
 // A value's name, or none if the records were started without names.
 pub fn Tree.value_name(self, column: Int, value: Int) -> Str? fails UnknownColumn | UnknownValue {
+  spec known = @values_per_column()
+
+  claim succeeds == (0 <= column < known.size and 0 <= value < known[column])
+  claim if succeeds { (result is none) == @named_columns().is_empty() }
+  claim if succeeds and result is some(name) { name == @named_columns()[column].values[value] }
+
   _ = category_of(column, value, @layout.columns[@layout.position(column)].value_count)
   @names.value_name(column, value)
 }
 
 // The column's value that has exactly this name.
 pub fn Tree.value_number(self, column: Int, name: Str) -> Int fails UnknownColumn | UnknownName {
+  spec named = @named_columns()
+
+  claim succeeds
+    == (0 <= column < named.size and any other in named[column].values { other == name })
+  claim if succeeds { named[column].values.get(result) == name }
+  claim (fails UnknownColumn(_)) == not (0 <= column < @values_per_column().size)
+  claim if fails UnknownName(refusal) { refusal.name == name }
+
   _ = @layout.position(column)
   @names.value_number(column, name)
 }
@@ -333,6 +365,30 @@ pub fn Tree.cross_tab_where(
   claim if succeeds and @stores(@rows()) { result.is_direct_by(@rows(), columns, given) }
 
   tabulate_groups(@nodes(), @root(), @layout, @source_rows, columns, given, max_cells)
+}
+
+// A column's name and its number lead back to each other. That `column_number` never refuses a
+// column's name is its own claim.
+pub proof fn a_column_and_its_name_agree(tree: Tree, column: Int, name: Str) {
+  claim if tree.column_number(name) returns number { tree.column_name(number) == name }
+  claim if tree.column_name(column) returns found and tree.column_number(name) returns number {
+    (found == name) == (number == column)
+  }
+
+  named = tree.named_columns()
+  prove every i in 0..named.size { column_names(named)[i] == named[i].name }
+}
+
+// So do a value's name and its number.
+pub proof fn a_value_and_its_name_agree(tree: Tree, column: Int, value: Int, name: Str) {
+  claim if tree.value_number(column, name) returns number {
+    tree.value_name(column, number) == name
+  }
+
+  claim if tree.value_name(column, value) returns found
+      and tree.value_number(column, name) returns number {
+    (found == name) == (number == value)
+  }
 }
 
 // A set and all but that set split any question's records between them.

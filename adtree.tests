@@ -429,5 +429,9 @@ test "the bytes that names add to a tree are the memory that they hold" {
   text = named.bytes() - plain.bytes() - name_ends - sorted - list_ends
   stand_in = (zeros(text), zeros(name_ends), zeros(sorted), zeros(list_ends))
   expect text == 290 + 100 * 50
-  expect (try bytes.memory_size(named.names)) == (try bytes.memory_size(stand_in))
+
+  // Only the differences are compared, since a field for proofs pads the record that it's in.
+  empty = (zeros(0), zeros(0), zeros(0), zeros(0))
+  expect (try bytes.memory_size(named)) - (try bytes.memory_size(plain))
+    == (try bytes.memory_size(stand_in)) - (try bytes.memory_size(empty))
 }

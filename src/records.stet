@@ -3,7 +3,10 @@ import ./band {
   Band, BandPlanes, PackedColumn, Pending, add_block, bands_for, columns_before, divides, is_known,
 }
 import ./categories { UnknownValue, ValueCount, category_of }
-import ./names { NamedColumn, Names, RepeatedColumnName, RepeatedValueName }
+import ./names {
+  NamedColumn, Names, RepeatedColumnName, RepeatedValueName, are_distinct, column_names,
+  is_first_repeated_value, name_bytes, repeats_first,
+}
 import ./tile { block_size }
 
 // A tree keeps each count in 32 bits.
@@ -22,6 +25,7 @@ pub type Records {
   added: ProofOnly<List<List<Int?>>> = proof_only([]),
 }
   claim divides(@bands, @value_counts, @value_counts.size)
+  claim @names.fits(@value_counts)
 
 pub data WrongLength { expected: Int, found: Int }
 pub data TooManyRecords {}
@@ -37,12 +41,16 @@ pub TooManyRecords is Shown {
 // What the records were started with.
 pub spec fn Records.values_per_column(self) -> [ValueCount] { @value_counts }
 
+// The names that they were started with, which is no columns at all if they had none.
+pub spec fn Records.named_columns(self) -> [NamedColumn] { @names.columns() }
+
 // The records that have been added.
 pub spec fn Records.rows(self) -> [[Int?]] { @added }
 
 // Starts with no records. Column c's values are the numbers from 0 to value_counts[c] - 1.
 pub fn Records.new(value_counts: [ValueCount]) -> Records {
   claim result.size == 0 and result.rows().is_empty() and result.values_per_column() == value_counts
+  claim result.named_columns().is_empty() and names_of(result).bytes() == 0
 
   bands = bands_for(value_counts)
   Records {
@@ -59,6 +67,17 @@ pub fn Records.new(value_counts: [ValueCount]) -> Records {
 // values as it has names for.
 pub fn Records.named(columns: [NamedColumn]) -> Records
     fails RepeatedColumnName | RepeatedValueName {
+  claim succeeds == are_distinct(columns)
+  claim if fails RepeatedColumnName(refusal) { repeats_first(refusal.name, column_names(columns)) }
+  claim if fails RepeatedValueName(refusal) { is_first_repeated_value(refusal, columns) }
+  claim if succeeds {
+    result.size == 0
+      and result.rows().is_empty()
+      and result.values_per_column() == columns.map(column => column.values.size)
+      and result.named_columns() == columns
+      and names_of(result).bytes() == name_bytes(columns)
+  }
+
   names = Names(columns)
   Records { ..Records(columns.map(column => ValueCount(column.values.size))), names }
 }
@@ -68,6 +87,7 @@ pub fn Records.add(edit self, record: [Int?]) fails WrongLength | UnknownValue |
   claim succeeds == (old @size < max_records and is_record(record, old @value_counts))
   claim if succeeds { @size == old @size + 1 } else { identical(self, old self) }
   claim @values_per_column() == (old self).values_per_column()
+  claim identical(@names, old @names)
   claim if succeeds { @rows() == (old self).rows() + [record] }
 
   if record.size != @value_counts.size {

@@ -14,8 +14,8 @@ fn stored_category(column: PackedColumn, row: Int) -> Int {
 // A type that has a field for proofs has no `==`.
 fn is_same(a: Records, b: Records) -> Bool {
   Records { value_counts, names, bands, pending, planes, size, added: _ } = a
-  (value_counts, names, bands, pending, planes, size)
-    == (b.value_counts, b.names, b.bands, b.pending, b.planes, b.size)
+  (value_counts, names.bytes(), bands, pending, planes, size)
+    == (b.value_counts, b.names.bytes(), b.bands, b.pending, b.planes, b.size)
 }
 
 fn expect_stored(sample: Sample) {

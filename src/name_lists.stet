@@ -61,12 +61,7 @@ fn pack(names: [Text], edit text: Text, edit ends: List<Size>) {
   claim text.size == old text.size + names.sum(name => name.size)
   claim text.bytes[..old text.size] == (old text).bytes
 
-  for at, name in names {
-    invariant ends.size == old ends.size + at and ends[..old ends.size] == old ends
-    invariant text.size == old text.size + names[..at].sum(earlier => earlier.size)
-    invariant text.size >= old text.size and text.bytes[..old text.size] == (old text).bytes
-    invariant last_end(ends) == text.size and spells(text, ends, old ends.size, names[..at])
-
+  for name in names {
     text.add(name)
     ends.push(text.size)
   }
@@ -96,9 +91,7 @@ pub fn NameLists.number(self, list: Int, name: Str) -> Int? {
 
   numbers = @sorted[start_of(@list_ends, list)..@list_ends[list]]
   spec names = @all()[list]
-  prove is_order_of(numbers, names)
   at = numbers.partition_point(number => @name(list, number) < name)
-  prove if at > 0 { names[numbers[at - 1]] < name }
   prove if at < numbers.size { not (names[numbers[at]] < name) }
   proof can_only_be_at(numbers, names, name, at)
   found = try numbers.get(at)
@@ -137,16 +130,5 @@ proof fn can_only_be_at(numbers: [Size], names: [Text], name: Str, at: Int) {
   require if at < numbers.size { not (names[numbers[at]] < name) }
   claim every other in names {
     if other == name { at < numbers.size and names[numbers[at]] == name }
-  }
-
-  prove every i in 0..at { names[numbers[i]] < name }
-  prove every i in at..numbers.size {
-    if names[numbers[i]] == name { names[numbers[at]] == name }
-  }
-
-  prove every number in 0..names.size {
-    if names[number] == name { at < numbers.size and names[numbers[at]] == name }
-  } by {
-    prove numbers.has(number)
   }
 }

@@ -35,18 +35,49 @@ demo/main.stet goes on to test which traits go together. Run it with `stet build
 | Call | What it does |
 |-|-|
 | `Records.new(value_counts)` | Starts a set of records, given how many values each column has. |
+| `Records.named(columns)` | The same, given each column's name and its values' names, as below. |
 | `records.add(values)` | Adds a record, with `none` for a missing value. |
 | `Tree.new(records, budget_bytes, list_size = 512)` | Builds a tree, or fails with `BudgetTooSmall { budget, needed }`. The records can then be dropped. |
 | `tree.count(conditions)` | Counts the records that have every `(column, value)`. `none` asks for a missing value. To allow any value, leave the column out. |
 | `tree.cross_tab(columns, given = [], max_cells = 1 << 27)` | Counts the records that meet `given`, for each combination of the columns' values. |
 | `tree.count_where(conditions)`, `tree.cross_tab_where(columns, given = [], max_cells = 1 << 27)` | The same, with sets and groups of values, as below. |
 | `table.count(values)`, `.cells`, `.total`, `.place_counts` | Read a cross-tabulation. In `cells` the last column changes fastest, and each column ends with its missing category. `place_counts` says how many places each column has before that. |
+| `tree.column_name(column)`, `.column_number(name)`, `.value_name(column, value)`, `.value_number(column, name)` | Give a name for a number, or a number for a name. |
 | `tree.bytes()`, `.list_size`, `.record_count` | Say what was built. |
 
-Bad input fails with `UnknownColumn`, `UnknownValue`, `WrongLength`, `OverlappingGroups`, `TooManyCells` or `TooManyRecords`. The format allows 2^32 - 1 records, as many values in a column, and 32 GiB for a tree that has branches.
+Bad input fails with `UnknownColumn`, `UnknownValue`, `UnknownName`, `RepeatedColumnName`, `RepeatedValueName`, `WrongLength`, `OverlappingGroups`, `TooManyCells` or `TooManyRecords`. The format allows 2^32 - 1 records, as many values in a column, and 32 GiB for a tree that has branches.
+
+## Names
+Start the records with names, and the tree keeps them, so that no list of labels can fall out of step with it. Records are still added, and questions asked, by number.
+
+```stet
+import stats/adtree { NamedColumn, Records, Tree }
+
+fn main() {
+  var records = Records.named([
+    NamedColumn { name: "smokes", values: ["no", "yes"] },
+    NamedColumn { name: "cough", values: ["never", "some", "daily"] },
+  ])
+
+  records.add([1, 2])
+  records.add([none, 2])
+  tree = Tree.new(records, budget_bytes: 1_000_000)
+
+  cough = tree.column_number("cough")  // 1
+  daily = tree.value_number(cough, "daily")  // 2
+  Console.print("{tree.count([(cough, daily)])}")  // 2
+  if tree.value_name(cough, 0) is some(name) { Console.print(name) }  // never
+}
+```
+
+A name is any text, even an empty one, and is matched byte for byte. An unknown one is refused with `UnknownName { name }`. A tree that was started without names gives `none` for a column's or a value's name, and knows no names.
+
+`Records.named` refuses two columns with one name with `RepeatedColumnName { name }`, and then two values of one column with `RepeatedValueName { column, name }`. Each gives the first name that repeats an earlier one. Different columns may use the same names for values.
+
+Names count toward the budget and `tree.bytes()`. Each takes its bytes of UTF-8 and 16 more, and there are 8 for each column and 8 for the whole. Finding one is a binary search, which takes about 0.25 µs among 100,000 (test/names.sh).
 
 ## Sets and groups
-With the tree above:
+With the first example's tree:
 
 ```stet
 any_cough = tree.count_where([(smokes, :only(1)), (cough, :any_of([:range(1, 2)]))])  // 2
@@ -72,7 +103,7 @@ A range includes both ends, is empty if the first is above the last, and never i
 A table's column is `:plain(column)` or `:grouped(column, groups)`, where a group is a list of values and ranges. A grouped column has a place for each group, in order. Then comes one for the other values, only if the column has a value that's in no group, and then missing. `table.count` takes each place's number, from 0, or `none` for missing. A column may be named twice, and `max_cells` applies to the grouped table. Two groups of one list that share a value are refused with `OverlappingGroups { column, value }`, which names the least one.
 
 ## The budget
-The budget covers the finished tree, with its cube and its lists, but not the allocator's rounding of its four allocations. The cube takes at most half of what the budget has beyond one list of all the records, so it never causes a refusal. With less room, it covers fewer columns or shorter combinations.
+The budget covers the finished tree, with its cube, its lists and any names, but not the allocator's rounding of its four allocations, or eight with names. The cube takes at most half of what the budget has beyond the names and one list of all the records, so it never causes a refusal. With less room, it covers fewer columns or shorter combinations.
 
 If the rest wouldn't fit, the builder doubles `list_size` until one list holds every record, then tries halving it, and takes the first size that fits. With the default size, it begins at the first double that looks as if it will fit, or be no larger than one list, and leaves the shorter ones for last. If none fits, `needed` is the least budget that the same call accepts. That tree is often just one list, which every question has to scan, so give it more if you can.
 
@@ -80,7 +111,7 @@ If the rest wouldn't fit, the builder doubles `list_size` until one list holds e
 
 A refusal can be slow, since it measures about 20 trees to name its size exactly. That takes up to 2 s for the benchmarks' million records. If many columns have only a few distinct records, the time grows nearly with the square of their number: 64 records of 300 columns take 4 s when they're repeated to 250,000, and 45 s at a million. A budget that's accepted can be as slow, if many sizes are tried first.
 
-A budget with room for one list is always accepted. That's 56 bytes, 48 for each column, and for each record the bits that it takes to write each column's number of values, with the records rounded up to a multiple of 64.
+A budget with room for one list is always accepted. That's 56 bytes, 48 for each column, and for each record the bits that it takes to write each column's number of values, with the records rounded up to a multiple of 64. Any names take their bytes on top of that.
 
 The builder uses all cores. Trying sizes can take most of its time, so pass an earlier tree's `list_size` when you rebuild from similar records.
 
@@ -165,9 +196,14 @@ Those proofs cover checking, sorting and joining the conditions and groups, find
 The rest don't depend on `Tree.stores`.
 
 **The budget**
-- A tree's `bytes()` is never over its budget. `bytes()` is worked out from the array's length, and the number of columns in the tree and in its cube.
+- A tree's `bytes()` is never over its budget. `bytes()` is worked out from the array's length, the number of columns in the tree and in its cube, and the lengths of the lists that hold its names.
 - With the same records and `list_size`, a budget is accepted exactly if it's at least the size that a refusal names.
-- That size is never more than room for one list, as given above, so such a budget is always accepted. Another list size may take less. These claims would also hold of a builder that only ever made one list, so that it tries other sizes is only tested.
+- That size is never more than room for one list and any names, as given above, so such a budget is always accepted. Another list size may take less. These claims would also hold of a builder that only ever made one list, so that it tries other sizes is only tested.
+
+**Names**
+- Records are started with names exactly if no column's name repeats, and no value's in its column. A refusal gives the first name that does, with columns before values.
+- A tree gives each column and value the name that it was started with, or none if there were no names. Asking is refused exactly for an unknown number.
+- Looking up a name is refused exactly if it wasn't given to a column, or to a value of that column. Otherwise a name and its number lead back to each other. `UnknownName` gives the name that was asked for.
 
 **Refusals**
 - A record is accepted exactly when there's room, and it has a known or missing value for each column. A refusal changes nothing.
@@ -179,13 +215,15 @@ The rest don't depend on `Tree.stores`.
 - Given a column's counts, a branch omits just one value, which is a commonest one, and the cube ranks all but one, which is too. That they're given the right counts, and store nothing for that value, is only tested.
 - The recursive walks that build and read the tree end, and the one that counts single values doesn't allocate.
 
-The claims that callers rely on are in adtree.stet, src/records.stet and src/cross_tab.stet. src/sets.stet, src/headings.stet and src/cross_tab_groups.stet define what sets and groups mean. The lemmas are in src/proofs/.
+The claims that callers rely on are in adtree.stet, src/records.stet and src/cross_tab.stet. src/sets.stet, src/headings.stet and src/cross_tab_groups.stet define what sets and groups mean, and src/names.stet what a repeated name is. Most lemmas are in src/proofs/.
 
 ## What's only tested
 - The trees that `Tree.new` builds meet `Tree.stores`. That covers packing the records, selecting each child's, and counting and writing the cube. It's checked in full, by the definition that the proofs use, for over a hundred trees of up to about 1,200 records, with various columns, list sizes and budgets.
 - Answers are also compared with direct counts: on random records, list sizes and budgets, on every question about small tables, and in an optimized build. There it's 200,000 records of four kinds, and all 2.2 million questions of each of the benchmark's two searches on a million records (test/search.sh).
 - Some drawn tables of millions of cells, and questions of 150,000 conditions, take at most 20 times as long as a direct count, plus half a second (test/large_questions.sh). No claim is about time.
 - Sets and groups are compared with direct counts on random questions, list sizes and budgets (tests/), and on a million records in an optimized build (test/sets.sh). There a long question may take 5 times as long as a direct count, plus 0.2 s. The short questions' times and a question's memory were only measured.
+- Names change no count or cell. The proofs of answers hold with names too, but that the builder isn't upset by them is tested, on random records and budgets (tests/names.tests).
+- Looking up 100,000 names takes under half a second (test/names.sh).
 - Each branch stores nothing for its commonest value, and the cube has no entry for a column's.
 - The cube takes at most half of the spare budget, and gives way to the lists when that's tight.
 - `bytes()` agrees with the runtime's own estimate of a tree's memory.

@@ -181,9 +181,9 @@ So the very smallest questions are slower than their single counts. Reading a qu
 A question's memory follows its own length and its table's cells. A plain column of `cross_tab_where` takes 25 bytes more for each of its values, so one that fills the default `max_cells` peaks at 4.3 GB. A set of thousands of separate ranges is searched for each record of a list, which slows down once it outgrows the cache: 5 million ranges take 14 s for 10 million records.
 
 ## What's proved
-These hold for calls that return or fail. The package isn't proved free of panics, and most indexes and sums are checked as it runs.
+These hold for calls that don't panic. The package isn't proved free of panics, and most indexes and sums are checked as it runs. Nothing is proved about speed, or about the memory that a build or a table takes while it's made.
 
-**Answers. The code that reads a tree is proved, and the code that builds one is only tested.** They meet at `Tree.stores`, a definition of what a tree's cube, slots and lists have to hold for its records. If a tree holds that:
+**Answers. The code that reads a tree is proved, and the code that builds one is only tested.** `Tree.stores` defines what a tree has to hold for its records. If the tree was built to hold that:
 - Every count equals a direct count of the records that were added.
 - So does a cross-tabulation's total, and the cell that `table.count` gives for any values. The cells are in the order described above.
 - A missing value only matches a missing value.
@@ -193,26 +193,27 @@ These hold for calls that return or fail. The package isn't proved free of panic
 
 Those proofs cover checking, sorting and joining the conditions and groups, finding the cube's entries, recovering the commonest value by subtraction, walking the tree and scanning its lists.
 
-The rest don't depend on `Tree.stores`.
+The rules below don't depend on `Tree.stores`.
 
 **The budget**
-- A tree's `bytes()` is never over its budget. `bytes()` is worked out from the array's length, the number of columns in the tree and in its cube, and the lengths of the lists that hold its names.
+- A tree's `bytes()`, which includes its names, is never over its budget. That `bytes()` is the memory that the tree really holds is only tested.
 - With the same records and `list_size`, a budget is accepted exactly if it's at least the size that a refusal names.
-- That size is never more than room for one list and any names, as given above, so such a budget is always accepted. Another list size may take less. These claims would also hold of a builder that only ever made one list, so that it tries other sizes is only tested.
+- That size is never more than room for one list and any names, as given above, so such a budget is always accepted. Another list size may take less. That the builder makes branches and a cube when there's room, and not just one list, is only tested.
 
 **Names**
-- Records are started with names exactly if no column's name repeats, and no value's in its column. A refusal gives the first name that does, with columns before values.
-- A tree gives each column and value the name that it was started with, or none if there were no names. Asking is refused exactly for an unknown number.
+- `Records.named` is refused exactly if two columns, or two values of one column, have the same name. The refusal gives the first name that repeats, with columns before values.
+- A tree gives each column and value the name that it was started with, or none if there were no names. Asking for a name is refused exactly if the column's or the value's number is unknown.
 - Looking up a name is refused exactly if it wasn't given to a column, or to a value of that column. Otherwise a name and its number lead back to each other. `UnknownName` gives the name that was asked for.
 
 **Refusals**
-- A record is accepted exactly when there's room, and it has a known or missing value for each column. A refusal changes nothing.
-- A count is refused exactly if it names an unknown column or value. So is a cross-tabulation, which is also refused if it has over `max_cells` cells. `table.count` is refused exactly if it isn't given a known or missing value for each column. Which column or value a refusal names is only tested.
+- A record is accepted exactly if it has a known or missing value for each column, and there are fewer than 2^32 - 1 records already. A refusal changes nothing.
+- A count is refused exactly if it names an unknown column or value. So is a cross-tabulation, which is also refused if it has over `max_cells` cells. `table.count` is refused exactly if it isn't given a known or missing value for each column.
 - The same goes for sets and groups, wherever in them the unknown value is. A grouped table is also refused if two groups of one list share a value, and `OverlappingGroups` names such a column and its least shared value. The limit is on the grouped table's cells.
+- For a bad record or an unknown number, it's proved that the call is refused. Which error it gives, and which column or value that names, is only tested. That goes for names' numbers too.
 
 **The rest**
 - A cross-tabulation's total is the sum of its cells, and a grouped one has the numbers of places described above.
-- Given a column's counts, a branch omits just one value, which is a commonest one, and the cube ranks all but one, which is too. That they're given the right counts, and store nothing for that value, is only tested.
+- From a column's counts, a branch and the cube each pick one value to leave out, and no other value is commoner. That those counts are right, and that nothing is stored for that value, is only tested.
 - The recursive walks that build and read the tree end, and the one that counts single values doesn't allocate.
 
 The claims that callers rely on are in adtree.stet, src/records.stet and src/cross_tab.stet. src/sets.stet, src/headings.stet and src/cross_tab_groups.stet define what sets and groups mean, and src/names.stet what a repeated name is. Most lemmas are in src/proofs/.

@@ -107,13 +107,13 @@ The budget covers the finished tree, with its cube, its lists and any names, but
 
 If the rest wouldn't fit, the builder doubles `list_size` until one list holds every record, then tries halving it, and takes the first size that fits. With the default size, it begins at the first double that looks as if it will fit, or be no larger than one list, and leaves the shorter ones for last. If none fits, `needed` is the least budget that the same call accepts. That tree is often just one list, which every question has to scan, so give it more if you can.
 
-`needed` isn't always the least that any list size could meet, since the sizes between those aren't tried. For 40 of 400 random sets of records, another size met a refused budget. At worst the refusal asked for 30,168 bytes where `list_size: 602` takes 25,288.
+Measuring a size can take as long as building its tree. So the builder first probes a large one, by following a few random paths down it, and passes it over if it's clearly too large. After the first size, that may include a tree that would take over two thirds of the room, or of the smallest tree so far. A `list_size` other than the default is always tried first, and is used if it fits: the chance that probes wrongly reject it is under one in a trillion, however the columns are related. The probes are the same each time, so the same call gives the same tree.
 
-A refusal can be slow, since it measures about 20 trees to name its size exactly. That takes up to 2 s for the benchmarks' million records. If many columns have only a few distinct records, the time grows nearly with the square of their number: 64 records of 300 columns take 4 s when they're repeated to 250,000, and 45 s at a million. A budget that's accepted can be as slow, if many sizes are tried first.
+`needed` isn't always the least that any list size could meet, since the sizes between those aren't tried. So another `list_size` may meet a budget that was refused.
 
 A budget with room for one list is always accepted. That's 56 bytes, 48 for each column, and for each record the bits that it takes to write each column's number of values, with the records rounded up to a multiple of 64. Any names take their bytes on top of that.
 
-The builder uses all cores. Trying sizes can take most of its time, so pass an earlier tree's `list_size` when you rebuild from similar records.
+The builder uses all cores. Trying sizes can still take most of its time, so pass an earlier tree's `list_size` when you rebuild from similar records.
 
 The budget doesn't cover what the builder holds while it works:
 - A few bit-packed copies of the records, and some more on each core.
@@ -225,6 +225,8 @@ The claims that callers rely on are in adtree.stet, src/records.stet and src/cro
 - Sets and groups are compared with direct counts on random questions, list sizes and budgets (tests/), and on a million records in an optimized build (test/sets.sh). There a long question may take 5 times as long as a direct count, plus 0.2 s. The short questions' times and a question's memory were only measured.
 - Names change no count or cell. The proofs of answers hold with names too, but that the builder isn't upset by them is tested, on random records and budgets (tests/names.tests).
 - Looking up 100,000 names takes under half a second (test/names.sh).
+- A `list_size` that fits is used, even with no room to spare, and the probes' estimates average a tree's real size. The chance of a wrong rejection follows from that by an argument in src/probe.stet, which isn't proved.
+- Some drawn builds and refusals of up to 3 million records, or thousands of columns, take at most 4 times as long as adding the records and building the tree that's chosen, plus a second (test/large_builds.sh). Some larger ones have fixed limits (test/waits.sh).
 - Each branch stores nothing for its commonest value, and the cube has no entry for a column's.
 - The cube takes at most half of the spare budget, and gives way to the lists when that's tight.
 - `bytes()` agrees with the runtime's own estimate of a tree's memory.

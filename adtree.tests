@@ -52,6 +52,21 @@ test "the default size skips lists that look too large, and still finds the leas
   expect Tree(source, no_limit).list_size == default_list_size
 }
 
+// The trees are large enough to be probed, and there are too few records for a cube.
+test "a list size is used if its tree fits with no room to spare" {
+  var rng = random.new(1)
+  sample = if each(true, false) {
+    Sample.of_baskets(edit rng, 17, 0.5, 1000)
+  } else {
+    Sample.random(edit rng, List.filled(20, ValueCount(5)), 1000)
+  }
+
+  source = sample.records()
+  bytes = Tree(source, no_limit, 1).bytes()
+  expect bytes > 1 << 20
+  expect Tree(source, bytes, 1).list_size == 1 and Tree(source, bytes - 1, 1).list_size > 1
+}
+
 test "lists shrink if counts take less room than records" {
   var source = Records.new([2])
   for row in 0..500 { source.add([row % 2]) }

@@ -2,15 +2,19 @@
 //
 // Longer lists don't always make a smaller tree. A million records of three columns need a few
 // dozen counts, and far more room as one list. So the sizes can't be searched by halving a range,
-// and each is measured in turn.
+// and each is tried in turn.
 import ./builder { Plan, measure }
 import ./forecast { first_list_size }
 import ./layout { plane_count, words_per_column }
 import ./record_list { list_words, padding }
 import ./records { RecordCount }
 import ./root { Root }
+import ./slot
 
 pub const default_list_size = 512
+
+// If the records and the room are both within 1 MiB, any tree is quick to measure.
+const few_words = 1 << 17
 
 // Both numbers are bytes. The same call would succeed with a budget of `needed`, and with no less.
 pub data BudgetTooSmall { budget: Int, needed: Int }
@@ -62,14 +66,11 @@ pub fn choose(root: Root, preferred: Size, budget: Int, other_bytes: Size) -> Pl
     invariant fewest <= one_list
     invariant fewest > room or (fewest == one_list and not sizes[..at].has(root.size))
     invariant has_room_for_one_list
-      or (fewest == fewest_words(root, sizes[..at], one_list) and fewest > room)
+      or fewest_words(root, sizes, at, fewest) == fewest_words(root, sizes, 0, one_list)
 
     // A tree is of no interest once it's over the budget and larger than another.
-    plan = measure(root, list_size, max(room, fewest)) else continue
-    if plan.word_count <= room {
-      proof more_sizes_take_no_more(root, sizes, one_list, at + 1)
-      return plan
-    }
+    plan = try_size(root, list_size, max(room, fewest), is_first: at == 0) else continue
+    if plan.word_count <= room { return plan }
 
     fewest = min(fewest, plan.word_count)
   }
@@ -77,24 +78,36 @@ pub fn choose(root: Root, preferred: Size, budget: Int, other_bytes: Size) -> Pl
   fail BudgetTooSmall { budget, needed: other_bytes + tree_bytes(fewest, root.columns.size) }
 }
 
+// Measures a list size, unless probes show that it isn't worth it.
+//
+// Probes can't tell a tree that only just fits from one that only just doesn't, and a dozen sizes
+// may give nearly the same tree. So after the first size, they're allowed to pass over one that
+// takes more than two thirds of `max_words`.
+fn try_size(root: Root, list_size: Size, max_words: Int, is_first: Bool) -> Plan? {
+  if max(max_words, one_list_words(root)) <= few_words {
+    return measure(root, list_size, max_words)
+  }
+
+  words = min(max_words, slot.max_start)
+  measure(root, list_size, max_words, if is_first { words } else { 2 * words / 3 })
+}
+
 // The smallest tree that `choose` finds, if it has no cube and no names.
 pub spec fn least_bytes(root: Root, preferred: Size) -> Int {
   sizes = sizes_to_try(root, preferred, one_list_words(root))
-  8 * fewest_words(root, sizes, one_list_words(root)) + tree_bytes(0, root.columns.size)
+  8 * fewest_words(root, sizes, 0, one_list_words(root)) + tree_bytes(0, root.columns.size)
 }
 
-// The fewest words that any of these list sizes takes, or `most` if that's fewer.
-spec fn fewest_words(root: Root, sizes: [Size], most: Size) -> Int {
+// The fewest words that the search finds from `sizes[at]` on, or `most` if that's fewer.
+spec fn fewest_words(root: Root, sizes: [Size], at: Int, most: Size) -> Int {
   claim 0 <= result <= most
+  decreases sizes.size - at
 
-  last = sizes.last() else return most
-  before = fewest_words(root, sizes[..sizes.size - 1], most)
-  if measure(root, last, before) is some(plan) { min(before, plan.word_count) } else { before }
-}
+  list_size = sizes.get(at) else return most
+  plan = try_size(root, list_size, most, is_first: at == 0)
+    else return fewest_words(root, sizes, at + 1, most)
 
-proof fn more_sizes_take_no_more(root: Root, sizes: [Size], most: Size, count: Int) {
-  require 0 <= count <= sizes.size
-  claim fewest_words(root, sizes, most) <= fewest_words(root, sizes[..count], most)
+  fewest_words(root, sizes, at + 1, min(most, plan.word_count))
 }
 
 // Starting from a double of the default changes the order of the sizes, but not which they are.

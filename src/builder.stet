@@ -4,6 +4,7 @@
 import parallel
 import ./group { Group, Part, UsedSlot, stored_count, used_slots }
 import ./layout { Column, plane_count, slot_count }
+import ./probe { is_surely_over }
 import ./record_list { Field, list_words }
 import ./root { Root }
 import ./slot
@@ -25,8 +26,9 @@ pub type Plan {
 type Job { position: Size, first: Size, end: Size, weight: Int, word_count: Size = 0 }
 
 // Returns none as soon as the nodes are known to take over `max_words`, or more than slots can
-// address.
-pub fn measure(root: Root, list_size: Size, max_words: Int) -> Plan? {
+// address. With `probed_words`, it first probes a tree with branches, and also returns none if
+// that's surely larger.
+pub fn measure(root: Root, list_size: Size, max_words: Int, probed_words: Int? = none) -> Plan? {
   require max_words >= 0
 
   if root.size <= list_size {
@@ -40,6 +42,10 @@ pub fn measure(root: Root, list_size: Size, max_words: Int) -> Plan? {
   if used > limit { return none }
 
   root_slots = root.slots()
+  if probed_words is some(words) and is_surely_over(root, root_slots, list_size, words) {
+    return none
+  }
+
   var waiting = jobs_for(root.columns, root_slots), jobs = List<Job>()
   while not waiting.is_empty() {
     decreases waiting.size

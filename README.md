@@ -109,7 +109,7 @@ If the rest wouldn't fit, the builder doubles `list_size` until one list holds e
 
 Measuring a size can take as long as building its tree. So the builder first probes a large one, by following a few random paths down it, and passes it over if it's clearly too large. After the first size, that may include a tree that would take over two thirds of the room, or of the smallest tree so far. A `list_size` other than the default is always tried first, and is used if it fits: the chance that probes wrongly reject it is under one in a trillion, however the columns are related. The probes are the same each time, so the same call gives the same tree.
 
-`needed` isn't always the least that any list size could meet, since the sizes between those aren't tried. So another `list_size` may meet a budget that was refused.
+`needed` isn't always the least that any list size could meet, since the sizes between those aren't tried, and the search ends once no other size could save a sixteenth of the tree. So another `list_size` may meet a budget that was refused.
 
 A budget with room for one list is always accepted. That's 56 bytes, 48 for each column, and for each record the bits that it takes to write each column's number of values, with the records rounded up to a multiple of 64. Any names take their bytes on top of that.
 

@@ -115,6 +115,10 @@ fn Timer.refusals(self) {
 
   even.check(@limit(10s, "accepting {needed}", () => Tree.new(records, needed)), needed)
 
+  // A dozen list sizes give nearly the same tree for these.
+  narrow = Even(10_000_000, 14, 2).records()
+  _ = @limit(2s, "refusing 14 columns", () => needed_bytes(narrow, 0))
+
   few_columns = Even(1_000_000, 10, 2)
   least = needed_bytes(few_columns.records(), 0)
   if least >= 20_000 {

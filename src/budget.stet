@@ -2,7 +2,7 @@
 //
 // Longer lists don't always make a smaller tree. A million records of three columns need a few
 // dozen counts, and far more room as one list. So the sizes can't be searched by halving a range,
-// and each is tried in turn.
+// and each is measured in turn.
 import ./builder { Plan, measure }
 import ./forecast { first_list_size }
 import ./layout { plane_count, words_per_column }
@@ -73,6 +73,7 @@ pub fn choose(root: Root, preferred: Size, budget: Int, other_bytes: Size) -> Pl
     if plan.word_count <= room { return plan }
 
     fewest = min(fewest, plan.word_count)
+    if is_hard_to_beat(plan) { break }
   }
 
   fail BudgetTooSmall { budget, needed: other_bytes + tree_bytes(fewest, root.columns.size) }
@@ -92,6 +93,9 @@ fn try_size(root: Root, list_size: Size, max_words: Int, is_first: Bool) -> Plan
   measure(root, list_size, max_words, if is_first { words } else { 2 * words / 3 })
 }
 
+// Whether no other list size could save a sixteenth of the tree, unless it gives one list.
+fn is_hard_to_beat(plan: Plan) -> Bool { plan.word_count - plan.least_words < plan.word_count / 16 }
+
 // The smallest tree that `choose` finds, if it has no cube and no names.
 pub spec fn least_bytes(root: Root, preferred: Size) -> Int {
   sizes = sizes_to_try(root, preferred, one_list_words(root))
@@ -107,7 +111,8 @@ spec fn fewest_words(root: Root, sizes: [Size], at: Int, most: Size) -> Int {
   plan = try_size(root, list_size, most, is_first: at == 0)
     else return fewest_words(root, sizes, at + 1, most)
 
-  fewest_words(root, sizes, at + 1, min(most, plan.word_count))
+  fewest = min(most, plan.word_count)
+  if is_hard_to_beat(plan) { fewest } else { fewest_words(root, sizes, at + 1, fewest) }
 }
 
 // Starting from a double of the default changes the order of the sizes, but not which they are.

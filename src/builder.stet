@@ -6,6 +6,7 @@ import ./group { Group, Part, UsedSlot, stored_count, used_slots }
 import ./layout { Column, plane_count, slot_count }
 import ./probe { is_surely_over }
 import ./record_list { Field, list_words }
+import ./records { RecordCount }
 import ./root { Root }
 import ./slot
 
@@ -17,24 +18,31 @@ const digit_width = 3
 pub type Plan {
   pub readonly list_size: Size,
   pub readonly word_count: Size,
+  // No list size gives a tree with branches that takes fewer words than this.
+  pub readonly least_words: Size,
   root_slots: List<List<UsedSlot>>,
   jobs: List<Job>,
 }
 
 // The root's children for a run of one column's used slots, and everything under them. Its weight
 // is a rough guess at its size.
-type Job { position: Size, first: Size, end: Size, weight: Int, word_count: Size = 0 }
+type Job { position: Size, first: Size, end: Size, weight: Int, usage: Usage = Usage {} }
+
+// What some nodes take. With any other list size, the same children would take `least_words` or
+// more.
+type Usage { word_count: Size = 0, least_words: Size = 0 }
 
 // Returns none as soon as the nodes are known to take over `max_words`, or more than slots can
 // address. With `probed_words`, it first probes a tree with branches, and also returns none if
 // that's surely larger.
 pub fn measure(root: Root, list_size: Size, max_words: Int, probed_words: Int? = none) -> Plan? {
   require max_words >= 0
+  claim if result is some(plan) { plan.word_count <= max_words }
 
   if root.size <= list_size {
     word_count = list_words(root.size, plane_count(root.columns))
     if word_count > max_words { return none }
-    return Plan { list_size, word_count, root_slots: [], jobs: [] }
+    return Plan { list_size, word_count, least_words: 0, root_slots: [], jobs: [] }
   }
 
   limit = min(max_words, slot.max_start)
@@ -48,22 +56,23 @@ pub fn measure(root: Root, list_size: Size, max_words: Int, probed_words: Int? =
 
   var waiting = jobs_for(root.columns, root_slots), jobs = List<Job>()
   while not waiting.is_empty() {
+    invariant used <= limit
     decreases waiting.size
 
     // A job can't see what the others have used, so it's stopped at twice its share of the room.
     // If the jobs that were stopped could still fit, they're tried again with what's left.
     (room, total_weight) = (limit - used, waiting.sum(job => job.weight))
     shares = waiting.map(job => min(share(2 * room, job.weight, total_weight), room))
-    sizes = parallel.filled_by(
+    usages = parallel.filled_by(
       waiting.size,
       at => measure_job(root, root_slots, waiting[at], list_size, shares[at]),
     )
 
-    var stopped = List<Job>(), stopped_words = 0
+    var stopped = List<Job>(), stopped_words: Size = 0
     for at, job in waiting {
-      if sizes[at] is some(word_count) {
-        jobs.push(Job { ..job, word_count })
-        used += word_count
+      if usages[at] is some(usage) {
+        jobs.push(Job { ..job, usage })
+        used += usage.word_count
       } else {
         stopped.push(job)
         stopped_words += shares[at] + 1
@@ -76,8 +85,9 @@ pub fn measure(root: Root, list_size: Size, max_words: Int, probed_words: Int? =
   }
 
   // The largest jobs go first, so that no core is left with one at the end.
-  jobs.sort_by(job => (-job.word_count, job.position, job.first))
-  Plan { list_size, word_count: used, root_slots, jobs }
+  jobs.sort_by(job => (-job.usage.word_count, job.position, job.first))
+  least_words = slot_count(root.columns) + jobs.sum(job => job.usage.least_words)
+  Plan { list_size, word_count: used, least_words, root_slots, jobs }
 }
 
 fn share(amount: Int, weight: Int, total_weight: Int) -> Int {
@@ -124,11 +134,11 @@ fn measure_job(
   job: Job,
   list_size: Size,
   max_words: slot.Start,
-) -> Size? {
+) -> Usage? {
   var builder = Builder { columns: root.columns, list_size, max_words, start: none }
   var no_words = List<u64>()
   _ = builder.add_job(root, root_slots, job, edit no_words) catch OutOfRoom(_) { return none }
-  builder.used
+  Usage { word_count: builder.used, least_words: builder.least_words }
 }
 
 // Writes the nodes that were measured. `words` has to be zeroed.
@@ -139,7 +149,7 @@ pub fn write(root: Root, plan: Plan, edit words: [u64]) {
 
   jobs = plan.jobs
   var bounds: List<Int> = [slot_count(root.columns)]
-  for job in jobs { bounds.push(bounds[bounds.size - 1] + job.word_count) }
+  for job in jobs { bounds.push(bounds[bounds.size - 1] + job.usage.word_count) }
 
   job_slots = parallel.map_parts(edit words, bounds, (at, edit part) => {
     var builder = Builder {
@@ -174,6 +184,7 @@ type Builder {
   list_size: Size,
   max_words: slot.Start,
   used: slot.Start = 0,
+  least_words: Size = 0,
   start: slot.Start?,
 }
 
@@ -184,6 +195,16 @@ fn Builder.allot(edit self, count: Size) -> slot.Start {
   if count > @max_words - @used { fail OutOfRoom {} }
   @used += count
   @used - count
+}
+
+// The same, for a list that covers the first `column_count` columns.
+fn Builder.allot_list(edit self, size: RecordCount, column_count: Size) -> slot.Start {
+  covered = @columns[..column_count]
+  word_count = list_words(size, plane_count(covered))
+
+  // A smaller list size could only make it a branch.
+  @least_words += min(word_count, slot_count(covered))
+  @allot(word_count)
 }
 
 // Returns the slots of the job's children.
@@ -214,6 +235,8 @@ fn Builder.add_branch(edit self, group: Group, column_count: Size, edit words: [
 
   covered = @columns[..column_count]
   start = @allot(slot_count(covered))
+  least_as_list = @least_words + list_words(group.list.size, plane_count(covered))
+  @least_words += slot_count(covered)
   for position, column in covered {
     var slots = used_slots(group.count(column))
     commonest_count = group.list.size - stored_count(slots)
@@ -227,6 +250,9 @@ fn Builder.add_branch(edit self, group: Group, column_count: Size, edit words: [
 
     if @start is not none { put_slots(slots, edit words[start + column.first_slot..]) }
   }
+
+  // A larger list size could only make it a list.
+  @least_words = min(@least_words, least_as_list)
 }
 
 // How the column at `position` divides a group. `field` is those of its low bits that still tell
@@ -269,9 +295,7 @@ fn Builder.add_digit(edit self, split: Split, edit slots: [UsedSlot], edit words
     @add_child(part, split.position, edit words)
   } else if @start is none and largest <= @list_size {
     // The size of a list follows from its count, so there's no need to find its records.
-    for used in slots {
-      _ = @allot(list_words(slot.count_of(used.word), rest.first_plane))
-    }
+    for used in slots { _ = @allot_list(slot.count_of(used.word), split.position) }
   } else {
     selection = part.select()
     @add_children(Split { ..split, group: selection.group(), field: rest }, edit slots, edit words)
@@ -288,6 +312,6 @@ fn Builder.add_child(edit self, part: Part, column_count: Size, edit words: [u64
     return @add_branch(selection.group(), column_count, edit words)
   }
 
-  start = @allot(list_words(part.size, part.field.first_plane))
+  start = @allot_list(part.size, column_count)
   if @start is not none { part.copy_to(edit words[start..]) }
 }

@@ -60,6 +60,27 @@ test "every branch omits its commonest categories, and the tree holds nothing el
     == word_count
 }
 
+test "no list size gives a tree with branches that's under a plan's least words" (seed: u32) {
+  var rng = random.new(seed)
+  records = Sample.of_any_shape(edit rng).records()
+  layout = Layout(records)
+  root = Root(layout, records)
+  list_sizes = [0, 1, 3, 10, 40, 200, 600].filter(list_size => list_size < root.size)
+  plans = list_sizes.filter_map(list_size => measure(root, list_size, 1 << 40))
+  expect plans.size == list_sizes.size
+  for plan in plans {
+    expect plans.all(other => other.word_count >= plan.least_words)
+  }
+}
+
+test "a tree of a few counts for many records can't be made smaller" {
+  var rng = random.new(1)
+  records = Sample.of_baskets(edit rng, 4, 0.5, 10_000).records()
+  layout = Layout(records)
+  plan = try measure(Root(layout, records), 100, 1 << 40)
+  expect plan.word_count == 30 and plan.least_words == 30
+}
+
 test "a branch is written before its children" {
   records = Sample { value_counts: [2, 3], rows: [[0, 2], [0, 2], [1, 0]] }.records()
   words = nodes_of(records, 1)

@@ -1,6 +1,6 @@
-// Times builds and refusals that have kept callers waiting for minutes. It panics if one is
+// Times builds, refusals and tables that have kept callers waiting for minutes. It panics if one is
 // over its limit, or if a tree is over its budget or gives a wrong answer.
-import adtree { BudgetTooSmall, Condition, Records, Tree, ValueCount }
+import adtree { BudgetTooSmall, Condition, CrossTab, Heading, Records, Tree, ValueCount }
 import random
 
 const usage = "usage: waits [SLOWDOWN]"
@@ -139,6 +139,35 @@ fn Timer.list_sizes(self) {
   }
 }
 
+// The table of all the columns but a last one of 200 values, given one of those.
+fn Timer.large_table(self, narrow: Even, list_size: Size) {
+  wide = narrow.value_counts.size
+  even = Even { ..narrow, value_counts: narrow.value_counts + [ValueCount(200)] }
+  tree = Tree.new(even.records(), 2000 * mb, list_size)
+  columns = List.filled_by(wide, column => column)
+  commonest = even.cells([wide], []).find_max_by(count => count) else panic("there are cells")
+  other = (commonest + 1) % 200
+  direct = even.cells(columns, [(wide, commonest)])
+
+  for has_sets in [false, true] {
+    (_, usual) = timed(() => table_given(tree, columns, other, has_sets))
+    name = "{wide} columns{if has_sets { " with sets" } else { "" }}"
+    Console.print("{name}, given another value: {usual.ms()} ms")
+    found = @limit(usual + 2s, "{name}, given the commonest", () => {
+      table_given(tree, columns, commonest, has_sets)
+    })
+
+    if found.cells != direct { panic("a cell is wrong") }
+  }
+}
+
+fn table_given(tree: Tree, columns: [Int], value: Int, has_sets: Bool) -> CrossTab {
+  if not has_sets { return tree.cross_tab(columns, [(columns.size, value)]) }
+
+  headings = columns.map(column => Heading.plain(column))
+  tree.cross_tab_where(headings, [(columns.size, :any_of([:value(value)]))])
+}
+
 fn main() -> u8 {
   args = Env.args()
   numbers = args.filter_map(arg => u8.of(try arg.to_int()))
@@ -151,5 +180,7 @@ fn main() -> u8 {
   timer.many_columns()
   timer.refusals()
   timer.list_sizes()
+  timer.large_table(Even(2_000_000, 8, 9), adtree.default_list_size)
+  timer.large_table(Even(50_000, 4, 100), 0)
   0
 }

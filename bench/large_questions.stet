@@ -1,6 +1,6 @@
 // Draws large questions, and panics if the tree takes far longer over one than a plain pass through
 // the records does, or gives another answer.
-import adtree { Condition, Records, Tree, ValueCount }
+import adtree { Condition, CrossTab, Heading, Records, SetCondition, Tree, ValueCount }
 import random
 
 // The margins are wide, so that a busy machine passes. They're for work that grows with the product
@@ -35,6 +35,20 @@ fn large_table(edit rng: random.Rng) -> Question {
     columns: List.filled_by(axis_count, column => column),
     given: List.filled_by(given_count, at => (axis_count + at, some(Int(rng.chance(0.2))))),
   }
+}
+
+// The same, given the commonest value of a column with so many that each of the others has few
+// records for the table's size. Short lists make those records a branch.
+fn sparse_table(edit rng: random.Rng) -> Question {
+  (axis_count, axis_values) = [(3, 250), (4, 60), (5, 26), (7, 9), (8, 6)][rng.below(5)]
+  value_counts =
+    List.filled(axis_count, ValueCount(axis_values)) + [ValueCount(100 + rng.below(400))]
+  rows = List.filled_by(20_000 + rng.below(20_000), _ => {
+    value_counts.map(count => some(if rng.chance(0.01) { 0 } else { rng.below(count) }))
+  })
+
+  columns = List.filled_by(axis_count, column => column)
+  Question { value_counts, rows, columns, given: [(axis_count, 0)] }
 }
 
 // A condition for each of many columns, in any order. The table has all of those that have no
@@ -83,12 +97,19 @@ fn Question.check(self, name: Str, list_size: Size) {
   var records = Records.new(@value_counts)
   for row in @rows { records.add(row) }
   tree = Tree.new(records, 200_000_000, list_size)
+  @time(name, () => (tree.cross_tab(@columns, @given), tree.count(@given)))
 
+  headings = @columns.map(column => Heading.plain(column))
+  sets: List<SetCondition> = @given.map(((column, value)) => (column, :only(value)))
+  @time("{name} with sets", () => (tree.cross_tab_where(headings, sets), tree.count_where(sets)))
+}
+
+fn Question.time<E>(self, name: Str, ask: fn() -> (CrossTab, Int) fails E) fails E {
   for _ in 0..tries {
     start = Clock.monotonic()
     (cells, total) = @direct()
     middle = Clock.monotonic()
-    (found, count) = (tree.cross_tab(@columns, @given), tree.count(@given))
+    (found, count) = ask()
     (plain, taken) = (middle - start, Clock.monotonic() - middle)
     Console.print("{name}: {taken.ms()} ms, and {plain.ms()} ms directly")
     if found.cells != cells or found.total != total or count != total {
@@ -105,6 +126,11 @@ fn main() {
   for seed in 0..30 {
     var rng = random.new(seed)
     large_table(edit rng).check("table {seed}", [100, 500][rng.below(2)])
+  }
+
+  for seed in 0..15 {
+    var rng = random.new(seed)
+    sparse_table(edit rng).check("sparse table {seed}", [0, 8, 50][rng.below(3)])
   }
 
   for seed in 0..12 {

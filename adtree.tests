@@ -388,6 +388,15 @@ test "a large table is quick when it's given a wide column's commonest value" {
   expect found.total == 101 and found.count([1, 2, 3]) == 1
 }
 
+// Each of the other values has a few records and thousands of cells, so its branch is walked twice.
+test "cells are right where a table has far more of them than there are records" {
+  var rng = random.new(each(0..6))
+  sample = Sample.random(edit rng, [12, 12, 12, 12, 30], 300)
+  tree = Tree(sample.records(), no_limit, each(0, 3))
+  commonest = sample.values(4).max_by(value => sample.count([(4, value)])) else panic("no values")
+  expect_direct_table(tree, sample, [2, 0, 3, 1], [(4, commonest)])
+}
+
 test "a table has its columns in the order asked, with missing values last" {
   rows: List<List<Int?>> = [[0, 0], [1, 0], [1, 0], [none, 0], [1, none]]
   tree = Tree(Sample { value_counts: [2, 1], rows }.records(), no_limit, each(0, 512))

@@ -13,7 +13,7 @@ import ./direct {
   are_axes, are_table, category_in, cell_count, cell_filters, cell_filters_are_stored, direct_count,
   earlier_axes, fit, having, passes,
 }
-import ./layout { Column }
+import ./layout { Column, slot_count }
 import ./proofs/division { divides_as, divides_twice }
 import ./record_list { RecordList }
 import ./records { RecordCount }

@@ -261,7 +261,7 @@ fn Nodes.tally_rows(self, branch: Node, question: Question, edit trail: Trail, e
     row = stride * category
     other = @child(branch, Filter { position, category }, word, edit trail)
     spec before = cells
-    if other.size <= @list_size and is_sparse(other.size, stride) {
+    if @is_sparse(other, position, stride) {
       opposite = Question { ..inner, weight: -inner.weight }
       @tally_under(other, inner, edit trail, edit cells[row..row + stride])
       @tally_under(other, opposite, edit trail, edit cells[commonest..commonest + stride])
@@ -301,10 +301,25 @@ fn Nodes.tally_rows(self, branch: Node, question: Question, edit trail: Trail, e
   }
 }
 
-// Whether it's quicker to scan a list again than to go over its row of cells twice. A list is read
+// Whether it's quicker to walk a child again than to go over its row of cells twice. A list is read
 // 64 records at a time, and a record takes about as long as four cells.
-fn is_sparse(record_count: RecordCount, row_size: Size) -> Bool {
-  4 * max(record_count, 64) < row_size
+inline fn Nodes.is_sparse(self, child: Node, position: Size, row_size: Size) -> Bool {
+  if row_size <= 4 * max(child.size, 64) { return false }
+  if child.size <= @list_size { return true }
+
+  // Narrow columns make many small nodes, where a word takes longer to read.
+  cells_per_word = max(256 / @columns[position].category_count, 8)
+  @ends_within(child, slot_count(@columns[..position]), row_size / cells_per_word)
+}
+
+// Whether a branch's slots, and the starts of its children, are within so many words of its own
+// start. All that's under it is written straight after it, so that's a rough limit on its size.
+fn Nodes.ends_within(self, branch: Node, size: Size, word_count: Size) -> Bool {
+  end = branch.start - @cube.word_count + word_count
+  size < word_count
+    and @words[branch.start..][..size].all(
+      word => word == slot.omitted or slot.start_of(word) < end
+    )
 }
 
 // Adds `sign` times the `size` cells from `from` on to as many others.

@@ -151,7 +151,7 @@ A question that the cube can't answer walks the tree. The cube has no column wit
 A cross-tabulation has 8 bytes for each cell, and takes about twice that while it's made. The default `max_cells` allows 1 GiB of cells.
 
 ### Sets and groups
-A question reaches each node of the tree at most once, however many values it covers, and reads a range from the cube as it does a single value. These times are from bench/sets.stet, for a million records. To repeat them, run `sh test/sets.sh`.
+A question reads the tree about once at most, however many values it covers, and reads a range from the cube as it does a single value. These times are from bench/sets.stet, for a million records. To repeat them, run `sh test/sets.sh`.
 
 | Records | Question | Tree | Time | As one list |
 |-|-|-:|-:|-:|
@@ -221,7 +221,7 @@ The claims that callers rely on are in adtree.stet, src/records.stet and src/cro
 ## What's only tested
 - The trees that `Tree.new` builds meet `Tree.stores`. That covers packing the records, selecting each child's, and counting and writing the cube. It's checked in full, by the definition that the proofs use, for over a hundred trees of up to about 1,200 records, with various columns, list sizes and budgets.
 - Answers are also compared with direct counts: on random records, list sizes and budgets, on every question about small tables, and in an optimized build. There it's 200,000 records of four kinds, and all 2.2 million questions of each of the benchmark's two searches on a million records (test/search.sh).
-- Some drawn tables of millions of cells, and questions of 150,000 conditions, take at most 20 times as long as a direct count, plus half a second (test/large_questions.sh). No claim is about time.
+- Some drawn tables of millions of cells, and questions of 150,000 conditions, asked with single values and with sets, take at most 20 times as long as a direct count, plus half a second (test/large_questions.sh). No claim is about time.
 - Sets and groups are compared with direct counts on random questions, list sizes and budgets (tests/), and on a million records in an optimized build (test/sets.sh). There a long question may take 5 times as long as a direct count, plus 0.2 s. The short questions' times and a question's memory were only measured.
 - Names change no count or cell. The proofs of answers hold with names too, but that the builder isn't upset by them is tested, on random records and budgets (tests/names.tests).
 - Looking up 100,000 names takes under half a second (test/names.sh).

@@ -2,7 +2,8 @@
 //
 // A commonest category is worked out from the question without its column, and the cube can often
 // answer that. So a walk remembers the filters that led to each node.
-part nodes_sift, nodes_tally, proofs/nodes, proofs/nodes_sift, proofs/nodes_tally
+part nodes_dense, nodes_sift, nodes_tally
+part proofs/nodes, proofs/nodes_dense, proofs/nodes_sift, proofs/nodes_tally
 
 import ./conditions { are_in_order }
 import ./cube {
@@ -10,8 +11,8 @@ import ./cube {
   is_within, one_more_term, range_for, sifted_within,
 }
 import ./direct {
-  are_axes, are_table, category_in, cell_count, cell_filters, cell_filters_are_stored, direct_count,
-  earlier_axes, fit, having, passes,
+  are_axes, are_small, are_table, category_in, cell_count, cell_filters, cell_filters_are_stored,
+  direct_count, earlier_axes, fit, having, passes,
 }
 import ./layout { Column, slot_count }
 import ./proofs/division { divides_as, divides_twice }
@@ -23,7 +24,7 @@ import ./scan {
 import ./sheet { Sheet, Target, few_cells, first_cell }
 import ./sieve {
   Run, Sieve, are_by_position, are_for, combined, combined_sift_the_same, end_of, lands,
-  last_sieve_moves, offset_at, runs_give_their_offsets, sifted,
+  last_sieve_moves, offset_at, offset_is_at_most_the_greatest, runs_give_their_offsets, sifted,
 }
 import ./slot
 

@@ -1,7 +1,7 @@
 // Answers a question about sets or groups by walking the packed nodes.
 //
-// No node is reached twice, so a question reads the tree once at most, however many combinations of
-// values it covers.
+// No node is sifted twice, so a question reads the tree about once at most, however many
+// combinations of values it covers.
 part of nodes
 
 // Up to this many sieves that each keep one category are asked as filters.
@@ -82,6 +82,8 @@ fn Nodes.sift_under(
     // they had it. So the children only have to make up the difference.
     proof if is_sound { branch_has_slots(self, node, sieve.position) }
     usual = @commonest_offset(node, sieve)
+    if @sift_densely(node, sieves[..at + 1], usual, moved, edit trail, edit sheet) { return }
+
     @sift_column(node, sieves[..at + 1], usual, moved, edit trail, edit sheet)
     moved = moved.moved(usual else return)
   }

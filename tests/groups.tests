@@ -5,7 +5,8 @@ import adtree {
 import random
 import ../src/samples { Sample }
 import ./questions {
-  age, any_conditions, any_heading, any_tree, expect_direct_table, region, smokes, ten_people,
+  age, any_conditions, any_heading, any_set, any_tree, expect_direct_table, region, smokes,
+  ten_people,
 }
 
 const young_or_old: Heading = :grouped(age, [[:range(0, 2)], [:range(3, 5)]])
@@ -143,4 +144,23 @@ test "a wide column is quick to tabulate, given very many conditions" {
   given: List<SetCondition> = List.filled_by(size, column => (column, :all_but([:value(0)])))
   found = Tree(source, Int.max_value(), 2).cross_tab_where([:plain(size)], given)
   expect found.total == 3 and found.count([1]) == 2
+}
+
+// These have thousands of combinations, so they're tallied by category if the set has the last
+// column's commonest value. The second column only has one category.
+test "a large table is right when it's given any set of a wider column" {
+  var rng = random.new(each(0..30))
+  var sample = Sample.random(edit rng, [9, 1, 9, 9, 9, 20], 400)
+  for edit row in sample.rows { row[1] = 0 }
+  tree = Tree(sample.records(), 100_000_000, [0, 5, 64][rng.below(3)])
+
+  var headings: List<Heading> = [:plain(0), :grouped(1, [[], [:value(0)]]), :plain(2), :plain(3)]
+  headings.push(
+    if rng.chance(0.5) { :plain(4) } else { :grouped(4, [[:range(2, 5)], [:value(0)]]) }
+  )
+  rng.shuffle(edit headings)
+  members = any_set(edit rng, 20)
+  others = any_conditions(edit rng, sample, 1)
+  expect_direct_table(tree, sample, headings, others + [(5, :any_of(members))])
+  expect_direct_table(tree, sample, headings, others + [(5, :all_but(members))])
 }

@@ -3,6 +3,8 @@ part of nodes
 
 // The rows that pass a node's path.
 spec fn Nodes.rows_at(self, path: [Filter]) -> [[Int]] {
+  claim are_small(result)
+
   latest = path.first() else return @rows
   having(@rows_at(path[1..]), latest.position, latest.category)
 }

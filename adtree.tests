@@ -84,6 +84,29 @@ test "a column that's too wide for a branch is built as one list" {
   expect tree.count([(0, 1_200_000), (1, 1)]) == 1
 }
 
+// The first column's values are `step` apart.
+fn spread_out(value_count: ValueCount, step: Int, size: Size) -> Records {
+  var source = Records.new([value_count, 3, 2])
+  for row in 0..size { source.add([step * row, row % 3, row % 2]) }
+  source
+}
+
+test "the largest budget isn't spent on billions of values that no record has" {
+  tree = Tree(spread_out(4_000_000_000, 7_000_000, 513), no_limit)
+  expect tree.bytes() < 10_000_000
+  expect tree.count([(0, 3_584_000_000)]) == 1
+  expect tree.count([(0, 1)]) == 0 and tree.count([(0, none)]) == 0
+
+  found = tree.cross_tab([1, 2])
+  expect found.cells == [86, 85, 0, 85, 86, 0, 86, 85, 0, 0, 0, 0] and found.total == 513
+}
+
+test "nor is a budget that has room for them" {
+  tree = Tree(spread_out(100_000_000, 20_000, 5000), 1_000_000_000)
+  expect tree.bytes() < 10_000_000
+  expect tree.count([(1, 0), (2, 0)]) == 834 and tree.count([(0, 0), (1, 0), (2, 0)]) == 1
+}
+
 test "a negative budget is refused like any other" {
   _ = Tree(Records.new([2]), Int.min_value()) catch refusal {
     expect "{refusal}" == "the tree needs 104 bytes, but its budget is -9223372036854775808"

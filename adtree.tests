@@ -107,6 +107,27 @@ test "nor is a budget that has room for them" {
   expect tree.count([(1, 0), (2, 0)]) == 834 and tree.count([(0, 0), (1, 0), (2, 0)]) == 1
 }
 
+// The same records are numbered twice, once with no gaps. That tree has no use for a larger budget.
+test "numbering values with wide gaps costs a few megabytes at most" (seed: u32) {
+  var rng = random.new(seed)
+  value_counts = List.filled_by(1 + rng.below(4), _ => ValueCount(1 + rng.below(12)))
+  size = rng.below(600)
+  tight = Sample.random(edit rng, value_counts, size)
+  gaps = value_counts.map(_ => [1, 100, 3000, 40_000, 1_000_000][rng.below(5)])
+  wide = Sample {
+    value_counts: List.filled_by(gaps.size, at => ValueCount(value_counts[at] * gaps[at])),
+    rows: tight.rows.map(row => List.filled_by(row.size, at => row[at].map(n => n * gaps[at]))),
+  }
+
+  list_size = any_list_size(edit rng)
+  tree = Tree(wide.records(), 200_000_000, list_size)
+  expect tree.bytes() < Tree(tight.records(), no_limit, 0).bytes() + 5_000_000
+  for row in wide.rows.first_items(3) {
+    conditions = List.filled_by(row.size, column => (column, row[column]))
+    expect tree.count(conditions) == wide.count(conditions)
+  }
+}
+
 test "a negative budget is refused like any other" {
   _ = Tree(Records.new([2]), Int.min_value()) catch refusal {
     expect "{refusal}" == "the tree needs 104 bytes, but its budget is -9223372036854775808"

@@ -14,6 +14,7 @@
 9. A question takes at worst about one reading of the tree, however many values it covers. Its memory follows its own length and its table's cells, never the ungrouped table's.
 10. A name and its number always lead back to each other.
 11. Names change no count or cell.
+12. A list size other than the default is used if it fits, unless its tree would spend more on unused values than README.md allows. No budget lifts that limit.
 
 ## Other rules
 - Repeating a condition changes nothing. Two values for one column match no record, so they count 0.

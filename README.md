@@ -107,7 +107,7 @@ The budget covers the finished tree, with its cube, its lists and any names, but
 
 If the rest wouldn't fit, the builder doubles `list_size` until one list holds every record, then tries halving it, and takes the first size that fits. With the default size, it begins at the first double that looks as if it will fit, or be no larger than one list, and leaves the shorter ones for last. If none fits, `needed` is the least budget that the same call accepts. That tree is often just one list, which every question has to scan, so give it more if you can.
 
-Measuring a size can take as long as building its tree. So the builder first probes a large one, by following a few random paths down it, and passes it over if it's clearly too large. After the first size, that may include a tree that would take over two thirds of the room, or of the smallest tree so far. A `list_size` other than the default is always tried first, and is used if it fits: the chance that probes wrongly reject it is under one in a trillion, however the columns are related. The probes are the same each time, so the same call gives the same tree.
+Measuring a size can take as long as building its tree. So the builder first probes a large one, by following a few random paths down it, and passes it over if it's clearly too large. After the first size, that may include a tree that would take over two thirds of the room, or of the smallest tree so far. A `list_size` other than the default is always tried first, and is used if it fits and keeps to the limit on unused values below: the chance that probes wrongly reject it is under one in a trillion, however the columns are related. The probes are the same each time, so the same call gives the same tree.
 
 `needed` isn't always the least that any list size could meet, since the sizes between those aren't tried, and the search ends once no other size could save a sixteenth of the tree. So another `list_size` may meet a budget that was refused.
 
@@ -119,9 +119,14 @@ The budget doesn't cover what the builder holds while it works:
 - A few bit-packed copies of the records, and some more on each core.
 - The cube's counts before they're packed, at 4 bytes each, and as much again while they're added up.
 - A few copies of the root's slots, at 16 bytes for each value that some record has.
-- On each core, 8 bytes for each value of the column that it's counting. That only matters for columns with millions of values, where it can come to twice the budget, or twice one list of the records if that's more.
+- On each core, 8 bytes for each value of the column that it's counting. That only matters for columns with millions of values and at least a tenth as many records, where it can come to twice the budget, or twice one list of the records if that's more.
 
-Every branch that covers such a column has 8 bytes for each value too, whether or not a record has it, so number only the values that occur. For 5,000 records with columns of 100,000,000, 3 and 2 values and a budget of 1,000 MB, the tree is 800 MB, and the peak is 800 MB too (bench/wide.stet).
+### Values that no record has
+A branch has 8 bytes for each value of each column that it covers, whether or not a record has it. So there's one limit besides the budget:
+
+**For columns in which under a tenth of the values occur, a tree spends at most 4 MiB on the unused ones, or as much as one list takes if that's more.** A list size that would spend more is passed over, even if you asked for it. A missing value counts as one of the column's if some record has it.
+
+For 5,000 records with columns of 100,000,000, 3 and 2 values and a budget of 1,000 MB, the tree is one list of 19 KB, and the peak is under 15 MB (bench/wide.stet). Every question that the cube can't answer has to scan that list, so number only the values that occur if you can.
 
 ## Speed
 Lists are stored by bit planes, and scanned up to 2,048 records at a time. These times are from an AMD EPYC with four cores and AVX-512, for a million records and a budget of 256 MB. Each question uses one core.
@@ -230,4 +235,5 @@ The claims that callers rely on are in adtree.stet, src/records.stet and src/cro
 - Each branch stores nothing for its commonest value, and the cube has no entry for a column's.
 - The cube takes at most half of the spare budget, and gives way to the lists when that's tight.
 - `bytes()` agrees with the runtime's own estimate of a tree's memory.
+- The limit on unused values holds, for the root and the branches under it.
 - The builder's plan doesn't grow with a column's unused values. The peaks above were measured by hand.

@@ -105,7 +105,8 @@ spec fn Tree.is_direct(self, count: Int, conditions: [Condition]) -> Bool {
 // Builds a tree of at most `budget_bytes`, with any names. If it wouldn't fit with lists of
 // `list_size` records, the builder tries longer lists and then shorter ones, and takes the first
 // size that fits. With the default size, it begins with longer lists if shorter ones look too
-// large. After the first size, it may pass over one that would only just fit.
+// large. After the first size, it may pass over one that would only just fit. It always passes
+// over one that would spend megabytes on columns whose values are nearly all unused.
 pub fn Tree.new(source: Records, budget_bytes: Int, list_size: Size = default_list_size) -> Tree
     fails BudgetTooSmall {
   claim if succeeds { result.bytes() <= budget_bytes }

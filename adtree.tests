@@ -128,6 +128,20 @@ test "numbering values with wide gaps costs a few megabytes at most" (seed: u32)
   }
 }
 
+test "a wide column keeps its branches if a tenth of its values are used" {
+  size = each(59_999, 60_000)
+  tree = Tree(spread_out(600_000, 10, size), no_limit)
+  expect tree.list_size == if size == 60_000 { default_list_size } else { size }
+}
+
+// Each of the last column's three children would have 100,000 slots, and the root twice as many.
+test "lists grow until the branches under the root waste little enough too" {
+  value_count = each(ValueCount(100_000), ValueCount(110_000))
+  var source = Records.new([value_count, value_count])
+  for row in 0..400 { source.add([row % 7, row % 4]) }
+  expect Tree(source, no_limit, 25).list_size == if value_count == 100_000 { 25 } else { 100 }
+}
+
 test "a negative budget is refused like any other" {
   _ = Tree(Records.new([2]), Int.min_value()) catch refusal {
     expect "{refusal}" == "the tree needs 104 bytes, but its budget is -9223372036854775808"

@@ -2,7 +2,7 @@
 //
 // Longer lists don't always make a smaller tree. A million records of three columns need a few
 // dozen counts, and far more room as one list. So the sizes can't be searched by halving a range,
-// and each is measured in turn.
+// and each is tried in turn.
 import ./builder { Plan, measure }
 import ./forecast { first_list_size }
 import ./layout { plane_count, words_per_column }

@@ -9,6 +9,7 @@ import ./record_list { Field, list_words }
 import ./records { RecordCount }
 import ./root { Root }
 import ./slot
+import ./waste { Waste }
 
 // Records are split by this many of a column's bits at a time. Otherwise a column with thousands of
 // categories would take thousands of passes.
@@ -29,12 +30,12 @@ pub type Plan {
 type Job { position: Size, first: Size, end: Size, weight: Int, usage: Usage = Usage {} }
 
 // What some nodes take. With any other list size, the same children would take `least_words` or
-// more.
-type Usage { word_count: Size = 0, least_words: Size = 0 }
+// more. `wasted` counts slots, as waste.stet describes.
+type Usage { word_count: Size = 0, least_words: Size = 0, wasted: Size = 0 }
 
 // Returns none as soon as the nodes are known to take over `max_words`, or more than slots can
-// address. With `probed_words`, it first probes a tree with branches, and also returns none if
-// that's surely larger.
+// address, or to waste too many slots. With `probed_words`, it first probes a tree with branches,
+// and also returns none if that's surely larger.
 pub fn measure(root: Root, list_size: Size, max_words: Int, probed_words: Int? = none) -> Plan? {
   require max_words >= 0
   claim if result is some(plan) { plan.word_count <= max_words }
@@ -45,15 +46,17 @@ pub fn measure(root: Root, list_size: Size, max_words: Int, probed_words: Int? =
     return Plan { list_size, word_count, least_words: 0, root_slots: [], jobs: [] }
   }
 
-  limit = min(max_words, slot.max_start)
-  var used = slot_count(root.columns)
-  if used > limit { return none }
+  if not root.may_branch(max_words) { return none }
 
   root_slots = root.slots()
+  waste = Waste(root.columns, root.size, root_slots)
+  if waste.spare < 0 { return none }
   if probed_words is some(words) and is_surely_over(root, root_slots, list_size, words) {
     return none
   }
 
+  limit = min(max_words, slot.max_start)
+  var used = slot_count(root.columns)
   var waiting = jobs_for(root.columns, root_slots), jobs = List<Job>()
   while not waiting.is_empty() {
     invariant used <= limit
@@ -65,7 +68,7 @@ pub fn measure(root: Root, list_size: Size, max_words: Int, probed_words: Int? =
     shares = waiting.map(job => min(share(2 * room, job.weight, total_weight), room))
     usages = parallel.filled_by(
       waiting.size,
-      at => measure_job(root, root_slots, waiting[at], list_size, shares[at]),
+      at => measure_job(root, root_slots, waste, waiting[at], list_size, shares[at]),
     )
 
     var stopped = List<Job>(), stopped_words: Size = 0
@@ -80,6 +83,7 @@ pub fn measure(root: Root, list_size: Size, max_words: Int, probed_words: Int? =
     }
 
     if used + stopped_words > limit { return none }
+    if jobs.sum(job => job.usage.wasted) > waste.spare { return none }
     if stopped.size == waiting.size { panic("the shares add up to less than the room") }
     waiting = stopped
   }
@@ -131,14 +135,15 @@ fn digit_end(slots: [UsedSlot], first: Size, field: Field) -> Size {
 fn measure_job(
   root: Root,
   root_slots: [List<UsedSlot>],
+  waste: Waste,
   job: Job,
   list_size: Size,
   max_words: slot.Start,
 ) -> Usage? {
-  var builder = Builder { columns: root.columns, list_size, max_words, start: none }
+  var builder = Builder { columns: root.columns, waste, list_size, max_words, start: none }
   var no_words = List<u64>()
   _ = builder.add_job(root, root_slots, job, edit no_words) catch OutOfRoom(_) { return none }
-  Usage { word_count: builder.used, least_words: builder.least_words }
+  Usage { word_count: builder.used, least_words: builder.least_words, wasted: builder.wasted }
 }
 
 // Writes the nodes that were measured. `words` has to be zeroed.
@@ -148,12 +153,14 @@ pub fn write(root: Root, plan: Plan, edit words: [u64]) {
   if root.size <= plan.list_size { return root.copy_to(edit words) }
 
   jobs = plan.jobs
+  waste = Waste(root.columns, root.size, plan.root_slots)
   var bounds: List<Int> = [slot_count(root.columns)]
   for job in jobs { bounds.push(bounds[bounds.size - 1] + job.usage.word_count) }
 
   job_slots = parallel.map_parts(edit words, bounds, (at, edit part) => {
     var builder = Builder {
       columns: root.columns,
+      waste,
       list_size: plan.list_size,
       max_words: part.size,
       start: bounds[at],
@@ -181,10 +188,12 @@ fn put_slots(slots: [UsedSlot], edit words: [u64]) {
 // the tree, and is none while it measures.
 type Builder {
   columns: [Column],
+  waste: read Waste,
   list_size: Size,
   max_words: slot.Start,
   used: slot.Start = 0,
   least_words: Size = 0,
+  wasted: Size = 0,
   start: slot.Start?,
 }
 
@@ -232,6 +241,9 @@ fn Builder.add_branch(edit self, group: Group, column_count: Size, edit words: [
     fails OutOfRoom {
   claim terminates
   decreases (column_count, 0)
+
+  @wasted += @waste.in_branch[column_count]
+  if @wasted > @waste.spare { fail OutOfRoom {} }
 
   covered = @columns[..column_count]
   start = @allot(slot_count(covered))

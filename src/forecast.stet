@@ -5,7 +5,6 @@
 // columns make a smaller tree than that. It only decides the order of the tries, and where
 // probes are sent.
 import ./group { UsedSlot }
-import ./layout { slot_count }
 import ./record_list { list_words }
 import ./records { RecordCount }
 import ./root { Root }
@@ -21,7 +20,7 @@ pub fn first_list_size(root: Root, shortest: Size, max_words: Int) -> Size {
   require shortest > 0
 
   limit = min(max_words, slot.max_start)
-  if shortest * most_lists >= root.size or slot_count(root.columns) > limit { return shortest }
+  if shortest * most_lists >= root.size or not root.may_branch(limit) { return shortest }
 
   slots = root.slots()
   var list_size = shortest

@@ -8,6 +8,7 @@ import ./records { RecordCount, Records }
 import ./rows { Rows }
 import ./slot
 import ./tile { block_size }
+import ./waste { is_too_wide }
 
 pub type Root {
   pub readonly columns: [Column],
@@ -61,10 +62,15 @@ pub inline fn Root.with_group<T: Owned, E>(self, position: Size, use: fn(Group) 
   }
 }
 
+// Whether it might be a branch in a tree of `max_words`, as far as that's known without counting.
+pub fn Root.may_branch(self, max_words: Int) -> Bool {
+  slot_count(@columns) <= min(max_words, slot.max_start) and not is_too_wide(@columns, @size)
+}
+
 // Each column's slots in the root as a branch, with the count of each child but not its start.
 pub fn Root.slots(self) -> List<List<UsedSlot>> {
   // Counting takes a word for each slot, so it's only for a branch that a tree could hold.
-  proved require slot_count(@columns) <= slot.max_start
+  proved require @may_branch(slot.max_start)
 
   parallel.filled_by(@columns.size, position => {
     @with_group(position, group => used_slots(group.count(@columns[position])))

@@ -1,13 +1,13 @@
 # Notes
 ## Open questions
-- **Should names count toward the budget?** The ticket doesn't say. They do, since a tree keeps them and rule 4 would otherwise be false. So the same records need a larger budget with names than without, and one budget may give them a smaller cube or longer lists. The alternative is to leave names out of `bytes()` and the budget, which lets a tree take more memory than its caller allowed.
+None.
 
 ## Rules that must always hold
 1. Every count equals a direct count of the records, with sets too, whatever the budget and the list size.
 2. A cross-tabulation's cells add up to its total, and each cell is a direct count too. Grouping never changes the total.
 3. A missing value is its own category. It's never dropped, never counted as a value, and never in a range or a group.
 4. A finished tree, with any names that it keeps, never takes more memory than its budget.
-5. A budget that's too small is refused with the size needed: the same call accepts that size, and not a byte less.
+5. A budget that's too small is refused with the size needed: the same call accepts that size, and not a byte less. Another list size might take less.
 6. The tree stores no count and no subtree for a branch's commonest value, and the cube has no entry for a column's.
 7. A record or a question with an unknown column or value is refused, and changes nothing. That includes either end of a range, even an empty one.
 8. A set and all but that set split any question's records between them, with none lost or counted twice.
@@ -29,6 +29,7 @@
 - A place that a table doesn't have is refused as an `UnknownValue` of that column.
 - Columns with about 2^32 values between them can't have a branch, so their tree is one list, whatever the budget.
 - The very shortest questions about sets may be slower than adding up their single counts, by the small fixed cost of reading the sets. The owner has accepted that.
+- A short count may be slower than a direct one if it names the commonest value of a column with very many values in use. The owner has accepted that.
 - If several columns repeat a value's name, the refusal is for the first of those columns.
 - A lookup checks its column's number first, and then the value's number or name. That holds for a tree without names too.
 - A missing value has no name, so a value that's named "missing" or "" is an ordinary one.

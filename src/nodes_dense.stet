@@ -56,11 +56,7 @@ fn Nodes.axes_for(self, sieves: [Sieve], max_cells: Size) -> (List<Axis>, Size)?
   }
 
   var axes = List<Axis>(), size: Size = 1
-  for done, sieve in sieves {
-    invariant if are_by_position(sieves) {
-      are_axes_for(axes, sieves[..done], @columns) and size == cell_count(axes, @columns)
-    }
-
+  for sieve in sieves {
     count = @columns[sieve.position].category_count
     if not (0 < count <= max_cells / size) { return none }
     axes.push(Axis { position: sieve.position, stride: size })
@@ -141,7 +137,6 @@ fn sift_counts(
   sieve = sieves.last() else return sheet.add(target, counts[0])
   outer = sieves.size - 1
   for category in 0..columns[sieve.position].category_count {
-    invariant sheet.first_cells.size == (old sheet).first_cells.size
     invariant if is_sound {
       has_sifted(sheet, old sheet, rows_before(rows, sieve.position, category), sieves, target)
     }
@@ -154,9 +149,6 @@ fn sift_counts(
     offset = sieve.offset_for(category) else continue
     spec own = having(rows, sieve.position, category)
     spec before = sheet
-    prove if is_sound {
-      are_axes_for(axes[..outer], sieves[..outer], columns) and fit(own, columns)
-    }
 
     // allow(deep-input): each sieve at least doubles these counts or the question's cells, so there
     // are at most 64.

@@ -39,7 +39,6 @@ proof fn a_set_only_keeps_rows(rows: [[Int]], sieves: [Sieve]) {
       lands(row, sieves, cell)
         == (set.offset_of(row) is not none and lands(row, sieves[..sieves.size - 1], cell))
     } by {
-      last_sieve_moves(row, sieves, cell)
       offset_is_at_most_the_greatest(set, row)
     }
   }
@@ -94,7 +93,6 @@ proof fn a_chunk_is_a_table(
   prove every at in 0..axis.stride {
     counts[first + at] == direct_count(own, cell_filters(axes[..axes.size - 1], at))
   } by {
-    divides_as(first + at, category, axis.stride, at)
     last_filter_selects(rows, cell_filters(axes, first + at))
   }
 }

@@ -183,14 +183,14 @@ For the 30 columns, those are budgets of 256 MB and 16 MB. Short questions of th
 
 So the very smallest questions are slower than their single counts. Reading a question's sets takes about 0.02 µs for a count that the cube can answer, with up to four conditions of up to eight members, and a few tenths of a µs for any other count or a table. Use `count` and `cross_tab` where there are only single values and plain columns.
 
-A question's memory follows its own length and its table's cells. A plain column of `cross_tab_where` takes 25 bytes more for each of its values, so one that fills the default `max_cells` peaks at 4.3 GB. A set of thousands of separate ranges is searched for each record of a list, which slows down once it outgrows the cache: 5 million ranges take 14 s for 10 million records.
+A question's memory follows its own length and its table's cells. A plain column of `cross_tab_where` takes 25 bytes more for each of its values, so one that fills the default `max_cells` peaks at 4.3 GB, or 6.6 GB with some conditions. A set of thousands of separate ranges is searched for each record of a list, which slows down once it outgrows the cache: 5 million ranges take 14 s for 10 million records.
 
 ### What can still be slow
 These times are from four slower cores than those above, and varied up to twofold between runs.
 
 - **A tree with many branches of many records,** since each is counted from its own copy of them. 10 million records of 20 yes-or-no columns make a tree of only 17 MB, but it takes 7 s to build, and 4 s to name its size in a refusal. Columns that repeat one another are worse: if each of 10 such columns is there three times, the refusal takes 13 s.
 - **A tree that only just fails to fit,** since probes can't rule it out and it has to be measured. Related columns make the probes less sure, so several sizes may be. Refusing 10 million records takes about 2 s for 30 unrelated yes-or-no columns, 4 to 10 s for 21, and 10 s for 30 that each usually follow the one before.
-- **A large table that's given a commonest value,** since it reads the records of all the column's other values, and subtracts them. For 100 million cells, given the commonest of 200 values in 2 million records, that's about 1 s more than for another value. For 1,000 values and 10 million records it's 2 to 5 s. With sets, it can take three or four times as long if the table has over 64 combinations of values for each record, or if a narrower column has a condition too.
+- **A large table that's given a commonest value,** since it reads the records of all the column's other values, and subtracts them. For 100 million cells, given the commonest of 200 values in 2 million records, that's about 1 s more than for another value. For 1,000 values and 10 million records it's 2 to 5 s. With sets, it can take three or four times as long if the question's other columns have more combinations of values than the table has cells, or than 64 for each record.
 - **A short count that names the commonest value of a column with very many values in use,** for the same reason. It may be slower than a direct count. With a million records, and a column of a million values that's missing in 70% of them, a count of that missing value and two other conditions takes 7 ms, and a direct one under 1 ms.
 
 ## What's proved

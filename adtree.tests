@@ -85,9 +85,9 @@ test "a column that's too wide for a branch is built as one list" {
 }
 
 // The first column's values are `step` apart.
-fn spread_out(value_count: ValueCount, step: Int, size: Size) -> Records {
+fn spread_out(value_count: ValueCount, step: u32, size: u16) -> Records {
   var source = Records.new([value_count, 3, 2])
-  for row in 0..size { source.add([step * row, row % 3, row % 2]) }
+  for row in 0..Int(size) { source.add([step * row, row % 3, row % 2]) }
   source
 }
 
@@ -129,7 +129,7 @@ test "numbering values with wide gaps costs a few megabytes at most" (seed: u32)
 }
 
 test "a wide column keeps its branches if a tenth of its values are used" {
-  size = each(59_999, 60_000)
+  size: u16 = each(59_999, 60_000)
   tree = Tree(spread_out(600_000, 10, size), no_limit)
   expect tree.list_size == if size == 60_000 { default_list_size } else { size }
 }
